@@ -1,0 +1,27 @@
+import ./helpers { clock, day }
+
+test "a time is German time unless it has an offset" {
+  expect format(parse("2027-01-11 06:00")) == "2027-01-11 06:00:00.000+01:00"
+  expect format(parse("2027-07-01T06:00:57.6")) == "2027-07-01 06:00:57.600+02:00"
+  expect format(parse("2027-07-01T06:00Z")) == "2027-07-01 08:00:00.000+02:00"
+}
+
+test "a time that could be misunderstood is refused" {
+  expect parse(each("", "06:00", "2027-01-11", "2027-02-30 06:00")) fails BadTime.malformed
+  expect parse("2027-03-28 02:30") fails BadTime.skipped
+  expect parse("2027-10-31 02:30") fails BadTime.repeated
+  expect parse("2027-10-31 02:30+01:00") - parse("2027-10-31 02:30+02:00") == 3_600_000
+}
+
+test "a time of day is when the clocks first reach it" {
+  expect first_showing(day("2027-01-11"), clock("06:00")) == parse("2027-01-11 06:00")
+  expect first_showing(day("2027-03-28"), clock(each("02:00", "02:30", "02:59:59.999", "03:00")))
+    == parse("2027-03-28 03:00")
+  expect first_showing(day("2027-10-31"), clock("02:30")) == parse("2027-10-31 02:30+02:00")
+}
+
+expect date_of(parse("2027-01-11 23:30Z")) == day("2027-01-12")
+
+type ThisCentury = Int where 946_684_800_000 <= it < 4_102_444_800_000
+
+test "a printed time reads back" (instant: ThisCentury) { expect parse(format(instant)) == instant }
