@@ -24,3 +24,5 @@ pub fn shift(days: [Weekday], hours: Str, breaks: [Str] = []) -> Shift {
     breaks: breaks.map(text => Break { from: clock(text[..5]), to: clock(text[6..]) }),
   }
 }
+
+pub const example_plan: Str = embed "../example/plan.json"

@@ -1,0 +1,132 @@
+// Reads and checks the plan: the line, its stations, the suppliers and their parts.
+
+import format { Flat }
+import json { Json }
+import ./calendar { Calendar, Shift }
+import ./german_time
+import ./line { Takt }
+import ./mistake { mistake }
+import ./racks { RackSize }
+import ./spans { Instant, Span }
+
+// `takts` has the takt of each of the calendar's shifts. The stations are in line order.
+pub data Plan {
+  start: Instant,
+  calendar: Calendar,
+  takts: List<Takt>,
+  stations: List<Station>,
+  suppliers: List<Supplier>,
+  parts: List<Part>,
+}
+
+pub data Station { name: Name, position: Position }
+pub data Supplier { name: Name, lead_ms: Int, calendar: Calendar }
+
+// `supplier` is an index into the plan's suppliers.
+pub data Part { name: Name, station: Station, supplier: Int, rack_size: RackSize }
+
+pub type Name = Text
+  where is_name(it), "can't be blank, begin or end with a space, or hold a control character"
+
+// These upper limits only rule out overflow. Anything larger takes more than 10,000 years.
+type Position = Int where 0 <= it <= 1_000_000_000_000_000_000
+type LeadMinutes = Int where 0 <= it <= 10_000_000_000
+
+// The file's own form. A `note` is for the planner, and isn't used.
+data PlanFile is Json {
+  line: LineEntry,
+  stations: List<Station>,
+  suppliers: List<SupplierEntry> = [],
+  parts: List<PartEntry> = [],
+}
+
+data LineEntry { start: Text, shifts: List<ShiftEntry>, shutdowns: List<ShutdownEntry> = [] }
+data ShiftEntry { shift: Flat<Shift>, takt_seconds: Takt, note: Text = "" }
+data ShutdownEntry { from: Text, to: Text, note: Text = "" }
+data PartEntry { name: Name, station: Text, supplier: Text, rack_size: RackSize }
+
+data SupplierEntry {
+  name: Name,
+  lead_minutes: LeadMinutes,
+  hours: List<Shift>,
+  shutdowns: List<ShutdownEntry> = [],
+}
+
+pub fn is_name(text: Str) -> Bool {
+  not text.is_empty() and text.trim() == text and not text.chars.any(c => c.is_unsafe_to_print())
+}
+
+pub fn read(text: Str) -> Plan {
+  file = json.decode_strict<PlanFile>(text) catch e { fail mistake("{e}") }
+
+  if file.stations.is_empty() { fail mistake("stations: there has to be at least one") }
+  check_unique("stations", file.stations.map(station => station.name))
+  check_unique("suppliers", file.suppliers.map(supplier => supplier.name))
+  check_unique("parts", file.parts.map(part => part.name))
+
+  shifts = file.line.shifts.map(entry => entry.shift.value)
+  shutdowns = read_shutdowns("line.shutdowns", file.line.shutdowns)
+  Plan {
+    start: read_time("line.start", file.line.start),
+    calendar: read_calendar("line.shifts", shifts, shutdowns),
+    takts: file.line.shifts.map(entry => entry.takt_seconds),
+    stations: file.stations.sorted_by(station => station.position),
+    suppliers: file.suppliers.map(entry => read_supplier(entry)),
+    parts: file.parts.map(entry => read_part(entry, file)),
+  }
+}
+
+// `place` says where the times were written, for a message.
+pub fn read_span(place: Str, from_text: Str, to_text: Str) -> Span {
+  from = read_time(place, from_text)
+  to = read_time(place, to_text)
+  if from >= to { fail mistake("{place}: has to end after it begins") }
+  Span { from, to }
+}
+
+fn read_time(place: Str, text: Str) -> Instant {
+  german_time.parse(text) catch bad { fail mistake("{place}: \"{text}\" {bad.message}") }
+}
+
+fn read_shutdowns(place: Str, entries: [ShutdownEntry]) -> List<Span> {
+  var shutdowns = List<Span>()
+  for index, entry in entries {
+    shutdowns.push(read_span("{place}[{index}]", entry.from, entry.to))
+  }
+
+  shutdowns
+}
+
+fn read_calendar(place: Str, take shifts: List<Shift>, take shutdowns: List<Span>) -> Calendar {
+  if shifts.is_empty() { fail mistake("{place}: there has to be at least one shift") }
+
+  Calendar.new(shifts, shutdowns) catch bad {
+    fail mistake("{place}[{bad.index}]: {bad.problem.message}")
+  }
+}
+
+fn read_supplier(entry: SupplierEntry) -> Supplier {
+  place = "supplier \"{entry.name}\""
+  shutdowns = read_shutdowns("{place}: shutdowns", entry.shutdowns)
+  Supplier {
+    name: entry.name,
+    lead_ms: entry.lead_minutes * 60_000,
+    calendar: read_calendar("{place}: hours", entry.hours, shutdowns),
+  }
+}
+
+fn read_part(entry: PartEntry, file: PlanFile) -> Part {
+  station = file.stations.first_where(station => station.name == entry.station)
+    else fail mistake("part \"{entry.name}\": there's no station \"{entry.station}\"")
+  supplier = file.suppliers.find_where(supplier => supplier.name == entry.supplier)
+    else fail mistake("part \"{entry.name}\": there's no supplier \"{entry.supplier}\"")
+  Part { name: entry.name, station, supplier, rack_size: entry.rack_size }
+}
+
+fn check_unique(place: Str, names: [Name]) {
+  var seen = Set<Text>()
+  for name in names {
+    if seen.has(name) { fail mistake("{place}: \"{name}\" is listed twice") }
+    seen.add(name)
+  }
+}

@@ -1,0 +1,66 @@
+import ./helpers { at, between, example_plan, shift, weekdays }
+import ./mistake { Mistake }
+
+test "the example is read" {
+  plan = read(example_plan)
+  expect plan.start == at("2027-01-11 13:50")
+  expect plan.takts == [57.6, 72]
+  expect plan.calendar.shifts[1] == shift(weekdays, "14:00-22:00", ["18:00-18:30"])
+  expect plan.calendar.closures == [between("2027-03-26 00:00", "2027-03-30 00:00")]
+  expect plan.suppliers[1].lead_ms == 5_400_000
+  expect plan.suppliers[1].calendar.closures == [between("2027-01-06 00:00", "2027-01-07 00:00")]
+  expect plan.parts[1] == Part {
+    name: "seats",
+    station: Station { name: "Seats", position: 217 },
+    supplier: 1,
+    rack_size: 2,
+  }
+}
+
+test "stations are put in line order" {
+  plan = read(example_plan.replace(`"position": 9`, `"position": 300`))
+  expect plan.stations.map(station => station.position) == [217, 300]
+}
+
+// Returns the message for the example with one change.
+fn refusal(before: Str, after: Str) -> Text {
+  _ = read(example_plan.replace(before, after)) catch Mistake(e) { return e.message }
+  "accepted"
+}
+
+test "a value of the wrong form is refused, with its place" {
+  expect refusal("57.6", "0") == `"line.shifts[0].takt_seconds": must be more than 0`
+  expect refusal("57.6", "57.6000001")
+    == `"line.shifts[0].takt_seconds": must have at most 6 digits after the point`
+  expect refusal(`"breaks"`, `"brakes"`)
+    == `"line.shifts[0]": line 9: the name at column 9 isn't allowed here`
+  expect refusal(`"mon"`, `"monday"`)
+    == `"line.shifts[0].days[0]": must be mon, tue, wed, thu, fri, sat or sun`
+  expect refusal(`"22:00"`, `"24:00"`)
+    == `"line.shifts[1].to": must be a time of day, such as 09:30`
+  expect refusal("217", "-1") == `"stations[1].position": must be 0 to 1000000000000000000`
+  expect refusal("420", "-1") == `"suppliers[0].lead_minutes": must be 0 to 10000000000`
+  expect refusal(`"rack_size": 3`, `"rack_size": 0`) == `"parts[0].rack_size": must be at least 1`
+  expect refusal(`"harness"`, `"a\u001b"`)
+    == `"parts[0].name": can't be blank, begin or end with a space, or hold a control character`
+  expect refusal("72,", "72,,") == `must be JSON, but has a syntax error at line 14, column 28`
+}
+
+test "values that don't fit together are refused" {
+  expect refusal(`"from": "14:00"`, `"from": "13:00"`)
+    == "line.shifts[1]: overlaps a shift that's listed before it"
+  expect refusal("2027-03-30 00:00", "2027-03-26 00:00")
+    == "line.shutdowns[0]: has to end after it begins"
+  expect refusal("2027-01-11 13:50", "2027-03-28 02:30")
+    == `line.start: "2027-03-28 02:30" doesn't exist, since the clocks go forward then`
+  expect refusal(
+    `{"days": ["mon", "tue", "wed", "thu", "fri"], "from": "07:00", "to": "16:00"}`,
+    "",
+  ) == `supplier "Kabel Nord": hours: there has to be at least one shift`
+  expect refusal(`"name": "Seats"`, `"name": "Cockpit"`) == `stations: "Cockpit" is listed twice`
+  expect refusal("Kabel Nord", "Sitzwerk Süd") == `suppliers: "Sitzwerk Süd" is listed twice`
+  expect refusal(`"harness"`, `"seats"`) == `parts: "seats" is listed twice`
+  expect refusal(`"name": "Seats"`, `"name": "Sitze"`) == `part "seats": there's no station "Seats"`
+  expect refusal(`"name": "Kabel Nord"`, `"name": "Kabel"`)
+    == `part "harness": there's no supplier "Kabel Nord"`
+}
