@@ -26,3 +26,4 @@ pub fn shift(days: [Weekday], hours: Str, breaks: [Str] = []) -> Shift {
 }
 
 pub const example_plan: Str = embed "../example/plan.json"
+pub const example_cars: Str = embed "../example/cars.csv"

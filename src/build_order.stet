@@ -1,0 +1,58 @@
+// Reads the build order: a CSV file with a row for each car, and a column for each part.
+
+import csv
+import ./mistake { mistake }
+import ./plan { Name }
+
+// `variants[part][car]` is the variant of that part that the car needs, if it needs one.
+pub data BuildOrder { cars: List<Name>, variants: List<List<Text?>> }
+
+// The first column names the car. The others are `parts`, in any order.
+pub fn read(text: Str, parts: [Name]) -> BuildOrder {
+  read_rows(text, parts) catch csv.ParseError(e) { fail mistake("{e}") }
+}
+
+fn read_rows(text: Str, parts: [Name]) -> BuildOrder {
+  // A German spreadsheet saves its CSV with semicolons.
+  var reader = csv.named_reader(text, csv.guess_separator(text))
+  columns = find_columns(reader.names.map(name => copy name.trim()), parts)
+
+  var cars = Set<Name>(), variants = parts.map(_ => List<Text?>())
+  while reader.next() {
+    if reader.row.all(cell => cell.is_blank()) { continue }
+
+    car = read_cell(reader, 0) else fail mistake("line {reader.line}: the car has no name")
+    if cars.has(car) {
+      fail mistake("line {reader.line}: car \"{car}\" is listed twice")
+    }
+
+    cars.add(car)
+    for part, column in columns { variants[part].push(read_cell(reader, column)) }
+  }
+
+  BuildOrder { cars: cars.keys(), variants }
+}
+
+// Returns each part's column. One that's not a part is refused, since it may be a part that the
+// plan left out, which would then never be dispatched.
+fn find_columns(header: [Text], parts: [Name]) -> List<Int> {
+  if header.first() != "car" { fail mistake("the first column has to be headed \"car\"") }
+
+  names = header[1..]
+  for index, name in names {
+    if not parts.has(name) { fail mistake("column \"{name}\" isn't a part in the plan") }
+    if names[..index].has(name) { fail mistake("column \"{name}\" is listed twice") }
+  }
+
+  parts.map(part => 1 + (names.find(part) else fail mistake("part \"{part}\" has no column")))
+}
+
+fn read_cell(reader: csv.Reader, column: Int) -> Name? {
+  cell = reader.row[column].trim()
+  if cell.is_empty() { return none }
+  if not plan.is_name(cell) {
+    fail mistake("line {reader.line}: a cell has a control character")
+  }
+
+  copy cell
+}

@@ -1,0 +1,44 @@
+import ./helpers { example_cars }
+import ./mistake { Mistake }
+
+const parts: List<Name> = ["seats", "harness"]
+
+test "columns are found by name, and an empty cell needs no part" {
+  order = read(example_cars, parts)
+  expect order.cars == ["A101", "A102", "A103", "A104", "A105"]
+  expect order.variants[0] == ["cloth", "leather", "cloth", none, "cloth"]
+  expect order.variants[1] == ["standard", "standard", "standard", "standard", "towbar"]
+}
+
+test "a German spreadsheet's file is read" {
+  order = read("\u{feff}car; seats;harness\r\n 007 ;grün, hell; \r\n;;\r\n", parts)
+  expect order == BuildOrder { cars: ["007"], variants: [["grün, hell"], [none]] }
+}
+
+expect read("car\nB\nA\n", []).cars == ["B", "A"]
+expect read("car,seats,harness\n", parts).cars.is_empty()
+
+fn refusal(text: Str) -> Text {
+  _ = read(text, parts) catch Mistake(e) { return e.message }
+  "accepted"
+}
+
+test "the header has to match the plan" {
+  expect refusal(each("", "A101,standard,cloth\n")) == `the first column has to be headed "car"`
+  expect refusal("car,seats\n") == `part "harness" has no column`
+  expect refusal("car,seats,harness,roof\n") == `column "roof" isn't a part in the plan`
+  expect refusal("car,seats,harness, seats\n") == `column "seats" is listed twice`
+}
+
+test "a bad row is refused, with its line" {
+  expect refusal("car,seats,harness\nA,,\nA,,\n") == `line 3: car "A" is listed twice`
+  expect refusal("car,seats,harness\n,cloth,\n") == "line 2: the car has no name"
+  expect refusal("car,seats,harness\nA,\"a\nb\",\n") == "line 2: a cell has a control character"
+  expect refusal("car,seats,harness\nA,,\nB,cloth\n")
+    == "a row has a different number of cells than the header, on line 3"
+}
+
+test "no text makes the reader panic" (text: Text) {
+  _ = refusal(text)
+  _ = refusal("car,seats,harness\n{text}")
+}
