@@ -40,7 +40,10 @@ fn find_columns(header: [Text], parts: [Name]) -> List<Int> {
 
   names = header[1..]
   for index, name in names {
-    if not parts.has(name) { fail mistake("column \"{name}\" isn't a part in the plan") }
+    if not parts.any(part => part == name) {
+      fail mistake("column \"{name}\" isn't a part in the plan")
+    }
+
     if names[..index].has(name) { fail mistake("column \"{name}\" is listed twice") }
   }
 

@@ -27,6 +27,7 @@ test "the header has to match the plan" {
   expect refusal(each("", "A101,standard,cloth\n")) == `the first column has to be headed "car"`
   expect refusal("car,seats\n") == `part "harness" has no column`
   expect refusal("car,seats,harness,roof\n") == `column "roof" isn't a part in the plan`
+  expect refusal("car,seats,harness,\n") == `column "" isn't a part in the plan`
   expect refusal("car,seats,harness, seats\n") == `column "seats" is listed twice`
 }
 
