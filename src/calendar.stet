@@ -46,6 +46,10 @@ pub fn Calendar.new(take shifts: List<Shift>, take closures: List<Span>) -> Cale
   Calendar { shifts, closures }
 }
 
+pub fn Calendar.also_closed(self, closures: [Span]) -> Calendar {
+  Calendar { shifts: @shifts, closures: @closures + closures }
+}
+
 // Returns the working time of the shifts that start on `date`, in order.
 pub fn Calendar.work_on(self, date: Date) -> List<Work> {
   claim if succeeds {

@@ -49,6 +49,12 @@ pub spec fn Line.is_moving(self, at: Int) -> Bool {
   any run in @runs { run.span.has(at) }
 }
 
+// Whether `at` is the first millisecond by which the line has completed this many beats.
+pub spec fn Line.completes(self, beats: Int, at: Int) -> Bool {
+  if beats == 0 { return at == @start }
+  @has_beaten(beats, at) and not @has_beaten(beats, at - 1) and @is_moving(at - 1)
+}
+
 // Returns a line that hasn't moved yet, and can run at any of these takts.
 pub fn Line.new(start: Instant, takts: [Takt]) -> Line {
   var steps_per_beat = Nat.from_u64(1)
@@ -77,12 +83,7 @@ pub fn Line.run(edit self, span: Span, takt: Takt) {
 // runs are too short. A beat that ends just as a break begins is complete before the break.
 pub fn Line.time_after(self, beats: Int) -> Instant? {
   require beats >= 0
-  claim if result is some(at) and beats == 0 { at == @start }
-  claim if result is some(at) and beats > 0 {
-    @has_beaten(beats, at) and not @has_beaten(beats, at - 1)
-  }
-
-  claim if result is some(at) and beats > 0 { @is_moving(at - 1) }
+  claim if result is some(at) { @completes(beats, at) }
   claim if result is none {
     every at: Int { not @has_beaten(beats, at) }
   }
@@ -115,18 +116,19 @@ fn ms_to_cover(steps: Nat, speed: Nat) -> Int {
 
 fn nat(n: Int) -> Nat { Nat.from_u64(u64(n)) }
 
-// No car overtakes another, and none reaches a station before an earlier station.
-pub proof fn later_beats_are_never_earlier(line: Line, fewer: Int, more: Int) {
+pub proof fn later_beats_are_never_earlier(
+  line: Line,
+  fewer: Int,
+  more: Int,
+  first: Int,
+  second: Int,
+) {
   require 0 <= fewer <= more
-  claim if line.time_after(fewer) is some(first) and line.time_after(more) is some(second) {
-    first <= second
-  }
+  claim if line.completes(fewer, first) and line.completes(more, second) { first <= second }
 
-  if line.time_after(fewer) is some(first) and line.time_after(more) is some(second) {
-    if fewer > 0 and second < first {
-      steps_only_grow(line.runs, second, first - 1)
-      prove fewer * line.steps_per_beat.value() <= more * line.steps_per_beat.value()
-    }
+  if second < first {
+    steps_only_grow(line.runs, second, first - 1)
+    prove fewer * line.steps_per_beat.value() <= more * line.steps_per_beat.value()
   }
 }
 

@@ -1,7 +1,9 @@
 // Stretches of real time.
 
+pub const earliest = -(1 << 48)
+
 // Milliseconds since 1970 in UTC. The range is a little wider than the years 0 to 9999.
-pub type Instant = Int where -(1 << 48) <= it <= 1 << 48
+pub type Instant = Int where earliest <= it <= 1 << 48
 
 // The time from `from` up to, but not including, `to`.
 pub data Span { from: Instant, to: Instant } where from < to

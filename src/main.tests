@@ -1,0 +1,59 @@
+// These tests run the real main on a simulated machine.
+import server/scenarios { CommandResult, run_command, write_file }
+import ./helpers { example_cars, example_plan }
+
+fn with_example(scene: fn()) {
+  files: [(Str, [u8])] = [("plan", example_plan), ("cars", example_cars)]
+  scenarios.run(main, autostart: false, files: files, scene)
+}
+
+fn printed(lines: [Str]) -> CommandResult { CommandResult { stdout: lines.join("\n") + "\n" } }
+
+fn refused(message: Str) -> CommandResult {
+  CommandResult { exit_code: 1, stderr: "calltimes: {message}\n" }
+}
+
+// The early shift does 10 5/12 beats, so the 11th takes 7/12 of the late shift's 72 s.
+test "arrivals follow the takt of each shift, and wait for a break" with scenarios {
+  with_example(() => {
+    expect run_command("arrivals plan cars") == printed([
+      "car,station,position,arrival",
+      "A101,Cockpit,9,2027-01-11 13:58:38.400+01:00",
+      "A101,Seats,217,2027-01-11 18:37:54.000+01:00",
+      "A102,Cockpit,9,2027-01-11 13:59:36.000+01:00",
+      "A102,Seats,217,2027-01-11 18:39:06.000+01:00",
+      "A103,Cockpit,9,2027-01-11 14:00:42.000+01:00",
+      "A103,Seats,217,2027-01-11 18:40:18.000+01:00",
+      "A104,Cockpit,9,2027-01-11 14:01:54.000+01:00",
+      "A104,Seats,217,2027-01-11 18:41:30.000+01:00",
+      "A105,Cockpit,9,2027-01-11 14:03:06.000+01:00",
+      "A105,Seats,217,2027-01-11 18:42:42.000+01:00",
+    ])
+  })
+}
+
+test "a build order with no cars prints just the header" with scenarios {
+  with_example(() => {
+    write_file("cars", "car,harness,seats\n")
+    expect run_command("arrivals plan cars") == printed(["car,station,position,arrival"])
+  })
+}
+
+test "bad input prints a message and no results" with scenarios {
+  with_example(() => {
+    write_file("short", "car,harness\n")
+    expect run_command("arrivals plan short") == refused(`short: part "seats" has no column`)
+
+    latin_1: List<u8> = [0x53, 0xfc, 0x64]
+    write_file("latin", latin_1)
+    expect run_command("arrivals plan latin") == refused("latin: has to be saved as UTF-8")
+
+    write_file("late", example_plan.replace("2027-01-11 13:50", "9999-12-31 21:00"))
+    expect run_command("arrivals late cars")
+      == refused("the work doesn't fit in the years 0 to 9999")
+
+    expect run_command("arrivals plan none")
+      == CommandResult { exit_code: 2, stderr: "calltimes: \"none\": no such file or folder\n" }
+    expect run_command("arrivals plan").exit_code == 2
+  })
+}
