@@ -5,6 +5,7 @@ import io
 import system
 import ./build_order
 import ./calendar
+import ./dispatch
 import ./mistake { Mistake, mistake }
 import ./plan
 import ./report
@@ -13,6 +14,7 @@ import ./timetable { Timetable }
 // Works out when cars reach each station of the line, and when suppliers have to dispatch parts.
 type Command =
   | arrivals(Inputs)  // list when every car reaches every station
+  | racks(Inputs)     // list when each rack has to leave its supplier
 
 data Inputs {
   plan: cli.File,  // JSON with the line, its stations, the suppliers and their parts
@@ -32,12 +34,16 @@ fn load<T: Owned>(file: cli.File, parse: fn(Str) -> T fails Mistake) -> T {
 }
 
 fn run(command: Command) -> u8 {
-  :arrivals(inputs) = command
+  inputs = match command {
+    :arrivals(given) | :racks(given) => given
+  }
+
   the_plan = load(inputs.plan, text => plan.read(text))
   order = load(inputs.cars, text => build_order.read(text, the_plan.parts.map(part => part.name)))
   times = Timetable.new(the_plan, order.cars.size)
   io.with_stdout(add => match command {
     :arrivals(_) => report.arrivals(the_plan, order, times, add)
+    :racks(_) => report.racks(the_plan, order, dispatch.calls(the_plan, order, times), add)
   }) catch io.Error(e) {
     return io.report(3, "calltimes: the output is incomplete: {e}")
   }

@@ -32,10 +32,29 @@ test "arrivals follow the takt of each shift, and wait for a break" with scenari
   })
 }
 
+const racks_header = "supplier,part,variant,rack,quantity,first_car,station,needed,dispatch"
+
+// Kabel Nord has worked 6:58:38.4 of its 7 hours by Monday's first need, so that rack leaves on
+// Friday.
+test "each rack is timed for its first car, in its supplier's hours" with scenarios {
+  with_example(() => {
+    expect run_command("racks plan cars") == printed([
+      racks_header,
+      "Kabel Nord,harness,standard,1,3,A101,Cockpit,2027-01-11 13:58:38.400+01:00,2027-01-08 15:58:38.400+01:00",
+      "Kabel Nord,harness,standard,2,1,A104,Cockpit,2027-01-11 14:01:54.000+01:00,2027-01-11 07:01:54.000+01:00",
+      "Kabel Nord,harness,towbar,1,1,A105,Cockpit,2027-01-11 14:03:06.000+01:00,2027-01-11 07:03:06.000+01:00",
+      "Sitzwerk Süd,seats,cloth,1,2,A101,Seats,2027-01-11 18:37:54.000+01:00,2027-01-11 17:07:54.000+01:00",
+      "Sitzwerk Süd,seats,leather,1,1,A102,Seats,2027-01-11 18:39:06.000+01:00,2027-01-11 17:09:06.000+01:00",
+      "Sitzwerk Süd,seats,cloth,2,1,A105,Seats,2027-01-11 18:42:42.000+01:00,2027-01-11 17:12:42.000+01:00",
+    ])
+  })
+}
+
 test "a build order with no cars prints just the header" with scenarios {
   with_example(() => {
     write_file("cars", "car,harness,seats\n")
     expect run_command("arrivals plan cars") == printed(["car,station,position,arrival"])
+    expect run_command("racks plan cars") == printed([racks_header])
   })
 }
 

@@ -3,6 +3,7 @@
 import csv
 import io
 import ./build_order { BuildOrder }
+import ./dispatch { Call }
 import ./german_time
 import ./plan { Plan }
 import ./timetable { Timetable }
@@ -15,6 +16,32 @@ pub fn arrivals(plan: Plan, order: BuildOrder, times: Timetable, add: fn([u8]) f
       add(row([name, station.name, "{station.position}", arrival]))
     }
   }
+}
+
+// Lists the racks in the order in which they leave.
+pub fn racks(plan: Plan, order: BuildOrder, calls: [Call], add: fn([u8]) fails io.Error) {
+  add(row(rack_headings + ["needed", "dispatch"]))
+  for call in calls.sorted_by(call => call.dispatch) {
+    times: List<Text> = [german_time.format(call.needed), german_time.format(call.dispatch)]
+    add(row(rack_cells(plan, order, call) + times))
+  }
+}
+
+const rack_headings: List<Text> = [
+  "supplier", "part", "variant", "rack", "quantity", "first_car", "station",
+]
+
+fn rack_cells(plan: Plan, order: BuildOrder, call: Call) -> List<Text> {
+  part = plan.parts[call.part]
+  [
+    plan.suppliers[part.supplier].name,
+    part.name,
+    call.rack.variant,
+    "{call.rack.number}",
+    "{call.rack.cars.size}",
+    order.cars[call.rack.cars[0]],
+    part.station.name,
+  ]
 }
 
 fn row(cells: [Text]) -> Text {

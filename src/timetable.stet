@@ -8,6 +8,10 @@ import ./spans { Instant, Span }
 
 pub type Timetable { line: Line }
 
+pub spec fn Timetable.arrives(self, car: Int, station: Station, at: Int) -> Bool {
+  @line.completes(car + station.position, at)
+}
+
 // Runs the line until the last of `car_count` cars has reached the last station.
 pub fn Timetable.new(plan: Plan, car_count: Size) -> Timetable {
   var line = Line.new(plan.start, plan.takts)
@@ -29,7 +33,7 @@ pub fn Timetable.new(plan: Plan, car_count: Size) -> Timetable {
 
 // `car` is a place in the build order, from 0.
 pub fn Timetable.arrival(self, car: Size, station: Station) -> Instant {
-  claim @line.completes(car + station.position, result)
+  claim @arrives(car, station, result)
 
   @line.time_after(beats_to_reach(car, station)) else panic("the line was run for every car")
 }
@@ -40,20 +44,18 @@ fn beats_to_reach(car: Size, station: Station) -> Int { car + station.position }
 // No car reaches a station before the cars ahead of it, or before it has reached those on the way.
 pub proof fn cars_keep_their_order(
   timetable: Timetable,
-  ahead: Size,
-  behind: Size,
+  ahead: Int,
+  behind: Int,
   near: Station,
   far: Station,
+  first: Int,
+  second: Int,
 ) {
-  require ahead <= behind, near.position <= far.position
-  claim if timetable.arrival(ahead, near) returns first
-      and timetable.arrival(behind, far) returns second {
+  require 0 <= ahead <= behind, near.position <= far.position
+  claim if timetable.arrives(ahead, near, first) and timetable.arrives(behind, far, second) {
     first <= second
   }
 
-  if timetable.arrival(ahead, near) returns first
-      and timetable.arrival(behind, far) returns second {
-    (fewer, more) = (ahead + near.position, behind + far.position)
-    line.later_beats_are_never_earlier(timetable.line, fewer, more, first, second)
-  }
+  (fewer, more) = (ahead + near.position, behind + far.position)
+  line.later_beats_are_never_earlier(timetable.line, fewer, more, first, second)
 }
