@@ -63,3 +63,32 @@ fn time_rack(
 
   (needed, dispatch)
 }
+
+// `call` has the new times.
+pub data Change { call: Call, old_dispatch: Instant }
+
+// Compares two lists from `calls`, for the same plan and cars. A rack that's needed later but still
+// has to leave at the same time hasn't changed.
+pub fn changes(before: [Call], after: [Call]) -> List<Change> {
+  require before.size == after.size
+  claim every index, call in after {
+    if call.dispatch != before[index].dispatch {
+      result.has(Change { call, old_dispatch: before[index].dispatch })
+    }
+  }
+
+  claim every change in result { change.call.dispatch != change.old_dispatch }
+  claim every change in result {
+    any index, call in after {
+      change == Change { call, old_dispatch: before[index].dispatch }
+    }
+  }
+
+  var found = List<Change>()
+  for index, call in after {
+    old_dispatch = before[index].dispatch
+    if call.dispatch != old_dispatch { found.push(Change { call, old_dispatch }) }
+  }
+
+  found
+}

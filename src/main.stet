@@ -15,14 +15,16 @@ import ./timetable { Timetable }
 type Command =
   | arrivals(Inputs)  // list when every car reaches every station
   | racks(Inputs)     // list when each rack has to leave its supplier
+  | changes(Inputs)   // list the dispatch times that --stop changes
 
 data Inputs {
-  plan: cli.File,  // JSON with the line, its stations, the suppliers and their parts
-  cars: cli.File,  // CSV with the build order
+  plan: cli.File,             // JSON with the line, its stations, the suppliers and their parts
+  cars: cli.File,             // CSV with the build order
+  stops: List<(Text, Text)>,  // the line stood still between these times, such as 2027-01-11T09:30
 }
 
 Command is cli.Cli
-Inputs is cli.Cli { plan as "PLAN", cars as "CARS" }
+Inputs is cli.Cli { plan as "PLAN", cars as "CARS", stops as "--stop FROM TO" }
 
 // Reads a file with `parse`, and adds the file's name to any mistake.
 fn load<T: Owned>(file: cli.File, parse: fn(Str) -> T fails Mistake) -> T {
@@ -33,17 +35,33 @@ fn load<T: Owned>(file: cli.File, parse: fn(Str) -> T fails Mistake) -> T {
   parse(text) catch e { fail mistake("{file.text()}: {e.message}") }
 }
 
+fn Command.inputs(self) -> Inputs {
+  match self {
+    :arrivals(inputs) | :racks(inputs) | :changes(inputs) => inputs
+  }
+}
+
+// Each report works out all that can fail before it prints anything.
 fn run(command: Command) -> u8 {
-  inputs = match command {
-    :arrivals(given) | :racks(given) => given
+  inputs = command.inputs()
+  if command is :changes(_) and inputs.stops.is_empty() {
+    return cli.report(cli.invalid("calltimes", "changes needs --stop FROM TO"))
   }
 
+  stoppages = inputs.stops.map(((from, to)) => plan.read_span("--stop", from, to))
   the_plan = load(inputs.plan, text => plan.read(text))
   order = load(inputs.cars, text => build_order.read(text, the_plan.parts.map(part => part.name)))
-  times = Timetable.new(the_plan, order.cars.size)
+  times = Timetable.new(the_plan, order.cars.size, stoppages)
+
   io.with_stdout(add => match command {
     :arrivals(_) => report.arrivals(the_plan, order, times, add)
     :racks(_) => report.racks(the_plan, order, dispatch.calls(the_plan, order, times), add)
+    :changes(_) => {
+      before = dispatch.calls(the_plan, order, Timetable.new(the_plan, order.cars.size, []))
+      after = dispatch.calls(the_plan, order, times)
+      stopped_at = stoppages.map(stop => stop.from).min() else panic("there's a stoppage")
+      report.changes(the_plan, order, dispatch.changes(before, after), stopped_at, add)
+    }
   }) catch io.Error(e) {
     return io.report(3, "calltimes: the output is incomplete: {e}")
   }

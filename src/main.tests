@@ -50,6 +50,62 @@ test "each rack is timed for its first car, in its supplier's hours" with scenar
   })
 }
 
+const changes_header =
+  "supplier,part,variant,rack,quantity,first_car,station,old_dispatch,new_dispatch,note"
+
+// A101 has passed the cockpit station by 14:01, so its harness rack isn't listed.
+test "a stoppage lists just the dispatch times that it moves" with scenarios {
+  with_example(() => {
+    expect run_command("changes plan cars --stop 2027-01-11T14:01 2027-01-11T14:21") == printed([
+      changes_header,
+      "Kabel Nord,harness,standard,2,1,A104,Cockpit,2027-01-11 07:01:54.000+01:00,2027-01-11 07:21:54.000+01:00,due out before the stoppage",
+      "Kabel Nord,harness,towbar,1,1,A105,Cockpit,2027-01-11 07:03:06.000+01:00,2027-01-11 07:23:06.000+01:00,due out before the stoppage",
+      "Sitzwerk Süd,seats,cloth,1,2,A101,Seats,2027-01-11 17:07:54.000+01:00,2027-01-11 17:27:54.000+01:00,",
+      "Sitzwerk Süd,seats,leather,1,1,A102,Seats,2027-01-11 17:09:06.000+01:00,2027-01-11 17:29:06.000+01:00,",
+      "Sitzwerk Süd,seats,cloth,2,1,A105,Seats,2027-01-11 17:12:42.000+01:00,2027-01-11 17:32:42.000+01:00,",
+    ])
+  })
+}
+
+test "a stoppage in a break, before the start or after the last car changes nothing"
+    with scenarios {
+  with_example(() => {
+    stop = each(
+      "2027-01-11T18:00 2027-01-11T18:30",
+      "2027-01-11T06:00 2027-01-11T13:50",
+      "2027-01-11T18:42:42 2027-01-12T12:00",
+    )
+    expect run_command("changes plan cars --stop {stop}") == printed([changes_header])
+  })
+}
+
+test "a rack that's needed later isn't listed if its supplier has closed by then" with scenarios {
+  with_example(() => {
+    write_file("plan", example_plan.replace(`"05:00", "to": "22:00"`, `"05:00", "to": "17:00"`))
+    expect run_command("changes plan cars --stop 2027-01-11T15:00 2027-01-11T16:00")
+      == printed([changes_header])
+  })
+}
+
+test "stoppages apply to every report, and count once where they overlap" with scenarios {
+  with_example(() => {
+    stops = "--stop 2027-01-11T14:10 2027-01-11T14:21 --stop 2027-01-11T14:01 2027-01-11T14:15"
+    expect run_command("arrivals plan cars {stops}").stdout
+      .ends_with("A105,Seats,217,2027-01-11 19:02:42.000+01:00\n")
+    expect run_command("racks plan cars {stops}").stdout.ends_with("17:32:42.000+01:00\n")
+  })
+}
+
+test "changes needs a stoppage that makes sense" with scenarios {
+  with_example(() => {
+    expect run_command("changes plan cars").exit_code == 2
+    expect run_command("changes plan cars --stop 2027-01-11T14:01 2027-01-11T14:01")
+      == refused("--stop: has to end after it begins")
+    expect run_command("changes plan cars --stop 14:01 14:21")
+      == refused(`--stop: "14:01" isn't a date and time such as 2027-01-11 06:00`)
+  })
+}
+
 test "a build order with no cars prints just the header" with scenarios {
   with_example(() => {
     write_file("cars", "car,harness,seats\n")

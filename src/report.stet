@@ -3,9 +3,10 @@
 import csv
 import io
 import ./build_order { BuildOrder }
-import ./dispatch { Call }
+import ./dispatch { Call, Change }
 import ./german_time
 import ./plan { Plan }
+import ./spans { Instant }
 import ./timetable { Timetable }
 
 pub fn arrivals(plan: Plan, order: BuildOrder, times: Timetable, add: fn([u8]) fails io.Error) {
@@ -24,6 +25,25 @@ pub fn racks(plan: Plan, order: BuildOrder, calls: [Call], add: fn([u8]) fails i
   for call in calls.sorted_by(call => call.dispatch) {
     times: List<Text> = [german_time.format(call.needed), german_time.format(call.dispatch)]
     add(row(rack_cells(plan, order, call) + times))
+  }
+}
+
+// Lists the changes in the order in which the racks were to leave.
+pub fn changes(
+  plan: Plan,
+  order: BuildOrder,
+  changed: [Change],
+  stopped_at: Instant,
+  add: fn([u8]) fails io.Error,
+) {
+  add(row(rack_headings + ["old_dispatch", "new_dispatch", "note"]))
+  for change in changed.sorted_by(change => change.old_dispatch) {
+    cells: List<Text> = [
+      german_time.format(change.old_dispatch),
+      german_time.format(change.call.dispatch),
+      if change.old_dispatch < stopped_at { "due out before the stoppage" } else { "" },
+    ]
+    add(row(rack_cells(plan, order, change.call) + cells))
   }
 }
 

@@ -13,13 +13,14 @@ pub spec fn Timetable.arrives(self, car: Int, station: Station, at: Int) -> Bool
 }
 
 // Runs the line until the last of `car_count` cars has reached the last station.
-pub fn Timetable.new(plan: Plan, car_count: Size) -> Timetable {
+pub fn Timetable.new(plan: Plan, car_count: Size, stoppages: [Span]) -> Timetable {
   var line = Line.new(plan.start, plan.takts)
   if car_count == 0 { return Timetable { line } }
 
   last_station = plan.stations.last() else panic("a plan has a station")
   beats = beats_to_reach(car_count - 1, last_station)
-  week = plan.calendar.also_closed([Span { from: spans.earliest, to: plan.start }])
+  before_start = Span { from: spans.earliest, to: plan.start }
+  week = plan.calendar.also_closed([before_start]).also_closed(stoppages)
 
   // The plan may start in a night shift that began the day before.
   var date = calendar.days_after(german_time.date_of(plan.start), -1)
