@@ -1,0 +1,50 @@
+#!/bin/sh
+# Runs the built program on more than a year of a large plant's work: 500,000 cars and 10 stations,
+# each with a part. The line never pauses, so the last times can be worked out by hand.
+set -eu
+
+all_week='"days": ["mon", "tue", "wed", "thu", "fri", "sat", "sun"], "from": "06:00", "to": "06:00"'
+stations= parts= header=car
+for n in 1 2 3 4 5 6 7 8 9 10; do
+  stations="$stations${stations:+,} {\"name\": \"s$n\", \"position\": ${n}1}"
+  parts="$parts${parts:+,} {\"name\": \"p$n\", \"station\": \"s$n\", \"supplier\": \"u\", \"rack_size\": 20}"
+  header="$header,p$n"
+done
+
+cat > plan.json <<END
+{
+  "line": {"start": "2027-01-11 06:00", "shifts": [{$all_week, "takt_seconds": 86.4}]},
+  "stations": [$stations],
+  "suppliers": [{"name": "u", "lead_minutes": 90, "hours": [{$all_week}]}],
+  "parts": [$parts]
+}
+END
+awk -v header="$header" 'BEGIN {
+  print header
+  for (n = 1; n <= 500000; n++) print "c" n ",x,x,x,x,x,x,x,x,x,x"
+}' > cars.csv
+
+# Checks how many lines a command prints, and the last of them.
+expect_output() {
+  expected="$1 $2"
+  shift 2
+  found=$({ "$PROGRAM" "$@" || echo "exit code $?"; } | awk '{ last = $0 } END { print NR, last }')
+  [ "$found" = "$expected" ] || { echo "$*: expected $expected, but got $found"; exit 1; }
+}
+
+# There are 1,000 beats in 24 hours, so 500,100 take 500 days and 2:24 hours, ending in summer time.
+expect_output 5000001 'c500000,s10,101,2028-05-25 09:24:00.000+02:00' arrivals plan.json cars.csv
+
+# The last rack's first car is 19 beats, or 27:21.6 minutes, ahead of the last car.
+rack=u,p10,x,25000,20,c499981,s10
+expect_output 250001 "$rack,2028-05-25 08:56:38.400+02:00,2028-05-25 07:26:38.400+02:00" \
+  racks plan.json cars.csv
+expect_output 250001 "$rack,2028-05-25 07:26:38.400+02:00,2028-05-25 07:46:38.400+02:00," \
+  changes plan.json cars.csv --stop 2027-01-11T06:00 2027-01-11T06:20
+
+# Lost output isn't a success.
+if [ -c /dev/full ]; then
+  code=0
+  "$PROGRAM" racks plan.json cars.csv > /dev/full 2> errors || code=$?
+  [ "$code" = 3 ] || { echo "expected exit code 3 for a full disk, but got $code"; exit 1; }
+fi
