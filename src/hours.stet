@@ -55,7 +55,6 @@ pub fn Hours.latest_dispatch(self, needed: Instant, lead_ms: Int) -> Instant? {
   }
 
   opened = @open.partition_point(span => span.from <= needed)
-  prove worked_until(@open[opened..], needed) == 0
 
   var left = lead_ms
   for index in reverse 0..opened {
@@ -81,7 +80,6 @@ pub fn Hours.latest_dispatch(self, needed: Instant, lead_ms: Int) -> Instant? {
     left -= end - span.from
   }
 
-  prove every at: Int { worked(@open, at, needed) <= worked_until(@open, needed) }
   none
 }
 
@@ -98,8 +96,5 @@ proof fn worked_from_inside(open: [Span], index: Int, from: Int, to: Int) {
   claim worked(open, from, to)
     == open[index].overlap(from, to) + worked_until(open[index + 1..], to)
 
-  prove worked(open[..index], from, to) == 0
   prove worked(open[index + 1..], from, to) == worked_until(open[index + 1..], to)
-  prove worked(open, from, to)
-    == worked(open[..index + 1], from, to) + worked(open[index + 1..], from, to)
 }

@@ -100,6 +100,8 @@ pub fn Line.time_after(self, beats: Int) -> Instant? {
 
   prove steps_in(@runs[..index + 1]) >= goal.value()
   prove run.speed.value() * (run.span.to - run.span.from) >= steps_left.value() > 0
+
+  // So the goal is reached within this run.
   prove 1 <= ms <= run.span.to - run.span.from
   proof steps_during_run(self, index, run.span.from + ms)
   proof steps_during_run(self, index, run.span.from + ms - 1)
@@ -126,10 +128,7 @@ pub proof fn later_beats_are_never_earlier(
   require 0 <= fewer <= more
   claim if line.completes(fewer, first) and line.completes(more, second) { first <= second }
 
-  if second < first {
-    steps_only_grow(line.runs, second, first - 1)
-    prove fewer * line.steps_per_beat.value() <= more * line.steps_per_beat.value()
-  }
+  if second < first { steps_only_grow(line.runs, second, first - 1) }
 }
 
 proof fn steps_only_grow(runs: [Run], earlier: Int, later: Int) {
@@ -146,6 +145,4 @@ proof fn steps_during_run(line: Line, index: Int, at: Int) {
 
   prove steps_by(line.runs[..index], at) == steps_in(line.runs[..index])
   prove steps_by(line.runs[index + 1..], at) == 0
-  prove steps_by(line.runs, at)
-    == steps_by(line.runs[..index + 1], at) + steps_by(line.runs[index + 1..], at)
 }

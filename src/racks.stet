@@ -20,7 +20,6 @@ pub fn pack(variants: [Text?], size: RackSize) -> List<Rack> {
       0 <= index < racks.size and racks[index].variant == variant
     }
 
-    invariant every rack in racks { 1 <= rack.cars.size <= size }
     invariant every rack in racks { holds_in_order(rack, variants, car) }
     invariant every done in 0..car {
       racks.count(rack => rack.cars.has(done)) == if variants[done] is none { 0 } else { 1 }

@@ -36,7 +36,6 @@ pub fn without(from: Instant, to: Instant, pauses: [Span]) -> List<Span> {
 
   inside = pauses.filter(pause => pause.from < to and from < pause.to)
   sorted = inside.sorted_by(pause => pause.from)
-  prove every at in from..to { covers(sorted, at) == covers(pauses, at) }
 
   var left = List<Span>(), next = from
   for index, pause in sorted {
