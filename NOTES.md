@@ -23,3 +23,21 @@ Each has the answer that the program uses today.
    before its first car reaches the station.
 6. A stoppage never makes anything earlier, and the list after it has every dispatch time that
    changed and no other.
+
+## Other rules that a user would notice
+- A beat that ends just as a pause begins is complete before the pause.
+- The first car reaches a station at position 0 at `line.start`, even if the line isn't working then.
+- Beats are counted exactly, and an arrival is then rounded up to a whole millisecond.
+- A rack may be dispatched at opening time, or with no lead time at closing time.
+- The last rack of a variant leaves even if it isn't full. Each variant's racks are numbered from 1.
+- Suppliers' hours are German time too.
+- A shift or a break begins when the clocks first reach its time, and a shift ends in the same way.
+  So a night shift is an hour shorter in March and an hour longer in October. A break keeps its
+  length, but ends with its shift at the latest.
+- Shutdowns and stoppages may overlap each other and breaks, and that time counts once.
+- Shifts that overlap, breaks that overlap, and a break outside its shift are refused.
+- A date without a time of day is refused, as is a time that the clocks skip.
+- An unknown field in the plan, a column that isn't a part, and a name that's listed twice are refused.
+- Spaces around a cell of the build order, and rows that are empty, are ignored.
+- A name that a spreadsheet would run as a formula is printed with a `'` before it.
+- Work that doesn't fit in the years 0 to 9999 is refused. Bad input prints no results.
