@@ -36,6 +36,8 @@ pub data Work { span: Span, shift: Int }
 pub type Calendar { pub readonly shifts: List<Shift>, pub readonly closures: List<Span> }
 
 pub fn Calendar.new(take shifts: List<Shift>, take closures: List<Span>) -> Calendar {
+  claim if succeeds { result.closures == closures }
+
   for index, shift in shifts {
     if shift.problem() is some(problem) { fail BadShift { index, problem } }
     if shifts[..index].any(other => other.overlaps(shift)) {
@@ -47,6 +49,8 @@ pub fn Calendar.new(take shifts: List<Shift>, take closures: List<Span>) -> Cale
 }
 
 pub fn Calendar.also_closed(self, closures: [Span]) -> Calendar {
+  claim result.closures == @closures + closures
+
   Calendar { shifts: @shifts, closures: @closures + closures }
 }
 
