@@ -1,4 +1,5 @@
 // These tests run the real main on a simulated machine.
+import csv
 import server/scenarios { CommandResult, run_command, write_file }
 import ./helpers { example_cars, example_plan }
 
@@ -111,6 +112,14 @@ test "a build order with no cars prints just the header" with scenarios {
     write_file("cars", "car,harness,seats\n")
     expect run_command("arrivals plan cars") == printed(["car,station,position,arrival"])
     expect run_command("racks plan cars") == printed([racks_header])
+  })
+}
+
+test "a name is quoted where CSV needs it, and can't run as a formula" with scenarios {
+  with_example(() => {
+    write_file("cars", "car;harness;seats\n=1+1;;\nA,1;;\n")
+    output = run_command("arrivals plan cars").stdout
+    expect csv.rows(output, ',').map(row => row[0]) == ["car", "'=1+1", "'=1+1", "A,1", "A,1"]
   })
 }
 
