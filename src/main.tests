@@ -51,6 +51,31 @@ test "each rack is timed for its first car, in its supplier's hours" with scenar
   })
 }
 
+// With this lead time the seats leave among the harnesses, and twice at the same moment as one.
+fn interleave_suppliers() {
+  write_file("plan", example_plan.replace(`"lead_minutes": 90`, `"lead_minutes": 696`))
+}
+
+// Runs the command, and returns these columns of each row below the header.
+fn columns(command: Str, wanted: [Int]) -> List<Text> {
+  rows = csv.rows(run_command(command).stdout, ',')
+  rows[1..].map(row => wanted.map(column => row[column]).join(" | "))
+}
+
+test "racks are listed as they leave, and by part where they tie" with scenarios {
+  with_example(() => {
+    interleave_suppliers()
+    expect columns("racks plan cars", [1, 5, 8]) == [
+      "harness | A101 | 2027-01-08 15:58:38.400+01:00",
+      "harness | A104 | 2027-01-11 07:01:54.000+01:00",
+      "seats | A101 | 2027-01-11 07:01:54.000+01:00",
+      "harness | A105 | 2027-01-11 07:03:06.000+01:00",
+      "seats | A102 | 2027-01-11 07:03:06.000+01:00",
+      "seats | A105 | 2027-01-11 07:06:42.000+01:00",
+    ]
+  })
+}
+
 const changes_header =
   "supplier,part,variant,rack,quantity,first_car,station,old_dispatch,new_dispatch,note"
 
@@ -65,6 +90,42 @@ test "a stoppage lists just the dispatch times that it moves" with scenarios {
       "Sitzwerk Süd,seats,leather,1,1,A102,Seats,2027-01-11 17:09:06.000+01:00,2027-01-11 17:29:06.000+01:00,",
       "Sitzwerk Süd,seats,cloth,2,1,A105,Seats,2027-01-11 17:12:42.000+01:00,2027-01-11 17:32:42.000+01:00,",
     ])
+  })
+}
+
+// The second stoppage moves only the seats, so the new times are in another order than the old.
+test "changes are listed as the racks were to leave" with scenarios {
+  with_example(() => {
+    interleave_suppliers()
+    stops = "--stop 2027-01-11T14:01 2027-01-11T14:21 --stop 2027-01-11T15:00 2027-01-11T15:20"
+    expect columns("changes plan cars {stops}", [1, 7, 8]) == [
+      "harness | 2027-01-11 07:01:54.000+01:00 | 2027-01-11 07:21:54.000+01:00",
+      "seats | 2027-01-11 07:01:54.000+01:00 | 2027-01-11 07:41:54.000+01:00",
+      "harness | 2027-01-11 07:03:06.000+01:00 | 2027-01-11 07:23:06.000+01:00",
+      "seats | 2027-01-11 07:03:06.000+01:00 | 2027-01-11 07:43:06.000+01:00",
+      "seats | 2027-01-11 07:06:42.000+01:00 | 2027-01-11 07:46:42.000+01:00",
+    ]
+  })
+}
+
+// The three racks of seats were to leave at 17:07:54, 17:09:06 and 17:12:42.
+const due_out = "due out before the stoppage"
+
+test "the note goes by the earliest stoppage, wherever that's listed" with scenarios {
+  with_example(() => {
+    early = "--stop 2027-01-11T17:08 2027-01-11T17:10"
+    late = "--stop 2027-01-11T17:30 2027-01-11T17:31"
+    stops = each("{early} {late}", "{late} {early}")
+    expect columns("changes plan cars {stops}", [9]) == [due_out, "", ""]
+  })
+}
+
+test "a rack that's due out just as the stoppage begins has no note" with scenarios {
+  with_example(() => {
+    expect columns("changes plan cars --stop 2027-01-11T17:09:06 2027-01-11T17:20", [9])
+      == [due_out, "", ""]
+    expect columns("changes plan cars --stop 2027-01-11T17:09:06.001 2027-01-11T17:20", [9])
+      == [due_out, due_out, ""]
   })
 }
 
