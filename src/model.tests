@@ -1,0 +1,153 @@
+// A plain model of a plant, for tests to compare the program with. It has its own clock changes and
+// arithmetic, and calls none of the program's code.
+//
+// All times are in milliseconds from midnight UTC at the start of a Saturday, which is day 0.
+
+pub const hour_ms = 60 * 60 * 1000
+pub const day_ms = 24 * hour_ms
+
+// The clocks change at this time, if at all.
+const change_ms = 25 * hour_ms
+
+pub table Season | saturday_ms: Int  | hours_ahead_before: Int | hours_ahead_after: Int {
+  summer         | 1_814_572_800_000 | 2                       | 2  // 3 July 2027
+  spring         | 1_806_105_600_000 | 1                       | 2  // 27 March 2027
+  autumn         | 1_824_854_400_000 | 2                       | 1  // 30 October 2027
+}
+
+// Every takt divides this.
+const beat = 151_351_200_000
+
+pub table Pace | takt_ms: Int | text: Str {
+  half         | 450_000      | "450"
+  whole        | 900_000      | "900"
+  slow         | 1_350_000    | "1350"
+  odd          | 700_700      | "700.7"
+  fast         | 57_600       | "57.6"
+}
+
+pub type Variant = red | blue
+
+pub data Period { from: Int, to: Int }
+
+// A shift. Its `hours` and its `pause`, which may be empty, are clock times counted from a
+// midnight. A `day_off` above 6 means that there's none.
+pub data Turn { hours: Period, pause: Period, pace: Pace, day_off: Int }
+
+pub data Rota { turns: List<Turn>, shutdowns: List<Period> }
+
+pub data Plant {
+  season: Season,
+  start: Int,
+  line: Rota,
+  supplier: Rota,
+  lead_minutes: Int,
+  position: Int,
+  rack_size: Int,
+  cars: List<Variant?>,
+}
+
+fn Period.has(self, at: Int) -> Bool { @from <= at < @to }
+
+fn Period.length(self) -> Int { @to - @from }
+
+pub fn Turn.works_on(self, day: Int) -> Bool { day.floor_mod(7) != @day_off }
+
+// The latest time that the clocks have shown so far.
+fn Season.clock(self, at: Int) -> Int {
+  if at < change_ms { return at + @hours_ahead_before * hour_ms }
+  max(at + @hours_ahead_after * hour_ms, change_ms - 1 + @hours_ahead_before * hour_ms)
+}
+
+// The shift that's working in the millisecond that begins at `at`.
+fn Rota.working(self, season: Season, at: Int) -> Turn? {
+  if @shutdowns.any(shutdown => shutdown.has(at)) { return none }
+
+  clock = season.clock(at)
+  for turn in @turns {
+    into = (clock - turn.hours.from).floor_mod(day_ms)
+    if into >= turn.hours.length() { continue }
+
+    began = clock - into
+    break_begins = began + turn.pause.from - turn.hours.from
+    is_break = season.clock(at - turn.pause.length()) < break_begins <= clock
+    if turn.works_on(began.floor_div(day_ms)) and not is_break { return turn }
+  }
+
+  none
+}
+
+// Times of day at which work may begin or end, in order. The model steps from each to the next, so
+// it does no harm that most days need only a few of them.
+fn Rota.edges(self) -> List<Int> {
+  var edges: List<Int> = [0, change_ms]
+  for shutdown in @shutdowns { edges.extend([shutdown.from, shutdown.to]) }
+  for turn in @turns {
+    edges.push(change_ms + turn.pause.length())
+    for clock in [turn.hours.from, turn.hours.to, turn.pause.from, turn.pause.to] {
+      edges.extend([clock - hour_ms, clock - 2 * hour_ms])
+    }
+  }
+
+  edges.map(edge => edge.floor_mod(day_ms)).sorted()
+}
+
+fn edge_after(edges: [Int], at: Int) -> Int {
+  into_day = at.floor_mod(day_ms)
+  at - into_day + (edges.first_where(edge => edge > into_day) else day_ms)
+}
+
+fn edge_before(edges: [Int], at: Int) -> Int {
+  into_day = (at - 1).floor_mod(day_ms)
+  at - 1 - into_day + (edges.last_where(edge => edge <= into_day) else panic("0 is an edge"))
+}
+
+pub fn Plant.stopped(self, stoppages: [Period]) -> Plant {
+  Plant { ..self, line: Rota { ..@line, shutdowns: @line.shutdowns + stoppages } }
+}
+
+pub fn Plant.arrival(self, car: Int) -> Int {
+  var left = (car + @position) * beat, at = @start
+  if left == 0 { return at }
+
+  edges = @line.edges()
+  loop {
+    next = edge_after(edges, at)
+    if @line.working(@season, at) is some(turn) {
+      speed = beat / turn.pace.takt_ms
+      if left <= speed * (next - at) { return at + left.ceil_div(speed) }
+      left -= speed * (next - at)
+    }
+
+    at = next
+  }
+}
+
+fn Plant.dispatch(self, needed: Int) -> Int {
+  var left = @lead_minutes * 60_000, at = needed
+  if left == 0 and @supplier.working(@season, at) is not none { return at }
+
+  edges = @supplier.edges()
+  loop {
+    previous = edge_before(edges, at)
+    if @supplier.working(@season, previous) is not none {
+      if left <= at - previous { return at - left }
+      left -= at - previous
+    }
+
+    at = previous
+  }
+}
+
+// Each rack's first car, and when it's needed and dispatched.
+pub fn Plant.racks(self) -> List<(Int, Int, Int)> {
+  var found = List<(Int, Int, Int)>()
+  for car, variant in @cars {
+    alike_ahead = @cars[..car].count(other => other == variant)
+    if variant is none or alike_ahead % @rack_size != 0 { continue }
+    needed = @arrival(car)
+    found.push((car, needed, @dispatch(needed)))
+  }
+
+  found
+}
