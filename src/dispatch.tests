@@ -1,7 +1,7 @@
 // Compares the whole calculation with the plain model, on generated plants.
 
 import ./build_order
-import ./model { Period, Plant }
+import ./model { Period, Plant, Variant, car_count }
 import ./plan
 import ./plants { Drawn }
 import ./spans { Span }
@@ -9,19 +9,30 @@ import ./spans { Span }
 // Returns the program's racks, once its arrivals and racks have matched the model's.
 fn checked_calls(plant: Plant, stoppages: [Period]) -> List<Call> {
   the_plan = plan.read(plants.plan_json(plant))
-  order = build_order.read(plants.cars_csv(plant), ["p"])
+  order = build_order.read(plants.cars_csv(plant), the_plan.parts.map(part => part.name))
   saturday = plant.season.saturday_ms
   stops = stoppages.map(stop => Span { from: saturday + stop.from, to: saturday + stop.to })
-  times = Timetable.new(the_plan, plant.cars.size, stops)
+  times = Timetable.new(the_plan, car_count, stops)
 
   stopped = plant.stopped(stoppages)
-  for car in 0..plant.cars.size {
-    expect times.arrival(car, the_plan.stations[0]) - saturday == stopped.arrival(car)
+  for index, _ in plant.positions {
+    station = the_plan.stations.first_where(station => station.name == "station{index}")
+      else panic("the plan has every station")
+    for car in 0..car_count {
+      expect times.arrival(car, station) - saturday == stopped.arrival(car, index)
+    }
   }
 
   found = calls(the_plan, order, times)
-  expect found.map(call => (call.rack.cars[0], call.needed - saturday, call.dispatch - saturday))
-    == stopped.racks()
+  expect stopped.racks() == found.map(call => model.Rack {
+    part: call.part,
+    variant: Variant.from_name(call.rack.variant) else panic("the cars have no other variant"),
+    number: call.rack.number,
+    cars: call.rack.cars,
+    needed: call.needed - saturday,
+    dispatch: call.dispatch - saturday,
+  })
+
   found
 }
 

@@ -36,15 +36,31 @@ pub data Turn { hours: Period, pause: Period, pace: Pace, day_off: Int }
 
 pub data Rota { turns: List<Turn>, shutdowns: List<Period> }
 
+pub data Supplier { rota: Rota, lead_minutes: Int }
+
+// `station` and `supplier` are indexes into the plant's lists, and `needs` has an item for each
+// car.
+pub data Part { station: Int, supplier: Int, rack_size: Int, needs: List<Variant?> }
+
+pub const car_count = 8
+
+// `positions` has each station's, in any order.
 pub data Plant {
   season: Season,
   start: Int,
   line: Rota,
-  supplier: Rota,
-  lead_minutes: Int,
-  position: Int,
-  rack_size: Int,
-  cars: List<Variant?>,
+  positions: List<Int>,
+  suppliers: List<Supplier>,
+  parts: List<Part>,
+}
+
+pub data Rack {
+  part: Int,
+  variant: Variant,
+  number: Int,
+  cars: List<Int>,
+  needed: Int,
+  dispatch: Int,
 }
 
 fn Period.has(self, at: Int) -> Bool { @from <= at < @to }
@@ -106,8 +122,8 @@ pub fn Plant.stopped(self, stoppages: [Period]) -> Plant {
   Plant { ..self, line: Rota { ..@line, shutdowns: @line.shutdowns + stoppages } }
 }
 
-pub fn Plant.arrival(self, car: Int) -> Int {
-  var left = (car + @position) * beat, at = @start
+pub fn Plant.arrival(self, car: Int, station: Int) -> Int {
+  var left = (car + @positions[station]) * beat, at = @start
   if left == 0 { return at }
 
   edges = @line.edges()
@@ -123,14 +139,14 @@ pub fn Plant.arrival(self, car: Int) -> Int {
   }
 }
 
-fn Plant.dispatch(self, needed: Int) -> Int {
+fn Supplier.dispatch(self, season: Season, needed: Int) -> Int {
   var left = @lead_minutes * 60_000, at = needed
-  if left == 0 and @supplier.working(@season, at) is not none { return at }
+  if left == 0 and @rota.working(season, at) is not none { return at }
 
-  edges = @supplier.edges()
+  edges = @rota.edges()
   loop {
     previous = edge_before(edges, at)
-    if @supplier.working(@season, previous) is not none {
+    if @rota.working(season, previous) is not none {
       if left <= at - previous { return at - left }
       left -= at - previous
     }
@@ -139,15 +155,21 @@ fn Plant.dispatch(self, needed: Int) -> Int {
   }
 }
 
-// Each rack's first car, and when it's needed and dispatched.
-pub fn Plant.racks(self) -> List<(Int, Int, Int)> {
-  var found = List<(Int, Int, Int)>()
-  for car, variant in @cars {
-    alike_ahead = @cars[..car].count(other => other == variant)
-    if variant is none or alike_ahead % @rack_size != 0 { continue }
-    needed = @arrival(car)
-    found.push((car, needed, @dispatch(needed)))
+// Every rack, by part and then by first car.
+pub fn Plant.racks(self) -> List<Rack> {
+  var found = List<Rack>()
+  for index, part in @parts {
+    for variant in Variant.all {
+      alike = List.filled_by(car_count, car => car).filter(car => part.needs[car] == variant)
+      var number = 0
+      for cars in alike.chunks(part.rack_size) {
+        number += 1
+        needed = @arrival(cars[0], part.station)
+        dispatch = @suppliers[part.supplier].dispatch(@season, needed)
+        found.push(Rack { part: index, variant, number, cars: copy cars, needed, dispatch })
+      }
+    }
   }
 
-  found
+  found.sorted_by(rack => (rack.part, rack.cars[0]))
 }

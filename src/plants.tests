@@ -1,7 +1,9 @@
 // Generates plants for the model, and writes them as the program's input.
 
 import time
-import ./model { Pace, Period, Plant, Rota, Season, Turn, Variant, day_ms }
+import ./model {
+  Pace, Part, Period, Plant, Rota, Season, Supplier, Turn, Variant, car_count, day_ms,
+}
 
 // Times are drawn in ticks of a quarter of an hour, so that they often coincide. Each is then
 // shortened by a trim, so that they also fall anywhere else, or just a millisecond apart.
@@ -23,19 +25,26 @@ data DrawnTurn {
 } where gap + before_break + break_ticks + rest < 32
 
 data DrawnPause { from: TickOfDay, length: UpTo26 }
-data DrawnRota { first_tick: TickOfDay, turns: [DrawnTurn; 3], shutdown: DrawnPause }
+data DrawnPauses { first: DrawnPause, others: [DrawnPause?; 2] }
+data DrawnRota { first_tick: TickOfDay, turns: [DrawnTurn; 3], shutdowns: DrawnPauses }
+data DrawnSupplier { rota: DrawnRota, lead_ticks: UpTo26 }
+
+data DrawnPart {
+  station: Int where 0 <= it < 3,
+  supplier: Int where 0 <= it < 2,
+  more_slots: UpTo3,
+  needs: [Variant?; car_count],
+}
 
 // With no `trims`, everything begins and ends on a quarter of an hour.
 pub type Drawn {
   season: Season,
   start: TickOfDay,
   line: DrawnRota,
-  supplier: DrawnRota,
-  lead_ticks: UpTo26,
-  position: UpTo26,
-  more_slots: UpTo3,
-  cars: [Variant?; 8],
-  stoppage: DrawnPause,
+  positions: [UpTo26; 3],
+  suppliers: [DrawnSupplier; 2],
+  parts: [DrawnPart; 3],
+  stoppages: DrawnPauses,
   trims: [Trim; 7]?,
 }
 
@@ -53,6 +62,10 @@ fn Ruler.pause(edit self, drawn: DrawnPause) -> Period {
   Period { from, to: from + @ms(drawn.length + 1) }
 }
 
+fn Ruler.pauses(edit self, drawn: DrawnPauses) -> List<Period> {
+  [@pause(drawn.first)] + drawn.others.filter_map(other => @pause(try other))
+}
+
 fn Ruler.rota(edit self, drawn: DrawnRota) -> Rota {
   var turns = List<Turn>(), ends = @ms(drawn.first_tick)
   for turn in drawn.turns {
@@ -68,7 +81,7 @@ fn Ruler.rota(edit self, drawn: DrawnRota) -> Rota {
     })
   }
 
-  Rota { turns, shutdowns: [@pause(drawn.shutdown)] }
+  Rota { turns, shutdowns: @pauses(drawn.shutdowns) }
 }
 
 pub fn Drawn.plant_and_stoppages(self) -> (Plant, List<Period>) {
@@ -77,14 +90,20 @@ pub fn Drawn.plant_and_stoppages(self) -> (Plant, List<Period>) {
     season: @season,
     start: ruler.ms(@start),
     line: ruler.rota(@line),
-    supplier: ruler.rota(@supplier),
-    lead_minutes: ruler.ms(@lead_ticks) / 60_000,
-    position: @position,
-    rack_size: @more_slots + 1,
-    cars: copy @cars[..],
+    positions: @positions.map(position => Int(position)),
+    suppliers: @suppliers.map(drawn => Supplier {
+      rota: ruler.rota(drawn.rota),
+      lead_minutes: ruler.ms(drawn.lead_ticks) / 60_000,
+    }),
+    parts: @parts.map(drawn => Part {
+      station: drawn.station,
+      supplier: drawn.supplier,
+      rack_size: drawn.more_slots + 1,
+      needs: copy drawn.needs[..],
+    }),
   }
 
-  (plant, [ruler.pause(@stoppage)])
+  (plant, ruler.pauses(@stoppages))
 }
 
 pub fn time_text(season: Season, at: Int) -> Text {
@@ -121,28 +140,51 @@ fn shifts_json(rota: Rota, has_takts: Bool) -> Text {
   "[{shifts.join(",")}]"
 }
 
+// A JSON list with an object for each item, whose name is `prefix` and its index.
+fn named_json<T>(prefix: Str, items: [T], fields: fn(T) -> Text) -> Text {
+  entries = List.filled_by(items.size, at => "\{\"name\": \"{prefix}{at}\", {fields(items[at])}}")
+  "[{entries.join(",")}]"
+}
+
+fn supplier_json(season: Season, supplier: Supplier) -> Text {
+  """
+    "lead_minutes": {supplier.lead_minutes},
+    "hours": {shifts_json(supplier.rota, false)},
+    "shutdowns": {shutdowns_json(season, supplier.rota)}
+    """
+}
+
+fn part_json(part: Part) -> Text {
+  """
+    "station": "station{part.station}",
+    "supplier": "supplier{part.supplier}",
+    "rack_size": {part.rack_size}
+    """
+}
+
 pub fn plan_json(plant: Plant) -> Text {
+  season = plant.season
   """
     \{
       "line": \{
-        "start": "{time_text(plant.season, plant.start)}",
+        "start": "{time_text(season, plant.start)}",
         "shifts": {shifts_json(plant.line, true)},
-        "shutdowns": {shutdowns_json(plant.season, plant.line)}
+        "shutdowns": {shutdowns_json(season, plant.line)}
       },
-      "stations": [\{"name": "s", "position": {plant.position}}],
-      "suppliers": [\{
-        "name": "u",
-        "lead_minutes": {plant.lead_minutes},
-        "hours": {shifts_json(plant.supplier, false)},
-        "shutdowns": {shutdowns_json(plant.season, plant.supplier)}
-      }],
-      "parts": [\{"name": "p", "station": "s", "supplier": "u", "rack_size": {plant.rack_size}}]
+      "stations": {named_json("station", plant.positions, position => "\"position\": {position}")},
+      "suppliers": {named_json("supplier", plant.suppliers, each => supplier_json(season, each))},
+      "parts": {named_json("part", plant.parts, part_json)}
     }
     """
 }
 
+// The columns aren't in the plan's order.
 pub fn cars_csv(plant: Plant) -> Text {
-  var text = "car,p\n"
-  for car, variant in plant.cars { text.add("{car},{variant?.name else ""}\n") }
+  var text = "car,part2,part0,part1\n"
+  for car in 0..car_count {
+    cells = [2, 0, 1].map(part => plant.parts[part].needs[car]?.name else "")
+    text.add("car{car},{cells.join(",")}\n")
+  }
+
   text
 }
