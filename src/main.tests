@@ -2,13 +2,14 @@
 import csv
 import server/scenarios { CommandResult, run_command, write_file }
 import ./helpers { example_cars, example_plan }
+import ./plants { Drawn }
 
 fn with_example(scene: fn()) {
   files: [(Str, [u8])] = [("plan", example_plan), ("cars", example_cars)]
   scenarios.run(main, autostart: false, files: files, scene)
 }
 
-fn printed(lines: [Str]) -> CommandResult { CommandResult { stdout: lines.join("\n") + "\n" } }
+fn printed(lines: [Text]) -> CommandResult { CommandResult { stdout: lines.join("\n") + "\n" } }
 
 fn refused(message: Str) -> CommandResult {
   CommandResult { exit_code: 1, stderr: "calltimes: {message}\n" }
@@ -200,5 +201,19 @@ test "bad input prints a message and no results" with scenarios {
     expect run_command("arrivals plan none")
       == CommandResult { exit_code: 2, stderr: "calltimes: \"none\": no such file or folder\n" }
     expect run_command("arrivals plan").exit_code == 2
+  })
+}
+
+test "every command prints what the model does" (drawn: Drawn) with scenarios {
+  (plant, stoppages) = drawn.plant_and_stoppages()
+  stopped = plant.stopped(stoppages)
+  stops = plants.stop_options(plant.season, stoppages)
+  with_example(() => {
+    write_file("plan", plants.plan_json(plant))
+    write_file("cars", plants.cars_csv(plant))
+    expect run_command("arrivals plan cars {stops}") == printed(stopped.arrivals_report())
+    expect run_command("racks plan cars") == printed(plant.racks_report())
+    expect run_command("racks plan cars {stops}") == printed(stopped.racks_report())
+    expect run_command("changes plan cars {stops}") == printed(plant.changes_report(stoppages))
   })
 }

@@ -3,6 +3,8 @@
 //
 // All times are in milliseconds from midnight UTC at the start of a Saturday, which is day 0.
 
+import time
+
 pub const hour_ms = 60 * 60 * 1000
 pub const day_ms = 24 * hour_ms
 
@@ -172,4 +174,64 @@ pub fn Plant.racks(self) -> List<Rack> {
   }
 
   found.sorted_by(rack => (rack.part, rack.cars[0]))
+}
+
+// The rest is what each command should print. Everything is named by its kind and its index.
+
+fn Season.printed(self, at: Int) -> Text {
+  hours = if at < change_ms { @hours_ahead_before } else { @hours_ahead_after }
+  as_if_utc = time.format_ms(Moment.from_ms(@saturday_ms + at + hours * hour_ms))
+  "{as_if_utc[..10]} {as_if_utc[11..23]}+0{hours}:00"
+}
+
+pub fn Plant.arrivals_report(self) -> List<Text> {
+  stations = List.filled_by(@positions.size, index => index).sorted_by(index => @positions[index])
+  var lines: List<Text> = ["car,station,position,arrival"]
+  for car in 0..car_count {
+    for station in stations {
+      arrival = @season.printed(@arrival(car, station))
+      lines.push("car{car},station{station},{@positions[station]},{arrival}")
+    }
+  }
+
+  lines
+}
+
+const rack_headings = "supplier,part,variant,rack,quantity,first_car,station"
+
+fn Plant.rack_cells(self, rack: Rack) -> Text {
+  part = @parts[rack.part]
+  "supplier{part.supplier},part{rack.part},{rack.variant.name},{rack.number},{rack.cars.size},"
+    + "car{rack.cars[0]},station{part.station}"
+}
+
+fn Plant.racks_as_they_leave(self) -> List<Rack> {
+  @racks().sorted_by(rack => (rack.dispatch, rack.part, rack.cars[0]))
+}
+
+pub fn Plant.racks_report(self) -> List<Text> {
+  var lines: List<Text> = ["{rack_headings},needed,dispatch"]
+  for rack in @racks_as_they_leave() {
+    times = "{@season.printed(rack.needed)},{@season.printed(rack.dispatch)}"
+    lines.push("{@rack_cells(rack)},{times}")
+  }
+
+  lines
+}
+
+pub fn Plant.changes_report(self, stoppages: [Period]) -> List<Text> {
+  after = @stopped(stoppages).racks()
+  var lines: List<Text> = ["{rack_headings},old_dispatch,new_dispatch,note"]
+  for rack in @racks_as_they_leave() {
+    moved = after.first_where(other => other.part == rack.part and other.cars == rack.cars)
+      else panic("a stoppage doesn't change the packing")
+    if moved.dispatch == rack.dispatch { continue }
+
+    times = "{@season.printed(rack.dispatch)},{@season.printed(moved.dispatch)}"
+    was_due = stoppages.all(stoppage => rack.dispatch < stoppage.from)
+    note = if was_due { "due out before the stoppage" } else { "" }
+    lines.push("{@rack_cells(rack)},{times},{note}")
+  }
+
+  lines
 }

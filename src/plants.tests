@@ -106,7 +106,7 @@ pub fn Drawn.plant_and_stoppages(self) -> (Plant, List<Period>) {
   (plant, ruler.pauses(@stoppages))
 }
 
-pub fn time_text(season: Season, at: Int) -> Text {
+fn time_text(season: Season, at: Int) -> Text {
   time.format_ms(Moment.from_ms(season.saturday_ms + at))
 }
 
@@ -187,4 +187,10 @@ pub fn cars_csv(plant: Plant) -> Text {
   }
 
   text
+}
+
+pub fn stop_options(season: Season, stoppages: [Period]) -> Text {
+  stoppages
+    .map(stop => "--stop {time_text(season, stop.from)} {time_text(season, stop.to)}")
+    .join(" ")
 }
