@@ -14,11 +14,27 @@ pub fn pack(variants: [Text?], size: RackSize) -> List<Rack> {
     result.count(rack => rack.cars.has(car)) == if variant is none { 0 } else { 1 }
   }
 
+  claim every rack in result { is_filled_in_turn(rack, variants, size) }
+  claim result.map(rack => rack.cars[0]) == first_cars(variants, size, variants.size)
+
   var racks = List<Rack>(), newest = Map<Text, Int>()
   for car, needed in variants {
     invariant every variant, index in newest {
-      0 <= index < racks.size and racks[index].variant == variant
+      0 <= index < racks.size
+        and racks[index].variant == variant
+        and needing(variants, variant, car) == racks[index].ahead(size) + racks[index].cars.size
     }
+
+    invariant every variant: Text { newest.has(variant) or needing(variants, variant, car) == 0 }
+    invariant every rack in racks {
+      1 <= rack.cars.size <= size and takes_turns(rack, variants, size)
+    }
+
+    invariant every index, rack in racks {
+      rack.cars.size == size or newest.get(rack.variant) == index
+    }
+
+    invariant racks.map(rack => rack.cars[0]) == first_cars(variants, size, car)
 
     invariant every rack in racks { holds_in_order(rack, variants, car) }
     invariant every done in 0..car {
@@ -41,6 +57,36 @@ pub fn pack(variants: [Text?], size: RackSize) -> List<Rack> {
   }
 
   racks
+}
+
+// How many of the first `count` cars need this variant.
+pub spec fn needing(variants: [Text?], variant: Text, count: Int) -> Int {
+  variants[..count.clamp(0, variants.size)].count(needed => needed == variant)
+}
+
+// How many parts the full racks with lower numbers hold.
+spec fn Rack.ahead(self, size: RackSize) -> Int { (@number - 1) * size }
+
+spec fn takes_turns(rack: Rack, variants: [Text?], size: RackSize) -> Bool {
+  every slot, car in rack.cars {
+    needing(variants, rack.variant, car) == rack.ahead(size) + slot
+  }
+}
+
+// The rack takes up where the full racks before it left off, skips no car, and only has room left
+// if no other car needs its variant.
+pub spec fn is_filled_in_turn(rack: Rack, variants: [Text?], size: RackSize) -> Bool {
+  takes_turns(rack, variants, size)
+    and (rack.cars.size == size
+      or rack.ahead(size) + rack.cars.size == needing(variants, rack.variant, variants.size))
+}
+
+// Those of the first `count` cars that need a new rack, since the cars ahead have used up whole
+// ones.
+pub spec fn first_cars(variants: [Text?], size: RackSize, count: Int) -> [Int] {
+  range_list(0, count).filter(
+    car => variants.get(car) is some(some(variant)) and needing(variants, variant, car) % size == 0
+  )
 }
 
 // The rack's cars are among the first `count`, are in build order, and all need its variant.
