@@ -2,10 +2,9 @@
 // each supplier.
 
 import time { Date, TimeOfDay }
-import ./german_time
+import ./german_time { OutOfDates, day_ms }
 import ./spans { Span }
 
-const day_ms = 24 * 60 * 60 * 1000
 const week_ms = 7 * day_ms
 
 pub type Weekday = mon | tue | wed | thu | fri | sat | sun
@@ -26,9 +25,6 @@ pub table Problem | message: Str {
   all_breaks      | "has no time left between its breaks"
   shifts_overlap  | "overlaps a shift that's listed before it"
 }
-
-// The work goes beyond the dates that can be written, which are in the years 0 to 9999.
-pub data OutOfDates {}
 
 // Unbroken working time, in the shift with this index.
 pub data Work { span: Span, shift: Int }

@@ -7,10 +7,35 @@ import ./spans { Instant }
 
 const berlin: zone.Zone = tzdata.load("Europe/Berlin") else panic("tzdata has Berlin")
 
+pub const day_ms = 24 * 60 * 60 * 1000
+
+// No zone's offset from UTC is as large as this.
+const widest_offset_ms = 8 * day_ms
+
+// The work goes beyond the dates that can be written, which are in the years 0 to 9999.
+pub data OutOfDates {}
+
 pub table BadTime | message: Str {
   malformed       | "isn't a date and time such as 2027-01-11 06:00"
   skipped         | "doesn't exist, since the clocks go forward then"
   repeated        | "happens twice, so add +02:00 for the first time or +01:00 for the second"
+}
+
+// What the clocks show at an instant. A reading counts milliseconds on the clock from the start of
+// 1970, as if it never changed, so it jumps forward in March and back in October.
+spec fn reading_at(at: Instant) -> Int { at + 1000 * berlin.offset_at(Moment.from_ms(at)).seconds }
+
+// Whether the clocks have shown this reading, or a later one, by the time `at`.
+pub spec fn has_reached(reading: Int, at: Int) -> Bool {
+  opaque
+  any then: Instant { then <= at and reading_at(then) >= reading }
+}
+
+pub proof fn clocks_stay_reached(reading: Int, at: Int, earlier_reading: Int, later: Int) {
+  about has_reached(reading, at), has_reached(earlier_reading, later)
+  claim if has_reached(reading, at) and earlier_reading <= reading and at <= later {
+    has_reached(earlier_reading, later)
+  }
 }
 
 fn to_instant(moment: Moment) -> Instant { moment.ms() }
@@ -31,13 +56,46 @@ pub fn parse(text: Str) -> Instant {
 // The offset tells apart the two hours that look alike when the clocks go back.
 pub fn format(at: Instant) -> Text { berlin.format("%F %T%.3f%:z", Moment.from_ms(at)) }
 
-pub fn date_of(at: Instant) -> time.Date { berlin.to_local(Moment.from_ms(at)).date }
+// Returns the date at this instant.
+pub fn date_of(at: Instant) -> time.Date {
+  claim if succeeds {
+    has_reached(time.epoch_day(result) * day_ms, at)
+      and not has_reached((time.epoch_day(result) + 1) * day_ms, at)
+  }
+
+  // Beyond the dates that can be written, the library gives the nearest one.
+  date = berlin.to_local(Moment.from_ms(at)).date
+  midnight = date.day_number() * day_ms
+  if not (first_reaching(midnight) <= at < first_reaching(midnight + day_ms)) { fail OutOfDates {} }
+  date
+}
 
 // Returns the first instant at which the clocks show this time or a later one. So a later time is
 // never an earlier instant, and shifts that don't overlap on the clock don't overlap at all.
 pub fn first_showing(date: time.Date, clock: time.TimeOfDay) -> Instant {
-  to_instant(match berlin.to_moment(zone.LocalTime { date, time: clock }) {
-    :unique(moment) | :ambiguous(moment, _) => moment
-    :skipped(before, _) => berlin.next_change(before) else panic("a change skipped this time")
-  })
+  claim every at: Int {
+    has_reached(time.epoch_day(date) * day_ms + clock.ms_since_midnight(), at) == (result <= at)
+  }
+
+  first_reaching(date.day_number() * day_ms + clock.ms_since_midnight())
+}
+
+// Tries each offset that the clocks have in turn, from well before they could show `reading`.
+fn first_reaching(reading: Int) -> Instant {
+  claim every at: Int { has_reached(reading, at) == (result <= at) }
+
+  var from: Instant = reading - widest_offset_ms
+  loop {
+    invariant every then: Instant { then >= from or reading_at(then) < reading }
+
+    since = Moment.from_ms(from)
+    first: Instant = max(from, reading - 1000 * berlin.offset_at(since).seconds)
+    if berlin.next_change(since) is some(change) and change.ms() <= first {
+      from = change.ms()
+    } else {
+      prove reading_at(first) >= reading
+      prove every then: Instant { then >= first or reading_at(then) < reading }
+      return first
+    }
+  }
 }

@@ -21,6 +21,28 @@ test "a time of day is when the clocks first reach it" {
 }
 
 expect date_of(parse("2027-01-11 23:30Z")) == day("2027-01-12")
+expect date_of(parse("9999-12-31 23:59:59.999")) == day("9999-12-31")
+expect date_of(parse(each("9999-12-31 23:00Z", "0000-01-01 00:00+14:00"))) fails OutOfDates {}
+
+test "around each clock change up to 2100, dates and times agree with the library's" {
+  var change = Moment.from_ms(parse("1800-01-01 00:00"))
+  while berlin.to_local(change).date.year < 2100 {
+    change = berlin.next_change(change) else panic("the clocks keep changing")
+    for half_hours in -6..=6 {
+      for moment in [change + 30m * half_hours, change + 30m * half_hours - 1ms] {
+        expect date_of(moment.ms()) == berlin.to_local(moment).date
+
+        // What the clocks would show if they hadn't changed, which they may skip.
+        shown =
+          berlin.to_local(change - 24h).plus(moment - change + 24h) else panic("it's in range")
+        expect first_showing(shown.date, shown.time) == match berlin.to_moment(shown) {
+          :unique(first) | :ambiguous(first, _) => first.ms()
+          :skipped(_, _) => change.ms()
+        }
+      }
+    }
+  }
+}
 
 type ThisCentury = Int where 946_684_800_000 <= it < 4_102_444_800_000
 

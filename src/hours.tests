@@ -30,5 +30,5 @@ test "with no lead time, a rack still has to leave by closing time" {
   expect dispatch("2027-01-11 12:30", 0) == at("2027-01-11 12:00")
 }
 
-expect dispatch("0000-01-10 12:00", 100 * 60) fails calendar.OutOfDates {}
+expect dispatch("0000-01-10 12:00", 100 * 60) fails german_time.OutOfDates {}
 expect Hours { open: [Span { from: 0, to: 10 }] }.latest_dispatch(20, 11) is none

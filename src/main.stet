@@ -4,8 +4,8 @@ import cli
 import io
 import system
 import ./build_order
-import ./calendar
 import ./dispatch
+import ./german_time
 import ./mistake { Mistake, mistake }
 import ./plan
 import ./report
@@ -74,7 +74,7 @@ fn main() -> u8 {
   run(command) catch e {
     match e {
       Mistake(found) => io.report(1, "calltimes: {system.unquoted_line(found.message)}")
-      calendar.OutOfDates(_) =>
+      german_time.OutOfDates(_) =>
         io.report(1, "calltimes: the work doesn't fit in the years 0 to 9999")
       io.Error(cause) => io.report(2, "calltimes: {cause}")
     }
