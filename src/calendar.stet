@@ -2,7 +2,7 @@
 // each supplier.
 
 import time { Date, TimeOfDay }
-import ./german_time { OutOfDates, day_ms }
+import ./german_time { OutOfDates, day_ms, has_reached }
 import ./spans { Span }
 
 const week_ms = 7 * day_ms
@@ -31,8 +31,47 @@ pub data Work { span: Span, shift: Int }
 
 pub type Calendar { pub readonly shifts: List<Shift>, pub readonly closures: List<Span> }
 
+// In claims, a day is a count from 1 January 1970, which was a Thursday.
+spec fn Shift.starts_on(self, day: Int) -> Bool { @days.has(Weekday.all[(day + 3).floor_mod(7)]) }
+
+// The clocks' reading when they next show `clock`, once the shift has begun on `day`.
+spec fn Shift.reading(self, day: Int, clock: TimeOfDay) -> Int {
+  (if @from <= clock { day } else { day + 1 }) * day_ms + clock.ms_since_midnight()
+}
+
+spec fn Shift.begins(self, day: Int) -> Int { day * day_ms + @from.ms_since_midnight() }
+
+spec fn Shift.ends(self, day: Int) -> Int { @begins(day) + @length() }
+
+// A break lasts for its length from when the clocks first reach it, even if they then change.
+spec fn Shift.is_in_break(self, day: Int, pause: Break, at: Int) -> Bool {
+  has_reached(@reading(day, pause.from), at)
+    and not has_reached(@reading(day, pause.from), at - pause.length())
+}
+
+// Whether the shift that begins on `day` is under way at `at`, and isn't in a break.
+spec fn Shift.works(self, day: Int, at: Int) -> Bool {
+  opaque
+  has_reached(@begins(day), at)
+    and not has_reached(@ends(day), at)
+    and every pause in @breaks { not @is_in_break(day, pause, at) }
+}
+
+// Whether the shift with this index starts on `day`, and works in the millisecond that begins at
+// `at`.
+pub spec fn Calendar.works_from(self, day: Int, shift: Int, at: Int) -> Bool {
+  0 <= shift < @shifts.size
+    and @shifts[shift].starts_on(day)
+    and @shifts[shift].works(day, at)
+    and not spans.covers(@closures, at)
+}
+
+pub spec fn lists(found: [Work], shift: Int, at: Int) -> Bool {
+  any work in found { work.shift == shift and work.span.has(at) }
+}
+
 pub fn Calendar.new(take shifts: List<Shift>, take closures: List<Span>) -> Calendar {
-  claim if succeeds { result.closures == closures }
+  claim if succeeds { result.shifts == shifts and result.closures == closures }
 
   for index, shift in shifts {
     if shift.problem() is some(problem) { fail BadShift { index, problem } }
@@ -45,7 +84,7 @@ pub fn Calendar.new(take shifts: List<Shift>, take closures: List<Span>) -> Cale
 }
 
 pub fn Calendar.also_closed(self, closures: [Span]) -> Calendar {
-  claim result.closures == @closures + closures
+  claim result.shifts == @shifts and result.closures == @closures + closures
 
   Calendar { shifts: @shifts, closures: @closures + closures }
 }
@@ -58,23 +97,60 @@ pub fn Calendar.work_on(self, date: Date) -> List<Work> {
     }
   }
 
+  claim if succeeds {
+    every shift: Int {
+      every at: Int {
+        lists(result, shift, at) == @works_from(time.epoch_day(date), shift, at)
+      }
+    }
+  }
+
   weekday = Weekday.all[date.weekday() - 1]
+  prove weekday == Weekday.all[(time.epoch_day(date) + 3).floor_mod(7)]
+
   var found = List<Work>()
   for index, shift in @shifts {
+    invariant every done: Int {
+      every at: Int {
+        lists(found, done, at) == (done < index and @works_from(time.epoch_day(date), done, at))
+      }
+    }
+
     if not shift.days.has(weekday) { continue }
-    for span in shift.work_on(date, @closures) { found.push(Work { span, shift: index }) }
+    stretches = shift.work_on(date, @closures)
+    spec earlier = found
+    for count, span in stretches {
+      invariant every done: Int {
+        every at: Int {
+          lists(found, done, at)
+            == (lists(earlier, done, at)
+              or (done == index and spans.covers(stretches[..count], at)))
+        }
+      }
+
+      found.push(Work { span, shift: index })
+    }
   }
 
   found.sort_by(work => work.span.from)
+  prove every work in found {
+    every at: Int { not work.span.has(at) or lists(found, work.shift, at) }
+  }
+
   found
 }
 
-pub fn days_after(date: Date, days: Int) -> Date { date.plus_days(days) else fail OutOfDates {} }
+pub fn days_after(date: Date, days: Int) -> Date {
+  claim if succeeds { time.epoch_day(result) == time.epoch_day(date) + days }
+
+  date.plus_days(days) else fail OutOfDates {}
+}
 
 fn Shift.work_on(self, date: Date, closures: [Span]) -> List<Span> {
   claim if succeeds {
     every at: Int {
-      not (spans.covers(result, at) and spans.covers(closures, at))
+      spans.covers(result, at)
+        == (@works(time.epoch_day(date), at) and not spans.covers(closures, at))
     }
   }
 
@@ -82,7 +158,13 @@ fn Shift.work_on(self, date: Date, closures: [Span]) -> List<Span> {
   to = german_time.first_showing(if @from < @to { date } else { days_after(date, 1) }, @to)
 
   var pauses = copy closures
-  for pause in @breaks {
+  for index, pause in @breaks {
+    invariant every at: Int {
+      spans.covers(pauses, at)
+        == (spans.covers(closures, at)
+          or any done in @breaks[..index] { @is_in_break(time.epoch_day(date), done, at) })
+    }
+
     day = if @from <= pause.from { date } else { days_after(date, 1) }
     start = german_time.first_showing(day, pause.from)
 
@@ -126,6 +208,9 @@ fn Break.length(self) -> Int { ms_until_next(@from, @to) }
 
 // How long it is from `from` until a clock next shows `to`. That's a whole day if they're equal.
 fn ms_until_next(from: TimeOfDay, to: TimeOfDay) -> Int {
+  claim 0 < result <= day_ms
+  claim (from.ms_since_midnight() + result) % day_ms == to.ms_since_midnight()
+
   difference = to.ms_since_midnight() - from.ms_since_midnight()
   if difference > 0 { difference } else { difference + day_ms }
 }
