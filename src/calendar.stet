@@ -30,6 +30,9 @@ pub table Problem | message: Str {
 pub data Work { span: Span, shift: Int }
 
 pub type Calendar { pub readonly shifts: List<Shift>, pub readonly closures: List<Span> }
+  claim every later in 0..@shifts.size {
+    every earlier in 0..later { @shifts[earlier].is_clear_of(@shifts[later]) }
+  }
 
 // In claims, a day is a count from 1 January 1970, which was a Thursday.
 spec fn Shift.starts_on(self, day: Int) -> Bool { @days.has(Weekday.all[(day + 3).floor_mod(7)]) }
@@ -42,6 +45,18 @@ spec fn Shift.reading(self, day: Int, clock: TimeOfDay) -> Int {
 spec fn Shift.begins(self, day: Int) -> Int { day * day_ms + @from.ms_since_midnight() }
 
 spec fn Shift.ends(self, day: Int) -> Int { @begins(day) + @length() }
+
+// Whether the two shifts never overlap on the clock, whichever days they start on.
+spec fn Shift.is_clear_of(self, other: Shift) -> Bool {
+  opaque
+  every day: Int {
+    every other_day: Int {
+      if @starts_on(day) and other.starts_on(other_day) {
+        @ends(day) <= other.begins(other_day) or other.ends(other_day) <= @begins(day)
+      }
+    }
+  }
+}
 
 // A break lasts for its length from when the clocks first reach it, even if they then change.
 spec fn Shift.is_in_break(self, day: Int, pause: Break, at: Int) -> Bool {
@@ -66,6 +81,11 @@ pub spec fn Calendar.works_from(self, day: Int, shift: Int, at: Int) -> Bool {
     and not spans.covers(@closures, at)
 }
 
+// Whether the shift with this index works at `at`, whichever day it started on.
+pub spec fn Calendar.works(self, shift: Int, at: Int) -> Bool {
+  any day: Int { @works_from(day, shift, at) }
+}
+
 pub spec fn lists(found: [Work], shift: Int, at: Int) -> Bool {
   any work in found { work.shift == shift and work.span.has(at) }
 }
@@ -74,6 +94,10 @@ pub fn Calendar.new(take shifts: List<Shift>, take closures: List<Span>) -> Cale
   claim if succeeds { result.shifts == shifts and result.closures == closures }
 
   for index, shift in shifts {
+    invariant every later in 0..index {
+      every earlier in 0..later { shifts[earlier].is_clear_of(shifts[later]) }
+    }
+
     if shift.problem() is some(problem) { fail BadShift { index, problem } }
     if shifts[..index].any(other => other.overlaps(shift)) {
       fail BadShift { index, problem: :shifts_overlap }
@@ -190,6 +214,8 @@ fn Shift.problem(self) -> Problem? {
 }
 
 fn Shift.overlaps(self, other: Shift) -> Bool {
+  claim result or @is_clear_of(other)
+
   @days.any(day => other.days.any(other_day => {
     gap = (other.start_in_week(other_day) - @start_in_week(day)).floor_mod(week_ms)
     gap < @length() or week_ms - gap < other.length()
@@ -213,4 +239,37 @@ fn ms_until_next(from: TimeOfDay, to: TimeOfDay) -> Int {
 
   difference = to.ms_since_midnight() - from.ms_since_midnight()
   if difference > 0 { difference } else { difference + day_ms }
+}
+
+// All of one day's work comes before all of a later day's. So a search that goes from day to day
+// has missed nothing between the work that it has found.
+pub proof fn later_days_work_later(
+  week: Calendar,
+  day: Int,
+  shift: Int,
+  at: Int,
+  later_day: Int,
+  later_shift: Int,
+  later: Int,
+) {
+  about week.works_from(day, shift, at), week.works_from(later_day, later_shift, later)
+  claim if day < later_day
+      and week.works_from(day, shift, at)
+      and week.works_from(later_day, later_shift, later) {
+    at < later
+  }
+
+  if day < later_day
+      and week.works_from(day, shift, at)
+      and week.works_from(later_day, later_shift, later) {
+    prove week.shifts[shift].ends(day) <= week.shifts[later_shift].begins(later_day)
+  }
+}
+
+// Work begins on its shift's day, and is over by the end of the next.
+pub proof fn work_is_near_its_day(week: Calendar, day: Int, shift: Int, at: Int) {
+  about week.works_from(day, shift, at)
+  claim if week.works_from(day, shift, at) {
+    has_reached(day * day_ms, at) and not has_reached((day + 2) * day_ms, at)
+  }
 }
