@@ -4,6 +4,8 @@
 // a millisecond. So nothing is rounded when a beat is carried over a break or into another takt. A
 // few unrelated takts make the counts too large for an Int.
 
+part proofs/line
+
 import big { Nat }
 import ./spans { Instant, Span }
 
@@ -52,10 +54,25 @@ pub spec fn Line.is_moving(self, at: Int) -> Bool {
   any run in @runs { run.span.has(at) }
 }
 
+// The same, at this takt.
+pub spec fn Line.moves_at(self, takt: Takt, at: Int) -> Bool {
+  any run in @runs { run.span.has(at) and run.takt == takt }
+}
+
 // Whether `at` is the first millisecond by which the line has completed this many beats.
 pub spec fn Line.completes(self, beats: Int, at: Int) -> Bool {
   if beats == 0 { return at == @start }
   @has_beaten(beats, at) and not @has_beaten(beats, at - 1) and @is_moving(at - 1)
+}
+
+// Whether `speeds` says how far the line moves in each millisecond from its start, if a beat has
+// `scale` parts.
+pub spec fn Line.has_speeds(self, speeds: [Int], scale: Int) -> Bool {
+  every ms, speed in speeds {
+    (@is_moving(@start + ms) or speed == 0) and every takt: Takt {
+      if @moves_at(takt, @start + ms) { speed * takt.units == scale * 1000 }
+    }
+  }
 }
 
 // Returns a line that hasn't moved yet, and can run at any of these takts.
@@ -75,6 +92,11 @@ pub fn Line.run(edit self, span: Span, takt: Takt) {
   require span.from >= (@runs.last()?.span.to else @start)
   claim every at: Int { @is_moving(at) == ((old self).is_moving(at) or span.has(at)) }
   claim @stretches() == (old self).stretches() + [(span, takt)] and @start == old @start
+  claim every other: Takt {
+    every at: Int {
+      @moves_at(other, at) == ((old self).moves_at(other, at) or (other == takt and span.has(at)))
+    }
+  }
 
   division = @steps_per_beat.mul(nat(1000)).div_rem(nat(takt.units)) else panic("a takt isn't 0")
   if not division.remainder.is_zero() { panic("the line wasn't made for this takt") }
@@ -123,32 +145,3 @@ fn ms_to_cover(steps: Nat, speed: Nat) -> Int {
 }
 
 fn nat(n: Int) -> Nat { Nat.from_u64(u64(n)) }
-
-pub proof fn later_beats_are_never_earlier(
-  line: Line,
-  fewer: Int,
-  more: Int,
-  first: Int,
-  second: Int,
-) {
-  require 0 <= fewer <= more
-  claim if line.completes(fewer, first) and line.completes(more, second) { first <= second }
-
-  if second < first { steps_only_grow(line.runs, second, first - 1) }
-}
-
-proof fn steps_only_grow(runs: [Run], earlier: Int, later: Int) {
-  require earlier <= later
-  claim steps_by(runs, earlier) <= steps_by(runs, later)
-}
-
-proof fn steps_during_run(line: Line, index: Int, at: Int) {
-  require 0 <= index < line.runs.size
-  require line.runs[index].span.from <= at <= line.runs[index].span.to
-  claim steps_by(line.runs, at)
-    == line.runs[index].steps_before.value()
-      + line.runs[index].speed.value() * (at - line.runs[index].span.from)
-
-  prove steps_by(line.runs[..index], at) == steps_in(line.runs[..index])
-  prove steps_by(line.runs[index + 1..], at) == 0
-}

@@ -1,8 +1,11 @@
 // When each car reaches each station.
 
-import ./calendar
+part proofs/timetable
+
+import time
+import ./calendar { Calendar }
 import ./german_time
-import ./line { Line }
+import ./line { Line, Takt }
 import ./plan { Plan, Station }
 import ./spans { Instant, Span }
 
@@ -12,8 +15,58 @@ pub spec fn Timetable.arrives(self, car: Int, station: Station, at: Int) -> Bool
   @line.completes(car + station.position, at)
 }
 
+// The takt in the millisecond that begins at `at`, or none if the line stands still then.
+spec fn takt_at(plan: Plan, stoppages: [Span], at: Int) -> Takt? {
+  if at < plan.start or spans.covers(stoppages, at) { return none }
+  shift = try range_list(0, plan.takts.size).find_where(shift => plan.calendar.works(shift, at))
+  plan.takts[shift]
+}
+
+// A whole beat, in parts that are small enough for every takt to divide it.
+spec fn whole_beat(takts: [Takt]) -> Int {
+  claim result > 0
+
+  last = takts.last() else return 1
+  whole_beat(takts[..takts.size - 1]) * last.units
+}
+
+// How many of those parts the line moves in one millisecond. A takt's units are microseconds.
+spec fn speed_at(plan: Plan, stoppages: [Span], at: Int) -> Int {
+  opaque
+
+  claim result >= 0
+
+  takt = takt_at(plan, stoppages, at) else return 0
+  whole_beat(plan.takts) / takt.units * 1000
+}
+
+spec fn progress(plan: Plan, stoppages: [Span], until: Int) -> Int {
+  range_list(plan.start, until).sum(at => speed_at(plan, stoppages, at))
+}
+
+// The rule for an arrival, from the plan alone: `at` is the first millisecond by which the line has
+// done this many beats.
+pub spec fn is_due(plan: Plan, stoppages: [Span], beats: Int, at: Int) -> Bool {
+  opaque
+  goal = beats * whole_beat(plan.takts)
+  plan.start <= at
+    and progress(plan, stoppages, at) >= goal
+    and (at == plan.start or progress(plan, stoppages, at - 1) < goal)
+}
+
+// Whether every arrival in the timetable keeps that rule.
+pub spec fn Timetable.follows(self, plan: Plan, stoppages: [Span]) -> Bool {
+  every beats: Int {
+    every at: Int {
+      if @line.completes(beats, at) { is_due(plan, stoppages, beats, at) }
+    }
+  }
+}
+
 // Runs the line until the last of `car_count` cars has reached the last station.
 pub fn Timetable.new(plan: Plan, car_count: Size, stoppages: [Span]) -> Timetable {
+  claim if succeeds { result.follows(plan, stoppages) }
+
   var line = Line.new(plan.start, plan.takts)
   if car_count == 0 { return Timetable { line } }
 
@@ -25,11 +78,58 @@ pub fn Timetable.new(plan: Plan, car_count: Size, stoppages: [Span]) -> Timetabl
   // The plan may start in a night shift that began the day before.
   var date = calendar.days_after(german_time.date_of(plan.start), -1)
   while line.time_after(beats) is none {
-    for work in week.work_on(date) { line.run(work.span, plan.takts[work.shift]) }
+    invariant line.start == plan.start
+    invariant has_run_before(line, week, plan.takts, time.epoch_day(date))
+
+    run_day(edit line, week, plan.takts, date)
     date = calendar.days_after(date, 1)
   }
 
+  prove every done: Int {
+    every at: Int {
+      if line.completes(done, at) { is_due(plan, stoppages, done, at) }
+    }
+  } by {
+    arrival_is_due(line, plan, stoppages, week, time.epoch_day(date), done, at)
+  }
+
   Timetable { line }
+}
+
+fn run_day(edit line: Line, week: Calendar, takts: [Takt], date: time.Date) {
+  proved require has_run_before(line, week, takts, time.epoch_day(date))
+  claim line.start == old line.start
+  claim if succeeds { has_run_before(line, week, takts, time.epoch_day(date) + 1) }
+
+  spec day = time.epoch_day(date)
+  found = week.work_on(date)
+  for index, work in found {
+    invariant line.start == old line.start
+    invariant every done in found[..index] { 0 <= done.shift < takts.size }
+    invariant every takt: Takt {
+      every at: Int {
+        line.moves_at(takt, at)
+          == ((old line).moves_at(takt, at)
+            or any done in found[..index] { done.span.has(at) and takts.get(done.shift) == takt })
+      }
+    }
+
+    line.run(work.span, takts[work.shift])
+  }
+
+  prove every work in found {
+    every at: Int {
+      if work.span.has(at) {
+        calendar.lists(found, work.shift, at) and week.works_from(day, work.shift, at)
+      }
+    }
+  }
+
+  prove every shift: Int {
+    every at: Int {
+      if week.works_from(day, shift, at) { calendar.lists(found, shift, at) }
+    }
+  }
 }
 
 // `car` is a place in the build order, from 0.

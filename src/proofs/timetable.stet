@@ -1,0 +1,143 @@
+// Why a line that's run a day at a time keeps the plan's rule for arrivals.
+part of timetable
+
+// The line has run in all of the shifts that start before `day`, at their takts, and at no other
+// time.
+spec fn has_run_before(line: Line, week: Calendar, takts: [Takt], day: Int) -> Bool {
+  (every takt: Takt {
+    every at: Int {
+      if line.moves_at(takt, at) {
+        any shift in 0..takts.size {
+          takts[shift] == takt
+            and any earlier: Int { earlier < day and week.works_from(earlier, shift, at) }
+        }
+      }
+    }
+  })
+    and every earlier: Int {
+      every shift: Int {
+        every at: Int {
+          if earlier < day and week.works_from(earlier, shift, at) {
+            0 <= shift < takts.size and line.moves_at(takts[shift], at)
+          }
+        }
+      }
+    }
+}
+
+// `week` is the plan's calendar, closed before the start and during the stoppages.
+spec fn is_stopped_week(week: Calendar, plan: Plan, stoppages: [Span]) -> Bool {
+  week.shifts == plan.calendar.shifts and every at: Int {
+    spans.covers(week.closures, at)
+      == (spans.covers(plan.calendar.closures, at)
+        or spans.earliest <= at < plan.start
+        or spans.covers(stoppages, at))
+  }
+}
+
+proof fn arrival_is_due(
+  line: Line,
+  plan: Plan,
+  stoppages: [Span],
+  week: Calendar,
+  day: Int,
+  beats: Int,
+  at: Int,
+) {
+  require line.start == plan.start, is_stopped_week(week, plan, stoppages)
+  require has_run_before(line, week, plan.takts, day)
+  claim if line.completes(beats, at) { is_due(plan, stoppages, beats, at) }
+
+  if beats == 0 or not line.completes(beats, at) { return }
+
+  prove plan.start < at
+  count_is_the_plans(line, plan, stoppages, week, day, beats, at, at - 1)
+  count_is_the_plans(line, plan, stoppages, week, day, beats, at - 1, at - 1)
+}
+
+proof fn count_is_the_plans(
+  line: Line,
+  plan: Plan,
+  stoppages: [Span],
+  week: Calendar,
+  day: Int,
+  beats: Int,
+  until: Int,
+  moving: Int,
+) {
+  require line.start == plan.start, is_stopped_week(week, plan, stoppages)
+  require has_run_before(line, week, plan.takts, day)
+  require plan.start <= until <= moving + 1, line.is_moving(moving)
+  claim line.has_beaten(beats, until)
+    == (progress(plan, stoppages, until) >= beats * whole_beat(plan.takts))
+
+  speeds = range_list(plan.start, until).map(at => speed_at(plan, stoppages, at))
+  prove every ms, speed in speeds {
+    (line.is_moving(line.start + ms) or speed == 0) and every takt: Takt {
+      if line.moves_at(takt, line.start + ms) {
+        speed * takt.units == whole_beat(plan.takts) * 1000
+      }
+    }
+  } by {
+    speed_is_the_plans(line, plan, stoppages, week, day, plan.start + ms, moving)
+  }
+
+  line.agrees_with_count(speeds, whole_beat(plan.takts), beats)
+}
+
+// The line has missed nothing before a time at which it moves.
+proof fn speed_is_the_plans(
+  line: Line,
+  plan: Plan,
+  stoppages: [Span],
+  week: Calendar,
+  day: Int,
+  at: Int,
+  later: Int,
+) {
+  require is_stopped_week(week, plan, stoppages), has_run_before(line, week, plan.takts, day)
+  require plan.start <= at <= later, line.is_moving(later)
+  claim line.is_moving(at) or speed_at(plan, stoppages, at) == 0
+  claim every takt: Takt {
+    if line.moves_at(takt, at) {
+      speed_at(plan, stoppages, at) * takt.units == whole_beat(plan.takts) * 1000
+    }
+  }
+
+  prove every other: Int {
+    every shift: Int {
+      week.works_from(other, shift, at)
+        == (plan.calendar.works_from(other, shift, at) and not spans.covers(stoppages, at))
+    }
+  }
+
+  line.moves_at_some_takt(later)
+  line.moves_at_some_takt(at)
+  prove every other: Int {
+    every shift: Int {
+      if week.works_from(other, shift, at) { other < day }
+    }
+  }
+
+  if takt_at(plan, stoppages, at) is some(takt) {
+    prove line.moves_at(takt, at)
+    prove every other: Takt {
+      if line.moves_at(other, at) { other == takt }
+    }
+
+    takt_divides_beat(plan.takts, takt)
+  } else {
+    prove every takt: Takt { not line.moves_at(takt, at) }
+  }
+}
+
+proof fn takt_divides_beat(takts: [Takt], takt: Takt) {
+  require takts.has(takt)
+  claim whole_beat(takts) / takt.units * takt.units == whole_beat(takts)
+
+  (others, last) = (takts[..takts.size - 1], takts[takts.size - 1])
+  if last != takt {
+    takt_divides_beat(others, takt)
+    prove whole_beat(takts) == whole_beat(others) / takt.units * last.units * takt.units
+  }
+}
