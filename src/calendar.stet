@@ -86,6 +86,11 @@ pub spec fn Calendar.works(self, shift: Int, at: Int) -> Bool {
   any day: Int { @works_from(day, shift, at) }
 }
 
+// Whether any shift does.
+pub spec fn Calendar.is_working(self, at: Int) -> Bool {
+  any shift in 0..@shifts.size { @works(shift, at) }
+}
+
 pub spec fn lists(found: [Work], shift: Int, at: Int) -> Bool {
   any work in found { work.shift == shift and work.span.has(at) }
 }

@@ -41,6 +41,15 @@ fn time_rack(
   proved require rack.cars.size > 0 and every car in rack.cars { car >= rack.cars[0] }
   claim times.arrives(rack.cars[0], station, result.0) and open.is_open(result.1)
 
+  // The rack leaves no earlier than it has to.
+  claim every later: Int {
+    if later <= result.0
+        and open.is_open(later)
+        and open.worked_between(later, result.0) >= lead_ms {
+      later <= result.1
+    }
+  }
+
   // No car ever waits for its part, whichever place it has in the rack.
   claim every car in rack.cars {
     every at: Int {

@@ -1,8 +1,31 @@
 // A supplier's working hours, and counting a lead time backward through them.
 
+part proofs/hours
+
+import time
 import ./calendar { Calendar }
 import ./german_time
 import ./spans { Instant, Span }
+
+// How many milliseconds a supplier with this calendar works between two times.
+spec fn time_worked(week: Calendar, from: Int, to: Int) -> Int {
+  range_list(from, to).count(at => week.is_working(at))
+}
+
+// Whether a rack that leaves at `at` does so in the supplier's hours, closing time included, with
+// the whole lead time left before it's needed.
+pub spec fn is_in_time(week: Calendar, lead_ms: Int, needed: Int, at: Int) -> Bool {
+  at <= needed
+    and (week.is_working(at) or week.is_working(at - 1))
+    and time_worked(week, at, needed) >= lead_ms
+}
+
+// The rule for a dispatch, from the calendar alone: it's in time, and no later one would be.
+pub spec fn is_last_in_time(week: Calendar, lead_ms: Int, needed: Int, at: Int) -> Bool {
+  opaque
+  is_in_time(week, lead_ms, needed, at)
+    and every later: Int { later <= at or not is_in_time(week, lead_ms, needed, later) }
+}
 
 pub type Hours { open: List<Span> }
   claim spans.are_in_order(@open)
@@ -17,6 +40,18 @@ pub spec fn Hours.is_open(self, at: Int) -> Bool {
   any span in @open { span.from <= at <= span.to }
 }
 
+// Whether these are exactly the calendar's hours, from when they begin until `last`.
+pub spec fn Hours.follows(self, week: Calendar, last: Int) -> Bool {
+  opaque
+  every earlier: Int {
+    every at: Int {
+      if spans.covers(@open, earlier) and earlier <= at <= max(earlier, last) {
+        spans.covers(@open, at) == week.is_working(at)
+      }
+    }
+  }
+}
+
 fn Hours.add(edit self, span: Span) {
   require @open.last() is not some(last) or last.to <= span.from
 
@@ -25,18 +60,42 @@ fn Hours.add(edit self, span: Span) {
 
 // Returns enough of a calendar to time any rack that's needed from `first` to `last`.
 pub fn Hours.covering(week: Calendar, first: Instant, last: Instant, lead_ms: Int) -> Hours {
+  claim if succeeds { result.follows(week, last) }
+
   var latest_first = List<Span>(), date = german_time.date_of(last), worked_before_first = 0
+  spec last_day = time.epoch_day(date)
   while worked_before_first <= lead_ms {
-    for work in reverse week.work_on(date) {
+    invariant time.epoch_day(date) <= last_day
+    invariant has_days(latest_first, week, time.epoch_day(date) + 1, last_day)
+
+    found = week.work_on(date)
+    spec later_days = latest_first
+    for index, work in reverse found {
+      invariant every at: Int {
+        spans.covers(latest_first, at)
+          == (spans.covers(later_days, at) or any done in found[index..] { done.span.has(at) })
+      }
+
       latest_first.push(work.span)
       worked_before_first += max(min(work.span.to, first) - work.span.from, 0)
     }
 
+    proof one_more_day(later_days, latest_first, found, week, time.epoch_day(date), last_day)
     date = calendar.days_after(date, -1)
   }
 
   var hours = Hours { open: [] }
-  for span in reverse latest_first { hours.add(span) }
+  for index, span in reverse latest_first {
+    invariant hours.open == latest_first[index..].reversed()
+
+    hours.add(span)
+  }
+
+  prove every at: Int {
+    spans.covers(hours.open, at) == spans.covers(latest_first, at)
+  }
+
+  proof days_leave_no_gap(hours, week, time.epoch_day(date) + 1, last_day, last)
   hours
 }
 
@@ -81,20 +140,4 @@ pub fn Hours.latest_dispatch(self, needed: Instant, lead_ms: Int) -> Instant? {
   }
 
   none
-}
-
-spec fn worked_until(open: [Span], to: Int) -> Int { open.sum(span => span.overlap(span.from, to)) }
-
-proof fn later_start_works_less(open: [Span], earlier: Int, later: Int, to: Int) {
-  require earlier <= later
-  claim worked(open, later, to) <= worked(open, earlier, to)
-}
-
-proof fn worked_from_inside(open: [Span], index: Int, from: Int, to: Int) {
-  require spans.are_in_order(open), 0 <= index < open.size
-  require open[index].from <= from <= open[index].to
-  claim worked(open, from, to)
-    == open[index].overlap(from, to) + worked_until(open[index + 1..], to)
-
-  prove worked(open[index + 1..], from, to) == worked_until(open[index + 1..], to)
 }
