@@ -4,27 +4,131 @@ import ./build_order { BuildOrder }
 import ./hours { Hours }
 import ./plan { Plan, Station }
 import ./racks { Rack }
-import ./spans { Instant }
+import ./spans { Instant, Span }
 import ./timetable { Timetable }
 
 // `part` is an index into the plan's parts.
 pub data Call { part: Int, rack: Rack, needed: Instant, dispatch: Instant }
 
-// Returns a call for every rack, by part and then by first car. That order doesn't depend on time.
-pub fn calls(plan: Plan, order: BuildOrder, times: Timetable) -> List<Call> {
-  var found = List<Call>()
-  for index, part in plan.parts {
-    packed = racks.pack(order.variants[index], part.rack_size)
-    if packed.is_empty() { continue }
+// The rack is properly packed. It's needed when its first car is due at the part's station, and it
+// leaves at the last moment that gives the part's supplier its lead time.
+spec fn Call.is_right(self, plan: Plan, order: BuildOrder, stoppages: [Span]) -> Bool {
+  part = plan.parts.get(@part) else return false
+  supplier = plan.suppliers.get(part.supplier) else return false
+  variants = order.variants.get(@part) else return false
+  racks.is_packed(@rack, variants, part.rack_size)
+    and timetable.is_due(plan, stoppages, @rack.cars[0] + part.station.position, @needed)
+    and hours.is_last_in_time(supplier.calendar, supplier.lead_ms, @needed, @dispatch)
+}
 
-    supplier = plan.suppliers[part.supplier]
-    first = times.arrival(packed[0].cars[0], part.station)
-    last = times.arrival(packed[packed.size - 1].cars[0], part.station)
-    open = Hours.covering(supplier.calendar, first, last, supplier.lead_ms)
-    for rack in take packed {
-      (needed, dispatch) = time_rack(rack, part.station, times, open, supplier.lead_ms)
-      found.push(Call { part: index, rack, needed, dispatch })
+// The part and the first car of every rack that the first `count` parts need.
+spec fn rack_starts(plan: Plan, order: BuildOrder, count: Int) -> [(Int, Int)] {
+  range_list(0, count).flat_map(index => starts_for_part(plan, order, index))
+}
+
+spec fn starts_for_part(plan: Plan, order: BuildOrder, index: Int) -> [(Int, Int)] {
+  part = plan.parts.get(index) else return []
+  variants = order.variants.get(index) else return []
+  racks.first_cars(variants, part.rack_size, variants.size).map(car => (index, car))
+}
+
+spec fn starts_of(found: [Call]) -> [(Int, Int)] {
+  found.map(call => (call.part, call.rack.cars.first() else -1))
+}
+
+// Returns a call for every rack, by part and then by first car. That order doesn't depend on time.
+pub fn calls(plan: Plan, order: BuildOrder, stoppages: [Span]) -> List<Call> {
+  claim if succeeds {
+    every call in result { call.is_right(plan, order, stoppages) }
+  }
+
+  claim if succeeds {
+    starts_of(result) == rack_starts(plan, order, plan.parts.size)
+  }
+
+  // No car is left without a part that it needs, or is sent two.
+  claim if succeeds {
+    every part in 0..plan.parts.size {
+      every car, variant in order.variants[part] {
+        result.count(call => call.part == part and call.rack.cars.has(car))
+          == if variant is none { 0 } else { 1 }
+      }
     }
+  }
+
+  times = Timetable.new(plan, order.cars.size, stoppages)
+  var found = List<Call>()
+  for index in 0..plan.parts.size {
+    invariant index <= order.variants.size
+    invariant every call in found { call.part < index and call.is_right(plan, order, stoppages) }
+    invariant starts_of(found) == rack_starts(plan, order, index)
+    invariant every part in 0..index {
+      every car, variant in order.variants[part] {
+        found.count(call => call.part == part and call.rack.cars.has(car))
+          == if variant is none { 0 } else { 1 }
+      }
+    }
+
+    found.append(calls_for_part(plan, order, index, times))
+  }
+
+  found
+}
+
+fn calls_for_part(plan: Plan, order: BuildOrder, index: Int, times: Timetable) -> List<Call> {
+  claim 0 <= index < order.variants.size
+  claim if succeeds {
+    every call in result { call.part == index }
+  }
+
+  claim if succeeds { starts_of(result) == starts_for_part(plan, order, index) }
+  claim if succeeds {
+    every car, variant in order.variants[index] {
+      result.count(call => call.rack.cars.has(car)) == if variant is none { 0 } else { 1 }
+    }
+  }
+
+  claim if succeeds {
+    every stoppages: List<Span> {
+      if times.follows(plan, stoppages) {
+        every call in result { call.is_right(plan, order, stoppages) }
+      }
+    }
+  }
+
+  part = plan.parts[index]
+  packed = racks.pack(order.variants[index], part.rack_size)
+  if packed.is_empty() { return [] }
+
+  supplier = plan.suppliers[part.supplier]
+  first = times.arrival(packed[0].cars[0], part.station)
+  last_car = packed[packed.size - 1].cars[0]
+  last = times.arrival(last_car, part.station)
+  open = Hours.covering(supplier.calendar, first, last, supplier.lead_ms)
+
+  spec all_racks = packed
+  var found = List<Call>()
+  for done, rack in take packed {
+    invariant found.map(call => call.rack) == all_racks[..done]
+    invariant every call in found {
+      call.part == index
+        and call.rack.cars.size > 0
+        and times.arrives(call.rack.cars[0], part.station, call.needed)
+        and hours.is_last_in_time(supplier.calendar, supplier.lead_ms, call.needed, call.dispatch)
+    }
+
+    (needed, dispatch) = time_rack(rack, part.station, times, open, supplier.lead_ms)
+    proof timetable.cars_keep_their_order(
+      times,
+      rack.cars[0],
+      last_car,
+      part.station,
+      part.station,
+      needed,
+      last,
+    )
+    proof open.finds_last_in_time(supplier.calendar, last, supplier.lead_ms, needed, dispatch)
+    found.push(Call { part: index, rack, needed, dispatch })
   }
 
   found

@@ -23,7 +23,7 @@ fn checked_calls(plant: Plant, stoppages: [Period]) -> List<Call> {
     }
   }
 
-  found = calls(the_plan, order, times)
+  found = calls(the_plan, order, stops)
   expect stopped.racks() == found.map(call => model.Rack {
     part: call.part,
     variant: Variant.from_name(call.rack.variant) else panic("the cars have no other variant"),

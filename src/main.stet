@@ -51,14 +51,14 @@ fn run(command: Command) -> u8 {
   stoppages = inputs.stops.map(((from, to)) => plan.read_span("--stop", from, to))
   the_plan = load(inputs.plan, text => plan.read(text))
   order = load(inputs.cars, text => build_order.read(text, the_plan.parts.map(part => part.name)))
-  times = Timetable.new(the_plan, order.cars.size, stoppages)
 
   io.with_stdout(add => match command {
-    :arrivals(_) => report.arrivals(the_plan, order, times, add)
-    :racks(_) => report.racks(the_plan, order, dispatch.calls(the_plan, order, times), add)
+    :arrivals(_) =>
+      report.arrivals(the_plan, order, Timetable.new(the_plan, order.cars.size, stoppages), add)
+    :racks(_) => report.racks(the_plan, order, dispatch.calls(the_plan, order, stoppages), add)
     :changes(_) => {
-      before = dispatch.calls(the_plan, order, Timetable.new(the_plan, order.cars.size, []))
-      after = dispatch.calls(the_plan, order, times)
+      before = dispatch.calls(the_plan, order, [])
+      after = dispatch.calls(the_plan, order, stoppages)
       stopped_at = stoppages.map(stop => stop.from).min() else panic("there's a stoppage")
       report.changes(the_plan, order, dispatch.changes(before, after), stopped_at, add)
     }

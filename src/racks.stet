@@ -15,6 +15,10 @@ pub fn pack(variants: [Text?], size: RackSize) -> List<Rack> {
   }
 
   claim every rack in result { is_filled_in_turn(rack, variants, size) }
+  claim every later in 0..result.size {
+    every earlier in 0..later { result[earlier].cars[0] < result[later].cars[0] }
+  }
+
   claim result.map(rack => rack.cars[0]) == first_cars(variants, size, variants.size)
 
   var racks = List<Rack>(), newest = Map<Text, Int>()
@@ -32,6 +36,10 @@ pub fn pack(variants: [Text?], size: RackSize) -> List<Rack> {
 
     invariant every index, rack in racks {
       rack.cars.size == size or newest.get(rack.variant) == index
+    }
+
+    invariant every later in 0..racks.size {
+      every earlier in 0..later { racks[earlier].cars[0] < racks[later].cars[0] }
     }
 
     invariant racks.map(rack => rack.cars[0]) == first_cars(variants, size, car)
@@ -79,6 +87,13 @@ pub spec fn is_filled_in_turn(rack: Rack, variants: [Text?], size: RackSize) -> 
   takes_turns(rack, variants, size)
     and (rack.cars.size == size
       or rack.ahead(size) + rack.cars.size == needing(variants, rack.variant, variants.size))
+}
+
+// All that `pack` claims of each rack.
+pub spec fn is_packed(rack: Rack, variants: [Text?], size: RackSize) -> Bool {
+  1 <= rack.cars.size <= size
+    and holds_in_order(rack, variants, variants.size)
+    and is_filled_in_turn(rack, variants, size)
 }
 
 // Those of the first `count` cars that need a new rack, since the cars ahead have used up whole
