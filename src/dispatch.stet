@@ -1,5 +1,7 @@
 // When each rack has to leave its supplier.
 
+part proofs/dispatch
+
 import ./build_order { BuildOrder }
 import ./hours { Hours }
 import ./plan { Plan, Station }
@@ -34,6 +36,12 @@ spec fn starts_for_part(plan: Plan, order: BuildOrder, index: Int) -> [(Int, Int
 
 spec fn starts_of(found: [Call]) -> [(Int, Int)] {
   found.map(call => (call.part, call.rack.cars.first() else -1))
+}
+
+// `found` has every rack once, in the order of `calls`, and each is right.
+spec fn is_schedule(found: [Call], plan: Plan, order: BuildOrder, stoppages: [Span]) -> Bool {
+  starts_of(found) == rack_starts(plan, order, plan.parts.size)
+    and every call in found { call.is_right(plan, order, stoppages) }
 }
 
 // Returns a call for every rack, by part and then by first car. That order doesn't depend on time.
@@ -180,10 +188,51 @@ fn time_rack(
 // `call` has the new times.
 pub data Change { call: Call, old_dispatch: Instant }
 
+// Returns the racks whose dispatch time the stoppages move, in the order of `calls`.
+pub fn changes(plan: Plan, order: BuildOrder, stoppages: [Span]) -> List<Change> {
+  claim if succeeds {
+    calls(plan, order, []) returns before
+      and calls(plan, order, stoppages) returns after
+      and is_delay_of(after, before)
+      and result == differences(before, after, after.size)
+  }
+
+  // No supplier is told to send a rack sooner.
+  claim if succeeds {
+    every change in result { change.old_dispatch < change.call.dispatch }
+  }
+
+  before = calls(plan, order, [])
+  after = calls(plan, order, stoppages)
+  proof stoppages_only_delay(plan, order, [], stoppages, before, after)
+  compare(before, after)
+}
+
+// The two lists have the same racks in the same order, and none is needed or leaves sooner in
+// `after`.
+spec fn is_delay_of(after: [Call], before: [Call]) -> Bool {
+  after.size == before.size and every index, call in after { call.is_delay_of(before[index]) }
+}
+
+spec fn Call.is_delay_of(self, before: Call) -> Bool {
+  @part == before.part
+    and @rack == before.rack
+    and @needed >= before.needed
+    and @dispatch >= before.dispatch
+}
+
+// One change for each of the first `count` racks whose dispatch time differs.
+spec fn differences(before: [Call], after: [Call], count: Int) -> [Change] {
+  range_list(0, min(count, min(before.size, after.size)))
+    .filter(index => after[index].dispatch != before[index].dispatch)
+    .map(index => Change { call: after[index], old_dispatch: before[index].dispatch })
+}
+
 // Compares two lists from `calls`, for the same plan and cars. A rack that's needed later but still
 // has to leave at the same time hasn't changed.
-pub fn changes(before: [Call], after: [Call]) -> List<Change> {
+fn compare(before: [Call], after: [Call]) -> List<Change> {
   require before.size == after.size
+  claim result == differences(before, after, after.size)
   claim every index, call in after {
     if call.dispatch != before[index].dispatch {
       result.has(Change { call, old_dispatch: before[index].dispatch })
@@ -199,6 +248,8 @@ pub fn changes(before: [Call], after: [Call]) -> List<Change> {
 
   var found = List<Change>()
   for index, call in after {
+    invariant found == differences(before, after, index)
+
     old_dispatch = before[index].dispatch
     if call.dispatch != old_dispatch { found.push(Change { call, old_dispatch }) }
   }

@@ -57,10 +57,9 @@ fn run(command: Command) -> u8 {
       report.arrivals(the_plan, order, Timetable.new(the_plan, order.cars.size, stoppages), add)
     :racks(_) => report.racks(the_plan, order, dispatch.calls(the_plan, order, stoppages), add)
     :changes(_) => {
-      before = dispatch.calls(the_plan, order, [])
-      after = dispatch.calls(the_plan, order, stoppages)
+      changed = dispatch.changes(the_plan, order, stoppages)
       stopped_at = stoppages.map(stop => stop.from).min() else panic("there's a stoppage")
-      report.changes(the_plan, order, dispatch.changes(before, after), stopped_at, add)
+      report.changes(the_plan, order, changed, stopped_at, add)
     }
   }) catch io.Error(e) {
     return io.report(3, "calltimes: the output is incomplete: {e}")

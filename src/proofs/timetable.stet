@@ -141,3 +141,24 @@ proof fn takt_divides_beat(takts: [Takt], takt: Takt) {
     prove whole_beat(takts) == whole_beat(others) / takt.units * last.units * takt.units
   }
 }
+
+// Adding stoppages never brings an arrival forward.
+pub proof fn stoppages_never_hasten(
+  plan: Plan,
+  fewer: [Span],
+  more: [Span],
+  beats: Int,
+  before: Int,
+  after: Int,
+) {
+  require every stoppage in fewer { more.has(stoppage) }
+  require is_due(plan, fewer, beats, before), is_due(plan, more, beats, after)
+  claim before <= after
+
+  if after < before {
+    prove every at in plan.start..after { speed_at(plan, more, at) <= speed_at(plan, fewer, at) }
+    prove progress(plan, more, after) <= progress(plan, fewer, after)
+    range_list_join(plan.start, after, before - 1)
+    prove progress(plan, fewer, after) <= progress(plan, fewer, before - 1)
+  }
+}
