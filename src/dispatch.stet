@@ -23,6 +23,19 @@ spec fn Call.is_right(self, plan: Plan, order: BuildOrder, stoppages: [Span]) ->
     and hours.is_last_in_time(supplier.calendar, supplier.lead_ms, @needed, @dispatch)
 }
 
+// The rack is in time for each of its cars, and not just for the first.
+spec fn Call.keeps_no_car_waiting(self, plan: Plan, stoppages: [Span]) -> Bool {
+  part = plan.parts.get(@part) else return false
+  supplier = plan.suppliers.get(part.supplier) else return false
+  every car in @rack.cars {
+    every at: Int {
+      if timetable.is_due(plan, stoppages, car + part.station.position, at) {
+        hours.is_in_time(supplier.calendar, supplier.lead_ms, at, @dispatch)
+      }
+    }
+  }
+}
+
 // The part and the first car of every rack that the first `count` parts need.
 spec fn rack_starts(plan: Plan, order: BuildOrder, count: Int) -> [(Int, Int)] {
   range_list(0, count).flat_map(index => starts_for_part(plan, order, index))
@@ -64,6 +77,10 @@ pub fn calls(plan: Plan, order: BuildOrder, stoppages: [Span]) -> List<Call> {
     }
   }
 
+  claim if succeeds {
+    every call in result { call.keeps_no_car_waiting(plan, stoppages) }
+  }
+
   times = Timetable.new(plan, order.cars.size, stoppages)
   var found = List<Call>()
   for index in 0..plan.parts.size {
@@ -78,6 +95,10 @@ pub fn calls(plan: Plan, order: BuildOrder, stoppages: [Span]) -> List<Call> {
     }
 
     found.append(calls_for_part(plan, order, index, times))
+  }
+
+  prove every call in found { call.keeps_no_car_waiting(plan, stoppages) } by {
+    right_call_is_in_time(call, plan, order, stoppages)
   }
 
   found

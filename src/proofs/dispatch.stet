@@ -1,5 +1,31 @@
-// Why a stoppage only delays the racks.
+// Why no rack is late, and why a stoppage only delays the racks.
 part of dispatch
+
+proof fn right_call_is_in_time(call: Call, plan: Plan, order: BuildOrder, stoppages: [Span]) {
+  require call.is_right(plan, order, stoppages)
+  claim call.keeps_no_car_waiting(plan, stoppages)
+
+  part = plan.parts[call.part]
+  supplier = plan.suppliers[part.supplier]
+  position = part.station.position
+  prove every car in call.rack.cars {
+    every at: Int {
+      if timetable.is_due(plan, stoppages, car + position, at) {
+        hours.is_in_time(supplier.calendar, supplier.lead_ms, at, call.dispatch)
+      }
+    }
+  } by {
+    timetable.more_beats_are_due_later(
+      plan,
+      stoppages,
+      call.rack.cars[0] + position,
+      car + position,
+      call.needed,
+      at,
+    )
+    hours.later_need_is_met(supplier.calendar, supplier.lead_ms, call.needed, at, call.dispatch)
+  }
+}
 
 // Adding stoppages to any that there already are changes no rack, and makes none earlier.
 proof fn stoppages_only_delay(

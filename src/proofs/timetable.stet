@@ -1,4 +1,5 @@
-// Why a line that's run a day at a time keeps the plan's rule for arrivals.
+// Why a line that's run a day at a time keeps the plan's rule for arrivals, and what follows from
+// that rule.
 part of timetable
 
 // The line has run in all of the shifts that start before `day`, at their takts, and at no other
@@ -161,4 +162,37 @@ pub proof fn stoppages_never_hasten(
     range_list_join(plan.start, after, before - 1)
     prove progress(plan, fewer, after) <= progress(plan, fewer, before - 1)
   }
+}
+
+// The plan's own rule keeps the cars in order, and the stations.
+pub proof fn more_beats_are_due_later(
+  plan: Plan,
+  stoppages: [Span],
+  fewer: Int,
+  more: Int,
+  first: Int,
+  second: Int,
+) {
+  require fewer <= more,
+    is_due(plan, stoppages, fewer, first),
+    is_due(plan, stoppages, more, second)
+  claim first <= second
+
+  if second < first {
+    range_list_join(plan.start, second, first - 1)
+    prove progress(plan, stoppages, second) <= progress(plan, stoppages, first - 1)
+  }
+}
+
+// A car that has to move only ever arrives at the end of a millisecond in which a shift works, and
+// so never from inside a break, a shutdown or a stoppage.
+pub proof fn no_arrival_in_a_pause(plan: Plan, stoppages: [Span], beats: Int, at: Int) {
+  require beats > 0, is_due(plan, stoppages, beats, at)
+  claim plan.start < at and plan.calendar.is_working(at - 1)
+  claim not spans.covers(stoppages, at - 1) and not spans.covers(plan.calendar.closures, at - 1)
+
+  prove plan.start < at
+  prove progress(plan, stoppages, at)
+    == progress(plan, stoppages, at - 1) + speed_at(plan, stoppages, at - 1)
+  prove takt_at(plan, stoppages, at - 1) is not none
 }
