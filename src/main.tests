@@ -204,6 +204,17 @@ test "bad input prints a message and no results" with scenarios {
   })
 }
 
+// The harnesses can be timed, but the seats would have to leave before the year 0.
+test "a rack that can't be timed stops the whole list" with scenarios {
+  with_example(() => {
+    early = example_plan.replace("2027-01-11 13:50", "0000-02-01 13:50")
+    write_file("plan", early.replace(`"lead_minutes": 90`, `"lead_minutes": 90000`))
+    expect run_command(
+      "{each("racks", "changes")} plan cars --stop 0000-02-01T14:01 0000-02-01T14:21"
+    ) == refused("the work doesn't fit in the years 0 to 9999")
+  })
+}
+
 // In German time, this is already the year 10000. A car at position 0 needs no shift to get there.
 test "a start beyond the last date is refused, even if the line needn't move" with scenarios {
   with_example(() => {

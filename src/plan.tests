@@ -46,6 +46,23 @@ test "a value of the wrong form is refused, with its place" {
   expect refusal("72,", "72,,") == `must be JSON, but has a syntax error at line 14, column 28`
 }
 
+test "a shift that makes no sense is refused, whether it's the line's or a supplier's" {
+  expect refusal(`"to": "18:30"`, `"to": "22:30"`)
+    == "line.shifts[1]: has a break that isn't inside it"
+  expect refusal(`"to": "09:15"`, `"to": "11:30:00.001"`)
+    == "line.shifts[0]: has breaks that overlap"
+  expect refusal(`"to": "16:00"`, `"to": "16:00", "breaks": [{"from": "07:00", "to": "16:00"}]`)
+    == `supplier "Kabel Nord": hours[0]: has no time left between its breaks`
+}
+
+test "a plan needs a station and a shift" {
+  line = `"line": {"start": "2027-01-11 06:00", "shifts": []}`
+  expect refusal(example_plan, "\{{line}, \"stations\": []}")
+    == "stations: there has to be at least one"
+  expect refusal(example_plan, "\{{line}, \"stations\": [\{\"name\": \"s\", \"position\": 0}]}")
+    == "line.shifts: there has to be at least one shift"
+}
+
 test "values that don't fit together are refused" {
   expect refusal(`"from": "14:00"`, `"from": "13:00"`)
     == "line.shifts[1]: overlaps a shift that's listed before it"
