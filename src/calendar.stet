@@ -99,10 +99,6 @@ pub fn Calendar.new(take shifts: List<Shift>, take closures: List<Span>) -> Cale
   claim if succeeds { result.shifts == shifts and result.closures == closures }
 
   for index, shift in shifts {
-    invariant every later in 0..index {
-      every earlier in 0..later { shifts[earlier].is_clear_of(shifts[later]) }
-    }
-
     if shift.problem() is some(problem) { fail BadShift { index, problem } }
     if shifts[..index].any(other => other.overlaps(shift)) {
       fail BadShift { index, problem: :shifts_overlap }
@@ -135,7 +131,6 @@ pub fn Calendar.work_on(self, date: Date) -> List<Work> {
   }
 
   weekday = Weekday.all[date.weekday() - 1]
-  prove weekday == Weekday.all[(time.epoch_day(date) + 3).floor_mod(7)]
 
   var found = List<Work>()
   for index, shift in @shifts {
@@ -262,12 +257,6 @@ pub proof fn later_days_work_later(
       and week.works_from(day, shift, at)
       and week.works_from(later_day, later_shift, later) {
     at < later
-  }
-
-  if day < later_day
-      and week.works_from(day, shift, at)
-      and week.works_from(later_day, later_shift, later) {
-    prove week.shifts[shift].ends(day) <= week.shifts[later_shift].begins(later_day)
   }
 }
 

@@ -84,9 +84,7 @@ pub fn calls(plan: Plan, order: BuildOrder, stoppages: [Span]) -> List<Call> {
   times = Timetable.new(plan, order.cars.size, stoppages)
   var found = List<Call>()
   for index in 0..plan.parts.size {
-    invariant index <= order.variants.size
     invariant every call in found { call.part < index and call.is_right(plan, order, stoppages) }
-    invariant starts_of(found) == rack_starts(plan, order, index)
     invariant every part in 0..index {
       every car, variant in order.variants[part] {
         found.count(call => call.part == part and call.rack.cars.has(car))

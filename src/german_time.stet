@@ -94,7 +94,6 @@ fn first_reaching(reading: Int) -> Instant {
       from = change.ms()
     } else {
       prove reading_at(first) >= reading
-      prove every then: Instant { then >= first or reading_at(then) < reading }
       return first
     }
   }

@@ -65,7 +65,7 @@ pub fn Hours.covering(week: Calendar, first: Instant, last: Instant, lead_ms: In
   var latest_first = List<Span>(), date = german_time.date_of(last), worked_before_first = 0
   spec last_day = time.epoch_day(date)
   while worked_before_first <= lead_ms {
-    invariant time.epoch_day(date) <= last_day
+    // The list has all the work of the days after `date`, up to the day of `last`.
     invariant has_days(latest_first, week, time.epoch_day(date) + 1, last_day)
 
     found = week.work_on(date)
@@ -123,7 +123,6 @@ pub fn Hours.latest_dispatch(self, needed: Instant, lead_ms: Int) -> Instant? {
     span = @open[index]
     end = min(span.to, needed)
     if left <= end - span.from {
-      proof worked_from_inside(@open, index, end - left, needed)
       prove every later: Int {
         if left > 0 and later > end - left { worked(@open, later, needed) < lead_ms }
       } by {

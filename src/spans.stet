@@ -41,6 +41,8 @@ pub fn without(from: Instant, to: Instant, pauses: [Span]) -> List<Span> {
   for index, pause in sorted {
     invariant from <= next and are_in_order(left)
     invariant every span in left { from <= span.from and span.to <= min(next, to) }
+
+    // Nothing that's been kept meets any pause, even one that's still to come.
     invariant every span in left {
       every other in sorted { other.to <= span.from or span.to <= other.from }
     }

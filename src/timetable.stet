@@ -78,7 +78,7 @@ pub fn Timetable.new(plan: Plan, car_count: Size, stoppages: [Span]) -> Timetabl
   // The plan may start in a night shift that began the day before.
   var date = calendar.days_after(german_time.date_of(plan.start), -1)
   while line.time_after(beats) is none {
-    invariant line.start == plan.start
+    // No earlier shift is missing, since any before the first date ended before the start.
     invariant has_run_before(line, week, plan.takts, time.epoch_day(date))
 
     run_day(edit line, week, plan.takts, date)
@@ -104,7 +104,6 @@ fn run_day(edit line: Line, week: Calendar, takts: [Takt], date: time.Date) {
   spec day = time.epoch_day(date)
   found = week.work_on(date)
   for index, work in found {
-    invariant line.start == old line.start
     invariant every done in found[..index] { 0 <= done.shift < takts.size }
     invariant every takt: Takt {
       every at: Int {

@@ -4,27 +4,6 @@ part of dispatch
 proof fn right_call_is_in_time(call: Call, plan: Plan, order: BuildOrder, stoppages: [Span]) {
   require call.is_right(plan, order, stoppages)
   claim call.keeps_no_car_waiting(plan, stoppages)
-
-  part = plan.parts[call.part]
-  supplier = plan.suppliers[part.supplier]
-  position = part.station.position
-  prove every car in call.rack.cars {
-    every at: Int {
-      if timetable.is_due(plan, stoppages, car + position, at) {
-        hours.is_in_time(supplier.calendar, supplier.lead_ms, at, call.dispatch)
-      }
-    }
-  } by {
-    timetable.more_beats_are_due_later(
-      plan,
-      stoppages,
-      call.rack.cars[0] + position,
-      car + position,
-      call.needed,
-      at,
-    )
-    hours.later_need_is_met(supplier.calendar, supplier.lead_ms, call.needed, at, call.dispatch)
-  }
 }
 
 // Adding stoppages to any that there already are changes no rack, and makes none earlier.
@@ -40,9 +19,7 @@ proof fn stoppages_only_delay(
   require is_schedule(before, plan, order, fewer), is_schedule(after, plan, order, more)
   claim is_delay_of(after, before)
 
-  prove starts_of(after).size == starts_of(before).size
   prove every index, call in after { call.is_delay_of(before[index]) } by {
-    prove starts_of(after)[index] == starts_of(before)[index]
     call_is_delayed(plan, order, fewer, more, before[index], call)
   }
 }

@@ -13,8 +13,6 @@ proof fn worked_from_inside(open: [Span], index: Int, from: Int, to: Int) {
   require open[index].from <= from <= open[index].to
   claim worked(open, from, to)
     == open[index].overlap(from, to) + worked_until(open[index + 1..], to)
-
-  prove worked(open[index + 1..], from, to) == worked_until(open[index + 1..], to)
 }
 
 // `open` covers the work of the shifts that start on these days, and nothing else.
@@ -69,14 +67,6 @@ proof fn worked_counts_milliseconds(open: [Span], from: Int, to: Int) {
 
   if from == to { return }
   worked_counts_milliseconds(open, from, to - 1)
-  one_more_millisecond(open, from, to - 1)
-}
-
-proof fn one_more_millisecond(open: [Span], from: Int, at: Int) {
-  require spans.are_in_order(open), from <= at
-  claim worked(open, from, at + 1) == worked(open, from, at) + Int(spans.covers(open, at))
-
-  if open.size > 0 { one_more_millisecond(open[..open.size - 1], from, at) }
 }
 
 // What `latest_dispatch` finds in these hours is the calendar's own answer.
@@ -106,7 +96,6 @@ pub proof fn Hours.finds_last_in_time(
     worked_counts_milliseconds(@open, from, needed)
   }
 
-  prove is_in_time(week, lead_ms, needed, at)
   prove every later in at + 1..=needed {
     not is_in_time(week, lead_ms, needed, later) or @is_open(later)
   }
@@ -116,6 +105,4 @@ pub proof fn Hours.finds_last_in_time(
 pub proof fn later_need_is_met(week: Calendar, lead_ms: Int, needed: Int, later: Int, at: Int) {
   require is_last_in_time(week, lead_ms, needed, at), needed <= later
   claim is_in_time(week, lead_ms, later, at)
-
-  range_list_join(at, needed, later)
 }

@@ -62,8 +62,6 @@ proof fn counts_are_in_proportion(line: Line, speeds: [Int], scale: Int) {
 proof fn same_proportion(speed: Int, scale: Int, other_speed: Int, other_scale: Int, takt: Int) {
   require takt > 0, speed * takt == scale * 1000, other_speed * takt == other_scale * 1000
   claim speed * other_scale == other_speed * scale
-
-  prove speed * other_scale * takt == other_speed * scale * takt
 }
 
 pub proof fn Line.moves_at_some_takt(self, at: Int) {

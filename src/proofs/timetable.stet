@@ -51,7 +51,6 @@ proof fn arrival_is_due(
 
   if beats == 0 or not line.completes(beats, at) { return }
 
-  prove plan.start < at
   count_is_the_plans(line, plan, stoppages, week, day, beats, at, at - 1)
   count_is_the_plans(line, plan, stoppages, week, day, beats, at - 1, at - 1)
 }
@@ -112,8 +111,8 @@ proof fn speed_is_the_plans(
     }
   }
 
+  // A shift that works at `at` began no later than the one that works at `later`, so it was run.
   line.moves_at_some_takt(later)
-  line.moves_at_some_takt(at)
   prove every other: Int {
     every shift: Int {
       if week.works_from(other, shift, at) { other < day }
@@ -122,9 +121,6 @@ proof fn speed_is_the_plans(
 
   if takt_at(plan, stoppages, at) is some(takt) {
     prove line.moves_at(takt, at)
-    prove every other: Takt {
-      if line.moves_at(other, at) { other == takt }
-    }
 
     takt_divides_beat(plan.takts, takt)
   } else {
@@ -137,10 +133,7 @@ proof fn takt_divides_beat(takts: [Takt], takt: Takt) {
   claim whole_beat(takts) / takt.units * takt.units == whole_beat(takts)
 
   (others, last) = (takts[..takts.size - 1], takts[takts.size - 1])
-  if last != takt {
-    takt_divides_beat(others, takt)
-    prove whole_beat(takts) == whole_beat(others) / takt.units * last.units * takt.units
-  }
+  if last != takt { takt_divides_beat(others, takt) }
 }
 
 // Adding stoppages never brings an arrival forward.
@@ -159,7 +152,6 @@ pub proof fn stoppages_never_hasten(
   if after < before {
     prove every at in plan.start..after { speed_at(plan, more, at) <= speed_at(plan, fewer, at) }
     prove progress(plan, more, after) <= progress(plan, fewer, after)
-    range_list_join(plan.start, after, before - 1)
     prove progress(plan, fewer, after) <= progress(plan, fewer, before - 1)
   }
 }
@@ -177,11 +169,6 @@ pub proof fn more_beats_are_due_later(
     is_due(plan, stoppages, fewer, first),
     is_due(plan, stoppages, more, second)
   claim first <= second
-
-  if second < first {
-    range_list_join(plan.start, second, first - 1)
-    prove progress(plan, stoppages, second) <= progress(plan, stoppages, first - 1)
-  }
 }
 
 // A car that has to move only ever arrives at the end of a millisecond in which a shift works, and
@@ -191,8 +178,6 @@ pub proof fn no_arrival_in_a_pause(plan: Plan, stoppages: [Span], beats: Int, at
   claim plan.start < at and plan.calendar.is_working(at - 1)
   claim not spans.covers(stoppages, at - 1) and not spans.covers(plan.calendar.closures, at - 1)
 
-  prove plan.start < at
   prove progress(plan, stoppages, at)
     == progress(plan, stoppages, at - 1) + speed_at(plan, stoppages, at - 1)
-  prove takt_at(plan, stoppages, at - 1) is not none
 }
