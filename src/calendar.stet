@@ -228,14 +228,26 @@ fn Shift.offset_of(self, pause: Break) -> Int {
   (pause.from.ms_since_midnight() - @from.ms_since_midnight()).floor_mod(day_ms)
 }
 
-fn Shift.length(self) -> Int { ms_until_next(@from, @to) }
+// The claims above use these two lengths, so each has a claim of its own.
+fn Shift.length(self) -> Int {
+  claim leads_to(@from, result, @to)
 
-fn Break.length(self) -> Int { ms_until_next(@from, @to) }
+  ms_until_next(@from, @to)
+}
+
+fn Break.length(self) -> Int {
+  claim leads_to(@from, result, @to)
+
+  ms_until_next(@from, @to)
+}
+
+spec fn leads_to(from: TimeOfDay, ms: Int, to: TimeOfDay) -> Bool {
+  0 < ms <= day_ms and (from.ms_since_midnight() + ms) % day_ms == to.ms_since_midnight()
+}
 
 // How long it is from `from` until a clock next shows `to`. That's a whole day if they're equal.
 fn ms_until_next(from: TimeOfDay, to: TimeOfDay) -> Int {
-  claim 0 < result <= day_ms
-  claim (from.ms_since_midnight() + result) % day_ms == to.ms_since_midnight()
+  claim leads_to(from, result, to)
 
   difference = to.ms_since_midnight() - from.ms_since_midnight()
   if difference > 0 { difference } else { difference + day_ms }
