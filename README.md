@@ -43,17 +43,35 @@ empty if the car doesn't need that part, since any text, even `-` or `no`, is a 
 variant fills its own racks, in build order. For mixed racks, write the same word for every car.
 
 ## What's proved, and what's tested
-These are proved, for every calculation that gives an answer:
-- Given the stretches of time in which the line runs and their takts, a car arrives in the first
-  millisecond by which the line has done its beats. Nothing is lost at a pause or a change of takt.
+The proofs begin with the plan, the build order and the stoppages once they've been read, and end
+with the times and racks before they're sorted and printed. They take Germany's offsets from the
+time zone library. For every calculation that gives an answer, these are **proved**:
+- Working time is exactly the shifts on their days, less breaks, shutdowns and, for the line,
+  stoppages. That holds across clock changes too. No accepted calendar has shifts that overlap.
+- A car arrives in the first millisecond by which the line has done its beats, counting just the
+  working time since the start, at each shift's own takt. Nothing is lost at a pause or a change of
+  takt. The rule is `is_due` in [src/timetable.stet](src/timetable.stet).
 - No car reaches a station before the cars ahead of it, or before it reaches an earlier station.
-- No working time falls in a shutdown or a stoppage that its calendar was given.
-- Packing puts each car that needs a part in exactly one rack, of its own variant, and overfills none.
-- Given the stretches of time in which a supplier works, a rack is dispatched while the supplier is
-  open, with the whole lead time left for every car in it. The search finds the latest such time.
-- Comparing the racks before and after a stoppage finds every changed dispatch time, and no other.
+- Each car that needs a part is in exactly one rack of that part, of its own variant. A variant's
+  racks are filled and numbered in build order, none is overfilled, and only the last has room left.
+- A rack is needed when its first car reaches the part's station. It's dispatched at the last moment
+  at which its supplier is open and has the whole lead time left, which is in time for every car in
+  it. The rule is `is_last_in_time` in [src/hours.stet](src/hours.stet).
+- Stoppages change no rack's cars, and make no arrival or dispatch earlier. The changes are exactly
+  the racks whose dispatch time moved, each once, with its old and its new time.
 
-The rest is only tested: reading the files, turning shifts and breaks into those stretches of time
-(across clock changes too), handing each calculation the right calendar, takt and lead time, filling
-one rack before the next, printing, and that a stoppage never makes anything earlier. One test
-compares the times with a separate, plain model on thousands of generated plants.
+It isn't proved that valid input gets an answer. These are **checked at run time**, and a failure
+would stop the program: that stretches of work come in order, that the line was run far enough for
+every car, and that a supplier's hours go back far enough for every rack.
+
+The rest is **only tested**:
+- that valid input gets an answer, and that bad input is refused, such as a break outside its shift;
+- reading the files and the command line, which includes pairing each shift with its takt and each
+  part with its station, supplier and column, and handing all that to the calculation;
+- the reports: their rows, their order, the note "due out before the stoppage", and how times and
+  names are printed.
+
+Two tests compare the program with a separate, plain model on thousands of generated plants. One
+checks the calculation, and the other all that the three commands print. Each plant has three
+stations, two suppliers, three parts and up to three stoppages. Its shifts, breaks and stoppages may
+begin at any millisecond, and may meet a clock change.
