@@ -111,8 +111,9 @@ proof fn speed_is_the_plans(
     }
   }
 
-  // A shift that works at `at` began no later than the one that works at `later`, so it was run.
   line.moves_at_some_takt(later)
+
+  // A shift that works at `at` began no later than the one that works at `later`, so it was run.
   prove every other: Int {
     every shift: Int {
       if week.works_from(other, shift, at) { other < day }
@@ -152,7 +153,6 @@ pub proof fn stoppages_never_hasten(
   if after < before {
     prove every at in plan.start..after { speed_at(plan, more, at) <= speed_at(plan, fewer, at) }
     prove progress(plan, more, after) <= progress(plan, fewer, after)
-    prove progress(plan, fewer, after) <= progress(plan, fewer, before - 1)
   }
 }
 
@@ -177,7 +177,4 @@ pub proof fn no_arrival_in_a_pause(plan: Plan, stoppages: [Span], beats: Int, at
   require beats > 0, is_due(plan, stoppages, beats, at)
   claim plan.start < at and plan.calendar.is_working(at - 1)
   claim not spans.covers(stoppages, at - 1) and not spans.covers(plan.calendar.closures, at - 1)
-
-  prove progress(plan, stoppages, at)
-    == progress(plan, stoppages, at - 1) + speed_at(plan, stoppages, at - 1)
 }
