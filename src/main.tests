@@ -185,6 +185,15 @@ test "a name is quoted where CSV needs it, and can't run as a formula" with scen
   })
 }
 
+// Text that's pasted into a spreadsheet brings no-break spaces, and umlauts in two characters.
+test "a cell that looks empty orders no rack, and cells that look alike share one" with scenarios {
+  with_example(() => {
+    write_file("cars", "car;harness;seats\nA;\u{a0};grün\nB;\u{200b};grün\u{a0}\nC;;gru\u{308}n\n")
+    expect columns("racks plan cars", [1, 2, 3, 4, 5])
+      == ["seats | grün | 1 | 2 | A", "seats | grün | 2 | 1 | C"]
+  })
+}
+
 test "bad input prints a message and no results" with scenarios {
   with_example(() => {
     write_file("short", "car,harness\n")
