@@ -1,5 +1,6 @@
 import ./helpers { example_cars }
 import ./mistake { Mistake }
+import ./spellings { Spelling }
 
 const parts: List<Name> = ["seats", "harness"]
 
@@ -37,6 +38,24 @@ test "a bad row is refused, with its line" {
   expect refusal("car,seats,harness\nA,\"a\nb\",\n") == "line 2: a cell has a control character"
   expect refusal("car,seats,harness\nA,,\nB,cloth\n")
     == "a row has a different number of cells than the header, on line 3"
+}
+
+test "a build order is read as it looks, however it's spelled" (spellings: [Spelling; 12]) {
+  cells = ["car", "Tür links", "Prüf 1", "grün hell", "", "", "B", "", "C", "grun", "D", "Grün"]
+  var text = ""
+  for index, cell in cells {
+    text.add(spellings[index].padded(cell) + if index % 2 == 0 { ";" } else { "\n" })
+  }
+
+  expect read(text, ["Tür links"]) == BuildOrder {
+    cars: ["Prüf 1", "B", "C", "D"],
+    variants: [["grün hell", none, "grun", "Grün"]],
+  }
+}
+
+test "a car can't be listed twice in different spellings" (first: Spelling, second: Spelling) {
+  expect refusal("car,seats,harness\n{first.padded("Prüf 1")},,\n{second.padded("Prüf 1")},,\n")
+    == `line 3: car "Prüf 1" is listed twice`
 }
 
 test "no text makes the reader panic" (text: Text) {

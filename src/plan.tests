@@ -1,5 +1,6 @@
 import ./helpers { at, between, example_plan, shift, weekdays }
 import ./mistake { Mistake }
+import ./spellings { Spelling }
 
 test "the example is read" {
   plan = read(example_plan)
@@ -80,4 +81,25 @@ test "values that don't fit together are refused" {
   expect refusal(`"name": "Seats"`, `"name": "Sitze"`) == `part "seats": there's no station "Seats"`
   expect refusal(`"name": "Kabel Nord"`, `"name": "Kabel"`)
     == `part "harness": there's no supplier "Kabel Nord"`
+}
+
+// Returns the example with new names for a station, a supplier and a part, wherever they appear.
+fn renamed(names: [Text]) -> Text {
+  example_plan
+    .replace(`"name": "Seats"`, "\"name\": \"{names[0]}\"")
+    .replace(`"station": "Seats"`, "\"station\": \"{names[1]}\"")
+    .replace(`"name": "Kabel Nord"`, "\"name\": \"{names[2]}\"")
+    .replace(`"supplier": "Kabel Nord"`, "\"supplier\": \"{names[3]}\"")
+    .replace(`"name": "seats"`, "\"name\": \"{names[4]}\"")
+}
+
+test "a plan's names are read as they look, however they're spelled" (spellings: [Spelling; 5]) {
+  expect read(renamed(spellings.map(spelling => spelling.unpadded("Tür links"))))
+    == read(renamed(List.filled(5, "Tür links")))
+}
+
+test "a name that looks blank, or like one that's listed, is refused" (spelling: Spelling) {
+  expect refusal("harness", spelling.padded("")).starts_with(`"parts[0].name": can't be blank`)
+  expect refusal("Kabel Nord", spelling.unpadded("Sitzwerk Süd"))
+    == `suppliers: "Sitzwerk Süd" is listed twice`
 }
