@@ -42,6 +42,9 @@ Each has the answer that the program uses today.
 - Shifts that overlap, breaks that overlap, and a break outside its shift are refused.
 - A date without a time of day is refused, as is a time that the clocks skip.
 - An unknown field in the plan, a column that isn't a part, and a name that's listed twice are refused.
-- Spaces around a cell of the build order, and rows that are empty, are ignored.
+- In both files, a name or a variant is read and printed as it looks. Spaces around it and invisible
+  characters are dropped, any kind of space counts as an ordinary one, and an umlaut is the same in
+  one character or two. In a quoted cell, the spaces have to be inside the quotes.
+- Rows of the build order that are empty are ignored.
 - A name that a spreadsheet would run as a formula is printed with a `'` before it.
 - Work that doesn't fit in the years 0 to 9999 is refused. Bad input prints no results.

@@ -2,7 +2,7 @@
 
 import csv
 import ./mistake { mistake }
-import ./plan { Name }
+import ./name { Name, tidy }
 
 // `variants[part][car]` is the variant of that part that the car needs, if it needs one.
 pub data BuildOrder { cars: List<Name>, variants: List<List<Text?>> }
@@ -15,11 +15,11 @@ pub fn read(text: Str, parts: [Name]) -> BuildOrder {
 fn read_rows(text: Str, parts: [Name]) -> BuildOrder {
   // A German spreadsheet saves its CSV with semicolons.
   var reader = csv.named_reader(text, csv.guess_separator(text))
-  columns = find_columns(reader.names.map(name => copy name.trim()), parts)
+  columns = find_columns(reader.names.map(name => tidy(name)), parts)
 
   var cars = Set<Name>(), variants = parts.map(_ => List<Text?>())
   while reader.next() {
-    if reader.row.all(cell => cell.is_blank()) { continue }
+    if reader.row.all(cell => tidy(cell).is_empty()) { continue }
 
     car = read_cell(reader, 0) else fail mistake("line {reader.line}: the car has no name")
     if cars.has(car) {
@@ -27,7 +27,7 @@ fn read_rows(text: Str, parts: [Name]) -> BuildOrder {
     }
 
     cars.add(car)
-    for part, column in columns { variants[part].push(read_cell(reader, column)) }
+    for part, column in columns { variants[part].push(read_cell(reader, column)?.text()) }
   }
 
   BuildOrder { cars: cars.keys(), variants }
@@ -40,22 +40,21 @@ fn find_columns(header: [Text], parts: [Name]) -> List<Int> {
 
   names = header[1..]
   for index, name in names {
-    if not parts.any(part => part == name) {
+    if not parts.any(part => part.text() == name) {
       fail mistake("column \"{name}\" isn't a part in the plan")
     }
 
     if names[..index].has(name) { fail mistake("column \"{name}\" is listed twice") }
   }
 
-  parts.map(part => 1 + (names.find(part) else fail mistake("part \"{part}\" has no column")))
+  parts.map(part => {
+    index = names.find(part.text()) else fail mistake("part \"{part}\" has no column")
+    index + 1
+  })
 }
 
 fn read_cell(reader: csv.Reader, column: Int) -> Name? {
-  cell = reader.row[column].trim()
+  cell = tidy(reader.row[column])
   if cell.is_empty() { return none }
-  if not plan.is_name(cell) {
-    fail mistake("line {reader.line}: a cell has a control character")
-  }
-
-  copy cell
+  Name.of(cell) else fail mistake("line {reader.line}: a cell has a control character")
 }

@@ -44,7 +44,7 @@ test "a build order is read as it looks, however it's spelled" (spellings: [Spel
   cells = ["car", "Tür links", "Prüf 1", "grün hell", "", "", "B", "", "C", "grun", "D", "Grün"]
   var text = ""
   for index, cell in cells {
-    text.add(spellings[index].padded(cell) + if index % 2 == 0 { ";" } else { "\n" })
+    text.add(spellings[index].write(cell) + if index % 2 == 0 { ";" } else { "\n" })
   }
 
   expect read(text, ["Tür links"]) == BuildOrder {
@@ -54,7 +54,7 @@ test "a build order is read as it looks, however it's spelled" (spellings: [Spel
 }
 
 test "a car can't be listed twice in different spellings" (first: Spelling, second: Spelling) {
-  expect refusal("car,seats,harness\n{first.padded("Prüf 1")},,\n{second.padded("Prüf 1")},,\n")
+  expect refusal("car,seats,harness\n{first.write("Prüf 1")},,\n{second.write("Prüf 1")},,\n")
     == `line 3: car "Prüf 1" is listed twice`
 }
 

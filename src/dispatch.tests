@@ -16,7 +16,7 @@ fn checked_calls(plant: Plant, stoppages: [Period]) -> List<Call> {
 
   stopped = plant.stopped(stoppages)
   for index, _ in plant.positions {
-    station = the_plan.stations.first_where(station => station.name == "station{index}")
+    station = the_plan.stations.first_where(station => station.name.text() == "station{index}")
       else panic("the plan has every station")
     for car in 0..car_count {
       expect times.arrival(car, station) - saturday == stopped.arrival(car, index)

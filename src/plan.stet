@@ -6,6 +6,7 @@ import ./calendar { Calendar, Shift }
 import ./german_time
 import ./line { Takt }
 import ./mistake { mistake }
+import ./name { Name }
 import ./racks { RackSize }
 import ./spans { Instant, Span }
 
@@ -25,9 +26,6 @@ pub data Supplier { name: Name, lead_ms: Int, calendar: Calendar }
 // `supplier` is an index into the plan's suppliers.
 pub data Part { name: Name, station: Station, supplier: Int, rack_size: RackSize }
 
-pub type Name = Text
-  where is_name(it), "can't be blank, begin or end with a space, or hold a control character"
-
 // These upper limits only rule out overflow. Anything larger takes more than 10,000 years.
 type Position = Int where 0 <= it <= 1_000_000_000_000_000_000
 type LeadMinutes = Int where 0 <= it <= 10_000_000_000
@@ -43,17 +41,13 @@ data PlanFile is Json {
 data LineEntry { start: Text, shifts: List<ShiftEntry>, shutdowns: List<ShutdownEntry> = [] }
 data ShiftEntry { shift: Flat<Shift>, takt_seconds: Takt, note: Text = "" }
 data ShutdownEntry { from: Text, to: Text, note: Text = "" }
-data PartEntry { name: Name, station: Text, supplier: Text, rack_size: RackSize }
+data PartEntry { name: Name, station: Name, supplier: Name, rack_size: RackSize }
 
 data SupplierEntry {
   name: Name,
   lead_minutes: LeadMinutes,
   hours: List<Shift>,
   shutdowns: List<ShutdownEntry> = [],
-}
-
-pub fn is_name(text: Str) -> Bool {
-  not text.is_empty() and text.trim() == text and not text.chars.any(c => c.is_unsafe_to_print())
 }
 
 pub fn read(text: Str) -> Plan {
@@ -124,7 +118,7 @@ fn read_part(entry: PartEntry, file: PlanFile) -> Part {
 }
 
 fn check_unique(place: Str, names: [Name]) {
-  var seen = Set<Text>()
+  var seen = Set<Name>()
   for name in names {
     if seen.has(name) { fail mistake("{place}: \"{name}\" is listed twice") }
     seen.add(name)

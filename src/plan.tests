@@ -43,7 +43,7 @@ test "a value of the wrong form is refused, with its place" {
   expect refusal("420", "-1") == `"suppliers[0].lead_minutes": must be 0 to 10000000000`
   expect refusal(`"rack_size": 3`, `"rack_size": 0`) == `"parts[0].rack_size": must be at least 1`
   expect refusal(`"harness"`, `"a\u001b"`)
-    == `"parts[0].name": can't be blank, begin or end with a space, or hold a control character`
+    == `"parts[0].name": can't be blank or hold a control character`
   expect refusal("72,", "72,,") == `must be JSON, but has a syntax error at line 14, column 28`
 }
 
@@ -94,12 +94,12 @@ fn renamed(names: [Text]) -> Text {
 }
 
 test "a plan's names are read as they look, however they're spelled" (spellings: [Spelling; 5]) {
-  expect read(renamed(spellings.map(spelling => spelling.unpadded("Tür links"))))
+  expect read(renamed(spellings.map(spelling => spelling.write("Tür links"))))
     == read(renamed(List.filled(5, "Tür links")))
 }
 
 test "a name that looks blank, or like one that's listed, is refused" (spelling: Spelling) {
-  expect refusal("harness", spelling.padded("")).starts_with(`"parts[0].name": can't be blank`)
-  expect refusal("Kabel Nord", spelling.unpadded("Sitzwerk Süd"))
+  expect refusal("harness", spelling.write("")).starts_with(`"parts[0].name": can't be blank`)
+  expect refusal("Kabel Nord", spelling.write("Sitzwerk Süd"))
     == `suppliers: "Sitzwerk Süd" is listed twice`
 }

@@ -14,7 +14,7 @@ pub fn arrivals(plan: Plan, order: BuildOrder, times: Timetable, add: fn([u8]) f
   for car, name in order.cars {
     for station in plan.stations {
       arrival = german_time.format(times.arrival(car, station))
-      add(row([name, station.name, "{station.position}", arrival]))
+      add(row([name.text(), station.name.text(), "{station.position}", arrival]))
     }
   }
 }
@@ -54,13 +54,13 @@ const rack_headings: List<Text> = [
 fn rack_cells(plan: Plan, order: BuildOrder, call: Call) -> List<Text> {
   part = plan.parts[call.part]
   [
-    plan.suppliers[part.supplier].name,
-    part.name,
+    plan.suppliers[part.supplier].name.text(),
+    part.name.text(),
     call.rack.variant,
     "{call.rack.number}",
     "{call.rack.cars.size}",
-    order.cars[call.rack.cars[0]],
-    part.station.name,
+    order.cars[call.rack.cars[0]].text(),
+    part.station.name.text(),
   ]
 }
 

@@ -28,13 +28,9 @@ fn Padding.characters(self) -> Text {
   "{@outer?.character else ""}{@mark?.character else ""}{@inner?.character else ""}"
 }
 
-// Changes only what's inside the name, since the plan allows no spaces around one.
-pub fn Spelling.unpadded(self, name: Str) -> Text {
+pub fn Spelling.write(self, name: Str) -> Text {
   mark = @in_words?.character else ""
   umlaut = if @splits_umlauts { "u{mark}\u{308}" } else { "ü{mark}" }
-  name.replace("ü", umlaut).replace(" ", @between_words.character)
-}
-
-pub fn Spelling.padded(self, name: Str) -> Text {
-  @before.characters() + @unpadded(name) + @after.characters()
+  inside = name.replace("ü", umlaut).replace(" ", @between_words.character)
+  @before.characters() + inside + @after.characters()
 }
