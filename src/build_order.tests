@@ -16,6 +16,11 @@ test "a German spreadsheet's file is read" {
   expect order == BuildOrder { cars: ["007"], variants: [["grün, hell"], [none]] }
 }
 
+test "an empty row is ignored, even above the header or with too few cells" {
+  text = each(";;\ncar;seats;harness\nA;;\n", "car,seats,harness\nA,,\n \n")
+  expect read(text, parts).cars == ["A"]
+}
+
 expect read("car\nB\nA\n", []).cars == ["B", "A"]
 expect read("car,seats,harness\n", parts).cars.is_empty()
 
