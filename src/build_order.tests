@@ -58,6 +58,25 @@ test "a build order is read as it looks, however it's spelled" (spellings: [Spel
   }
 }
 
+// Each of its cells is blank, in some spelling.
+type EmptyRow = List<Spelling> where it.size <= 5
+
+test "empty rows change nothing" (gaps: [[EmptyRow?; 2]; 4]) {
+  separator = each(",", ";")
+  var text = ""
+  for index, line in ["car,seats,harness", "A,cloth,", "B,,towbar", ""] {
+    for gap in gaps[index] {
+      cells = gap else continue
+      text.add(cells.map(cell => cell.write("")).join(separator) + "\n")
+    }
+
+    text.add(line.replace(",", separator) + "\n")
+  }
+
+  expect read(text, parts)
+    == BuildOrder { cars: ["A", "B"], variants: [["cloth", none], [none, "towbar"]] }
+}
+
 test "a car can't be listed twice in different spellings" (first: Spelling, second: Spelling) {
   expect refusal("car,seats,harness\n{first.write("Prüf 1")},,\n{second.write("Prüf 1")},,\n")
     == `line 3: car "Prüf 1" is listed twice`
