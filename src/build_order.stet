@@ -14,12 +14,15 @@ pub fn read(text: Str, parts: [Name]) -> BuildOrder {
 
 fn read_rows(text: Str, parts: [Name]) -> BuildOrder {
   // A German spreadsheet saves its CSV with semicolons.
-  var reader = csv.named_reader(text, csv.guess_separator(text))
-  columns = find_columns(reader.names.map(name => tidy(name)), parts)
+  var reader = csv.reader(text, csv.guess_separator(text))
+  header = read_header(edit reader)
+  columns = find_columns(header, parts)
 
   var cars = Set<Name>(), variants = parts.map(_ => List<Text?>())
-  while reader.next() {
-    if reader.row.all(cell => tidy(cell).is_empty()) { continue }
+  while next_filled_row(edit reader) {
+    if reader.row.size != header.size {
+      fail csv.ParseError { line: reader.line, kind: :wrong_cell_count }
+    }
 
     car = read_cell(reader, 0) else fail mistake("line {reader.line}: the car has no name")
     if cars.has(car) {
@@ -31,6 +34,19 @@ fn read_rows(text: Str, parts: [Name]) -> BuildOrder {
   }
 
   BuildOrder { cars: cars.keys(), variants }
+}
+
+fn read_header(edit reader: csv.Reader) -> List<Text> {
+  if next_filled_row(edit reader) { reader.row.map(cell => tidy(cell)) } else { [] }
+}
+
+// Moves to the next row that isn't empty, or returns false if there's none.
+fn next_filled_row(edit reader: csv.Reader) -> Bool {
+  while reader.next() {
+    if reader.row.any(cell => not tidy(cell).is_empty()) { return true }
+  }
+
+  false
 }
 
 // Returns each part's column. One that's not a part is refused, since it may be a part that the

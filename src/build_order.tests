@@ -34,7 +34,7 @@ test "the header has to match the plan" {
   expect refusal("car,seats\n") == `part "harness" has no column`
   expect refusal("car,seats,harness,roof\n") == `column "roof" isn't a part in the plan`
   expect refusal("car,seats,harness,\n") == `column "" isn't a part in the plan`
-  expect refusal("car,seats,harness, seats\n") == `column "seats" is listed twice`
+  expect refusal("car,seats,harness,{each(" ", "")}seats\n") == `column "seats" is listed twice`
 }
 
 test "a bad row is refused, with its line" {
@@ -43,6 +43,8 @@ test "a bad row is refused, with its line" {
   expect refusal("car,seats,harness\nA,\"a\nb\",\n") == "line 2: a cell has a control character"
   expect refusal("car,seats,harness\nA,,\nB,cloth\n")
     == "a row has a different number of cells than the header, on line 3"
+  expect refusal("car,seats,harness\nA,cloth,,towbar\n")
+    == "a row has a different number of cells than the header, on line 2"
 }
 
 test "a build order is read as it looks, however it's spelled" (spellings: [Spelling; 12]) {
