@@ -21,6 +21,11 @@ test "an empty row is ignored, even above the header or with too few cells" {
   expect read(text, parts).cars == ["A"]
 }
 
+test "commas in a part's name don't hide that the file has semicolons" {
+  order = read("car;Sitz, vorn, links\nA;grün, hell\n", ["Sitz, vorn, links"])
+  expect order == BuildOrder { cars: ["A"], variants: [["grün, hell"]] }
+}
+
 expect read("car\nB\nA\n", []).cars == ["B", "A"]
 expect read("car,seats,harness\n", parts).cars.is_empty()
 
