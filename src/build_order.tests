@@ -65,6 +65,33 @@ test "a build order is read as it looks, however it's spelled" (spellings: [Spel
   }
 }
 
+table Mark  | character: csv.Separator {
+  comma     | ','
+  semicolon | ';'
+  tab       | '\t'
+  bar       | '|'
+}
+
+// A name can hold any of the marks but a tab.
+fn with_marks(word: Str, marks: [Mark?]) -> Text {
+  inside = marks.filter_map(mark => try mark).filter(mark => mark != :tab)
+  "{word}{inside.map(mark => "{Char(mark.character)}x").join("")}"
+}
+
+test "a table reads back with any separator, whatever marks its cells hold" (
+  marks: [[Mark?; 3]; 5],
+) {
+  part = with_marks("seats", marks[0])
+  cars = [with_marks("A", marks[1]), with_marks("B", marks[2])]
+  variants = [with_marks("red", marks[3]), with_marks("blue", marks[4])]
+  var writer = csv.Writer.for_programs(each(Mark.all).character)
+  writer.write_row(["car", part])
+  for index, car in cars { writer.write_row([car, variants[index]]) }
+
+  expect read(writer.take_text(), [Name(part)])
+    == BuildOrder { cars: [Name(cars[0]), Name(cars[1])], variants: [[variants[0], variants[1]]] }
+}
+
 // Each of its cells is blank, in some spelling.
 type EmptyRow = List<Spelling> where it.size <= 5
 
