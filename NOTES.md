@@ -45,6 +45,7 @@ Each has the answer that the program uses today.
 - In both files, a name or a variant is read and printed as it looks. Spaces around it and invisible
   characters are dropped, any kind of space counts as an ordinary one, and an umlaut is the same in
   one character or two. In a quoted cell, the spaces have to be inside the quotes.
-- Rows of the build order that are empty are ignored.
+- Rows of the build order that are empty are ignored, even above the header. Its separator is the
+  comma, semicolon, tab or bar that follows `car`.
 - A name that a spreadsheet would run as a formula is printed with a `'` before it.
 - Work that doesn't fit in the years 0 to 9999 is refused. Bad input prints no results.

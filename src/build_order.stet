@@ -13,8 +13,7 @@ pub fn read(text: Str, parts: [Name]) -> BuildOrder {
 }
 
 fn read_rows(text: Str, parts: [Name]) -> BuildOrder {
-  // A German spreadsheet saves its CSV with semicolons.
-  var reader = csv.reader(text, csv.guess_separator(text))
+  var reader = csv.reader(text, separator_of(text))
   header = read_header(edit reader)
   columns = find_columns(header, parts)
 
@@ -34,6 +33,19 @@ fn read_rows(text: Str, parts: [Name]) -> BuildOrder {
   }
 
   BuildOrder { cars: cars.keys(), variants }
+}
+
+// The separator is the one that ends the heading "car", such as a German spreadsheet's semicolon.
+// If none does, the file will be refused, and a guess helps to say why.
+fn separator_of(text: Str) -> csv.Separator {
+  separators: [csv.Separator] = [',', ';', '\t', '|']
+  for separator in separators {
+    var reader = csv.reader(text, separator)
+    header = read_header(edit reader) catch _ { continue }
+    if header.first() == "car" { return separator }
+  }
+
+  csv.guess_separator(text)
 }
 
 fn read_header(edit reader: csv.Reader) -> List<Text> {
