@@ -121,6 +121,16 @@ test "the note goes by the earliest stoppage, wherever that's listed" with scena
   })
 }
 
+// One is before the line's start, and the other is in a break.
+test "a stoppage in which the line wouldn't have worked takes no rack's note away" with scenarios {
+  with_example(() => {
+    write_file("plan", example_plan.replace(`"lead_minutes": 90`, `"lead_minutes": 20`))
+    idle = each("2027-01-11T06:00 2027-01-11T13:50", "2027-01-11T18:00 2027-01-11T18:10")
+    expect columns("changes plan cars --stop {idle} --stop 2027-01-11T18:20 2027-01-11T18:35", [9])
+      == [due_out, due_out, ""]
+  })
+}
+
 test "a rack that's due out just as the stoppage begins has no note" with scenarios {
   with_example(() => {
     expect columns("changes plan cars --stop 2027-01-11T17:09:06 2027-01-11T17:20", [9])
