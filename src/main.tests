@@ -2,6 +2,7 @@
 import csv
 import server/scenarios { CommandResult, run_command, write_file }
 import ./helpers { example_cars, example_plan }
+import ./model
 import ./plants { Drawn }
 
 fn with_example(scene: fn()) {
@@ -256,5 +257,21 @@ test "every command prints what the model does" (drawn: Drawn) with scenarios {
     expect run_command("racks plan cars") == printed(plant.racks_report())
     expect run_command("racks plan cars {stops}") == printed(stopped.racks_report())
     expect run_command("changes plan cars {stops}") == printed(plant.changes_report(stoppages))
+  })
+}
+
+test "a stoppage before the start or in a shutdown changes nothing that's printed" (drawn: Drawn)
+    with scenarios {
+  (plant, stoppages) = drawn.plant_and_stoppages()
+  before_start = model.Period { from: plant.start - model.day_ms, to: plant.start }
+  stops = plants.stop_options(plant.season, stoppages)
+  idle = plants.stop_options(plant.season, plant.line.shutdowns + [before_start])
+  with_example(() => {
+    write_file("plan", plants.plan_json(plant))
+    write_file("cars", plants.cars_csv(plant))
+    for command in ["arrivals", "racks", "changes"] {
+      expect run_command("{command} plan cars {idle} {stops}")
+        == run_command("{command} plan cars {stops}")
+    }
   })
 }

@@ -124,6 +124,18 @@ pub fn Plant.stopped(self, stoppages: [Period]) -> Plant {
   Plant { ..self, line: Rota { ..@line, shutdowns: @line.shutdowns + stoppages } }
 }
 
+// Whether the line would have worked at some time in this period.
+fn Plant.works_in(self, period: Period) -> Bool {
+  edges = @line.edges()
+  var at = max(period.from, @start)
+  while at < period.to {
+    if @line.working(@season, at) is not none { return true }
+    at = edge_after(edges, at)
+  }
+
+  false
+}
+
 pub fn Plant.arrival(self, car: Int, station: Int) -> Int {
   var left = (car + @positions[station]) * beat, at = @start
   if left == 0 { return at }
@@ -221,6 +233,7 @@ pub fn Plant.racks_report(self) -> List<Text> {
 
 pub fn Plant.changes_report(self, stoppages: [Period]) -> List<Text> {
   after = @stopped(stoppages).racks()
+  halts = stoppages.filter(stoppage => @works_in(stoppage))
   var lines: List<Text> = ["{rack_headings},old_dispatch,new_dispatch,note"]
   for rack in @racks_as_they_leave() {
     moved = after.first_where(other => other.part == rack.part and other.cars == rack.cars)
@@ -228,7 +241,7 @@ pub fn Plant.changes_report(self, stoppages: [Period]) -> List<Text> {
     if moved.dispatch == rack.dispatch { continue }
 
     times = "{@season.printed(rack.dispatch)},{@season.printed(moved.dispatch)}"
-    was_due = stoppages.all(stoppage => rack.dispatch < stoppage.from)
+    was_due = halts.all(halt => rack.dispatch < halt.from)
     note = if was_due { "due out before the stoppage" } else { "" }
     lines.push("{@rack_cells(rack)},{times},{note}")
   }
