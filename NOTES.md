@@ -32,8 +32,8 @@ Each has the answer that the program uses today.
 - The last rack of a variant leaves even if it isn't full. Each variant's racks are numbered from 1.
 - `changes` is in the order of the old dispatch times. There and in `racks`, racks that tie are in
   the plan's order of parts, and then in build order.
-- A rack is noted as due out if its old dispatch time is before the start of the earliest `--stop`.
-  One that's due out just as that begins isn't.
+- A rack is noted as due out if its old dispatch time is before the start of the earliest `--stop` in
+  which the line would have worked. One that's due out just as that begins isn't.
 - Suppliers' hours are German time too.
 - A shift or a break begins when the clocks first reach its time, and a shift ends in the same way.
   So a night shift is an hour shorter in March and an hour longer in October. A break keeps its

@@ -58,7 +58,7 @@ fn run(command: Command) -> u8 {
     :racks(_) => report.racks(the_plan, order, dispatch.calls(the_plan, order, stoppages), add)
     :changes(_) => {
       changed = dispatch.changes(the_plan, order, stoppages)
-      stopped_at = stoppages.map(stop => stop.from).min() else panic("there's a stoppage")
+      stopped_at = Timetable.new(the_plan, order.cars.size, []).first_halt(stoppages)
       report.changes(the_plan, order, changed, stopped_at, add)
     }
   }) catch io.Error(e) {

@@ -28,20 +28,22 @@ pub fn racks(plan: Plan, order: BuildOrder, calls: [Call], add: fn([u8]) fails i
   }
 }
 
-// Lists the changes in the order in which the racks were to leave.
+// Lists the changes in the order in which the racks were to leave. `stopped_at` is none if no
+// stoppage halted the line.
 pub fn changes(
   plan: Plan,
   order: BuildOrder,
   changed: [Change],
-  stopped_at: Instant,
+  stopped_at: Instant?,
   add: fn([u8]) fails io.Error,
 ) {
   add(row(rack_headings + ["old_dispatch", "new_dispatch", "note"]))
   for change in changed.sorted_by(change => change.old_dispatch) {
+    was_due = change.old_dispatch < (stopped_at else panic("only a halt changes a dispatch"))
     cells: List<Text> = [
       german_time.format(change.old_dispatch),
       german_time.format(change.call.dispatch),
-      if change.old_dispatch < stopped_at { "due out before the stoppage" } else { "" },
+      if was_due { "due out before the stoppage" } else { "" },
     ]
     add(row(rack_cells(plan, order, change.call) + cells))
   }

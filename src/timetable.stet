@@ -138,6 +138,11 @@ pub fn Timetable.arrival(self, car: Size, station: Station) -> Instant {
   @line.time_after(beats_to_reach(car, station)) else panic("the line was run for every car")
 }
 
+// Returns the start of the earliest stoppage that would take working time from this timetable.
+pub fn Timetable.first_halt(self, stoppages: [Span]) -> Instant? {
+  stoppages.filter(stoppage => @line.moves_during(stoppage)).map(stoppage => stoppage.from).min()
+}
+
 // The first car is at position 0 at the start, and each other car is one position behind the last.
 fn beats_to_reach(car: Size, station: Station) -> Int { car + station.position }
 
