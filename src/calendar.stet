@@ -9,6 +9,9 @@ const week_ms = 7 * day_ms
 
 pub type Weekday = mon | tue | wed | thu | fri | sat | sun
 
+// The claims below go by this order, as the code does.
+claim Weekday.all == [:mon, :tue, :wed, :thu, :fri, :sat, :sun]
+
 pub data Break { from: TimeOfDay, to: TimeOfDay }
 
 // A shift starts on each of `days`. It ends on the next day unless `to` is later than `from`.

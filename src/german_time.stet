@@ -9,6 +9,9 @@ const berlin: zone.Zone = tzdata.load("Europe/Berlin") else panic("tzdata has Be
 
 pub const day_ms = 24 * 60 * 60 * 1000
 
+// The claims about clocks and shifts go by this length, as the code does.
+claim day_ms == 24h.ms()
+
 // No zone's offset from UTC is as large as this.
 const widest_offset_ms = 8 * day_ms
 

@@ -12,6 +12,9 @@ import ./spans { Instant, Span }
 pub type Seconds = Decimal(6)
 pub type Takt = Seconds where it > 0
 
+// The claims about arrivals take a takt's units for microseconds, as the code does.
+claim Seconds(1).units == 1_000_000
+
 // A stretch of time in which the line moves without a pause, at `speed` steps a millisecond.
 type Run { span: Span, takt: Takt, speed: Nat, steps_before: Nat }
 
