@@ -12,6 +12,16 @@ Each has the answer that the program uses today.
    them, in build order. For racks that mix variants, give every car the same variant name.
 4. **What about a rack that left before the stoppage?** Its calculated time still changes, so it's
    listed, with a note that it was due out before the stoppage.
+5. **With several stoppages, which one does that note go by?** The earliest that halts the line. So
+   a rack that was due out between two has no note, though it has left if its supplier knew of
+   neither. Going by the latest would also note racks that could be held for a planned stoppage.
+6. **How far ahead may a plan reach?** To the year 9999. The line is run a day at a time, so a
+   position that's wrong by billions takes up to 20 seconds and 4 GB with three shifts. A limit,
+   such as ten years, would refuse it at once, and would catch a mistyped year in a stoppage too.
+7. **Are `Cloth` and `cloth` the same variant?** No. The plan doesn't list variants, so any other
+   spelling that can be seen gets racks of its own. Such a list would let a slip be refused.
+8. **Is a row that repeats the header a car?** Yes, one named `car`. So if two files are joined with
+   both headers, the second file's cars come a beat late. Such a row could be refused or skipped.
 
 ## Rules that must always hold
 1. The line makes no progress in a break, a shutdown or a stoppage, or outside its shifts.
@@ -41,6 +51,7 @@ Each has the answer that the program uses today.
 - Shutdowns and stoppages may overlap each other and breaks, and that time counts once.
 - Shifts that overlap, breaks that overlap, and a break outside its shift are refused.
 - A date without a time of day is refused, as is a time that the clocks skip.
+- Any offset is taken at its word, so `2027-01-11 06:00-14:00` is one moment, and not a shift.
 - An unknown field in the plan, a column that isn't a part, and a name that's listed twice are refused.
 - In both files, a name or a variant is read and printed as it looks. Spaces around it and invisible
   characters are dropped, any kind of space counts as an ordinary one, and an umlaut is the same in
@@ -48,4 +59,5 @@ Each has the answer that the program uses today.
 - Rows of the build order that are empty are ignored, even above the header. Its separator is the
   comma, semicolon, tab or bar that follows `car`.
 - A name that a spreadsheet would run as a formula is printed with a `'` before it.
-- Work that doesn't fit in the years 0 to 9999 is refused. Bad input prints no results.
+- Work that doesn't fit in the years 0 to 9999 is refused, and work on their very first or last day
+  may be. Bad input prints no results.

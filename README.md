@@ -44,7 +44,7 @@ variant fills its own racks, in build order. For mixed racks, write the same wor
 
 ## What's proved, and what's tested
 The proofs begin with the plan, the build order and the stoppages once they've been read, and end
-with the times and racks before they're sorted and printed. They take Germany's offsets from the
+with the times and racks before they're sorted and printed. They take the clocks' offsets from the
 time zone library. For every calculation that gives an answer, these are **proved**:
 - Working time is exactly the shifts on their days, less breaks, shutdowns and, for the line,
   stoppages. That holds across clock changes too. No accepted calendar has shifts that overlap.
@@ -61,13 +61,17 @@ time zone library. For every calculation that gives an answer, these are **prove
   the racks whose dispatch time moved, each once, with its old and its new time.
 
 It isn't proved that valid input gets an answer. These are **checked at run time**, and a failure
-would stop the program: that stretches of work come in order, that the line was run far enough for
-every car, and that a supplier's hours go back far enough for every rack.
+would stop the program: that stretches of work come in order, that every takt is counted without
+rounding, that the line was run far enough for every car, and that a supplier's hours go back far
+enough for every rack. The date that's found for a time is checked on every call too, and a wrong
+one is refused as beyond the years 0 to 9999.
 
 The rest is **only tested**:
 - that valid input gets an answer, and that bad input is refused, such as a break outside its shift;
-- reading the files and the command line, which includes pairing each shift with its takt and each
-  part with its station, supplier and column, and handing all that to the calculation;
+- reading the files and the command line, which includes giving each name one spelling, pairing each
+  shift with its takt and each part with its station, supplier and column, and handing all that to
+  the calculation;
+- that the time zone is Germany's;
 - the reports: their rows, their order, the note "due out before the stoppage", and how times and
   names are printed.
 
