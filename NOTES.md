@@ -3,18 +3,6 @@
 ## Open questions about the spec
 Each has the answer that the program uses today.
 
-1. **Is a lead time working time or driving time?** Working time. Its clock runs only in the
-   supplier's hours, so a rack that's needed early on Monday may be timed for Friday. This is never
-   later than subtracting the lead time and then moving back into the supplier's hours.
-2. **What's left of a beat that's interrupted by a shift with another takt?** The same share of a
-   position. A beat that's half done at a takt of 60 s needs 45 s more at a takt of 90 s.
-3. **What are "matching parts"?** Parts of the same kind and variant, one for each car that needs
-   them, in build order. For racks that mix variants, give every car the same variant name.
-4. **What about a rack that left before the stoppage?** Its calculated time still changes, so it's
-   listed, with a note that it was due out before the stoppage.
-5. **With several stoppages, which one does that note go by?** The earliest that halts the line. So
-   a rack that was due out between two has no note, though it has left if its supplier knew of
-   neither. Going by the latest would also note racks that could be held for a planned stoppage.
 6. **How far ahead may a plan reach?** To the year 9999. The line is run a day at a time, so a
    position that's wrong by billions takes up to 20 seconds and 4 GB with three shifts. A limit,
    such as ten years, would refuse it at once, and would catch a mistyped year in a stoppage too.
@@ -35,6 +23,11 @@ Each has the answer that the program uses today.
    changed and no other.
 
 ## Other rules that a user would notice
+- A lead time is the supplier's working time. Its clock runs only in the supplier's hours, so a rack
+  that's needed early on Monday may be timed for Friday.
+- An interrupted beat carries its share into the next takt. One that's half done at a takt of 60 s
+  needs 45 s more at a takt of 90 s.
+- Matching parts are the same part and variant, one for each car that needs them, in build order.
 - A beat that ends just as a pause begins is complete before the pause.
 - The first car reaches a station at position 0 at `line.start`, even if the line isn't working then.
 - Beats are counted exactly, and an arrival is then rounded up to a whole millisecond.
@@ -42,8 +35,9 @@ Each has the answer that the program uses today.
 - The last rack of a variant leaves even if it isn't full. Each variant's racks are numbered from 1.
 - `changes` is in the order of the old dispatch times. There and in `racks`, racks that tie are in
   the plan's order of parts, and then in build order.
-- A rack is noted as due out if its old dispatch time is before the start of the earliest `--stop` in
-  which the line would have worked. One that's due out just as that begins isn't.
+- A rack that was due out before the stoppage is still listed if its time changes, with a note.
+- That note goes by the start of the earliest `--stop` in which the line would have worked. So a rack
+  that's due out just as that begins, or between it and a later one, has no note.
 - Suppliers' hours are German time too.
 - A shift or a break begins when the clocks first reach its time, and a shift ends in the same way.
   So a night shift is an hour shorter in March and an hour longer in October. A break keeps its

@@ -5,7 +5,7 @@ dispatch each rack of parts. After a stoppage, it lists the dispatch times that 
 
 ## Running it
 Build it with `stet release -o out/calltimes`. Each command reads a plan and a build order, and
-prints CSV.
+prints CSV. That has no byte-order mark, so import it into a spreadsheet as UTF-8.
 
     out/calltimes arrivals example/plan.json example/cars.csv
     out/calltimes racks example/plan.json example/cars.csv
