@@ -205,6 +205,21 @@ test "a cell that looks empty orders no rack, and cells that look alike share on
   })
 }
 
+const commands: List<Text> = [
+  "arrivals",
+  "racks",
+  "changes --stop 2027-01-11T14:01 2027-01-11T14:21",
+]
+
+test "two build orders that were joined with both headers are refused" with scenarios {
+  with_example(() => {
+    header = each("car,harness,seats", "\u{feff}car,seats,harness")
+    write_file("cars", example_cars.replace("A103", "{header}\nA103"))
+    expect run_command("{each(commands)} plan cars")
+      == refused(`cars: line 4: a second header, since its first cell is "car"`)
+  })
+}
+
 test "bad input prints a message and no results" with scenarios {
   with_example(() => {
     write_file("short", "car,harness\n")
