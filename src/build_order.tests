@@ -111,6 +111,33 @@ test "empty rows change nothing" (gaps: [[EmptyRow?; 2]; 4]) {
     == BuildOrder { cars: ["A", "B"], variants: [["cloth", none], [none, "towbar"]] }
 }
 
+type Heading = car | seats | harness | roof | blank
+type Headings = List<Heading> where it.size <= 4
+type CarCount = Int where 0 <= it <= 3
+
+fn rows_of_cars(prefix: Str, count: Int) -> Text {
+  List.filled_by(count, car => "{prefix}{car},cloth,\n").join("")
+}
+
+test "no header that follows the first becomes a car, whatever its columns" (
+  above: CarCount,
+  below: CarCount,
+  spelling: Spelling,
+  headings: Headings,
+  is_quoted: Bool,
+) {
+  quote = if is_quoted { `"` } else { "" }
+  others = headings.map(heading => if heading == :blank { "," } else { ",{heading.name}" })
+  header = "{quote}{spelling.write("car")}{quote}{others.join("")}\n"
+  (first, second) = ("car,seats,harness\n{rows_of_cars("A", above)}", rows_of_cars("B", below))
+
+  expect read(first + second, parts).cars.size == above + below
+  expect refusal(first + header + second)
+    == "line {above + 2}: a second header, since its first cell is \"car\""
+}
+
+expect read("car,seats,harness\nCar,car,\ncar 1,,car\n", parts).cars == ["Car", "car 1"]
+
 test "a car can't be listed twice in different spellings" (first: Spelling, second: Spelling) {
   expect refusal("car,seats,harness\n{first.write("Prüf 1")},,\n{second.write("Prüf 1")},,\n")
     == `line 3: car "Prüf 1" is listed twice`
