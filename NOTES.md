@@ -8,8 +8,6 @@ Each has the answer that the program uses today.
    such as ten years, would refuse it at once, and would catch a mistyped year in a stoppage too.
 7. **Are `Cloth` and `cloth` the same variant?** No. The plan doesn't list variants, so any other
    spelling that can be seen gets racks of its own. Such a list would let a slip be refused.
-8. **Is a row that repeats the header a car?** Yes, one named `car`. So if two files are joined with
-   both headers, the second file's cars come a beat late. Such a row could be refused or skipped.
 
 ## Rules that must always hold
 1. The line makes no progress in a break, a shutdown or a stoppage, or outside its shifts.
@@ -52,6 +50,8 @@ Each has the answer that the program uses today.
   one character or two. In a quoted cell, the spaces have to be inside the quotes.
 - Rows of the build order that are empty are ignored, even above the header. Its separator is the
   comma, semicolon, tab or bar that follows `car`.
+- A row after the header whose first cell is `car` is refused as a second header, whatever its other
+  cells hold. `Car` is a car's name.
 - A name that a spreadsheet would run as a formula is printed with a `'` before it.
 - Work that doesn't fit in the years 0 to 9999 is refused, and work on their very first or last day
   may be. Bad input prints no results.

@@ -42,6 +42,9 @@ column is `car`, and each part of the plan has a column that gives the car's var
 empty if the car doesn't need that part, since any text, even `-` or `no`, is a variant. Each
 variant fills its own racks, in build order. For mixed racks, write the same word for every car.
 
+If you join two build orders, leave out the second header. A later row whose first cell is `car` is
+refused.
+
 ## What's proved, and what's tested
 The proofs begin with the plan, the build order and the stoppages once they've been read, and end
 with the times and racks before they're sorted and printed. They take the clocks' offsets from the

@@ -19,6 +19,10 @@ fn read_rows(text: Str, parts: [Name]) -> BuildOrder {
 
   var cars = Set<Name>(), variants = parts.map(_ => List<Text?>())
   while next_filled_row(edit reader) {
+    if tidy(reader.row[0]) == "car" {
+      fail mistake("line {reader.line}: a second header, since its first cell is \"car\"")
+    }
+
     if reader.row.size != header.size {
       fail csv.ParseError { line: reader.line, kind: :wrong_cell_count }
     }
