@@ -220,6 +220,18 @@ test "two build orders that were joined with both headers are refused" with scen
   })
 }
 
+test "a shift's hours aren't taken for a time with an offset" with scenarios {
+  with_example(() => {
+    problem = "has an offset with a minus sign, so write just one time, such as 2027-01-11 06:00"
+    expect run_command("{each(commands)} plan cars --stop 2027-01-11T06:00-14:00 2027-01-12T06:00")
+      == refused("--stop: \"2027-01-11T06:00-14:00\" {problem}")
+
+    write_file("plan", example_plan.replace("2027-01-11 13:50", "2027-01-11 06:00-14:00"))
+    expect run_command("{each(commands)} plan cars")
+      == refused("plan: line.start: \"2027-01-11 06:00-14:00\" {problem}")
+  })
+}
+
 test "bad input prints a message and no results" with scenarios {
   with_example(() => {
     write_file("short", "car,harness\n")
