@@ -20,6 +20,7 @@ pub data OutOfDates {}
 
 pub table BadTime | message: Str {
   malformed       | "isn't a date and time such as 2027-01-11 06:00"
+  minus_offset    | "has an offset with a minus sign, so write just one time, such as 2027-01-11 06:00"
   skipped         | "doesn't exist, since the clocks go forward then"
   repeated        | "happens twice, so add +02:00 for the first time or +01:00 for the second"
 }

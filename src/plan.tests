@@ -56,6 +56,18 @@ test "a shift that makes no sense is refused, whether it's the line's or a suppl
     == `supplier "Kabel Nord": hours[0]: has no time left between its breaks`
 }
 
+test "no time in the plan can have an offset with a minus sign" {
+  time = each(
+    "2027-01-11 13:50",
+    "2027-03-26 00:00",
+    "2027-03-30 00:00",
+    "2027-01-06 00:00",
+    "2027-01-07 00:00",
+  )
+  slip = time + each("-14:00", "-00:00")
+  expect refusal(time, slip).contains("\"{slip}\" has an offset with a minus sign")
+}
+
 test "a plan needs a station and a shift" {
   line = `"line": {"start": "2027-01-11 06:00", "shifts": []}`
   expect refusal(example_plan, "\{{line}, \"stations\": []}")
