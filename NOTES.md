@@ -43,7 +43,8 @@ Each has the answer that the program uses today.
 - Shutdowns and stoppages may overlap each other and breaks, and that time counts once.
 - Shifts that overlap, breaks that overlap, and a break outside its shift are refused.
 - A date without a time of day is refused, as is a time that the clocks skip.
-- Any offset is taken at its word, so `2027-01-11 06:00-14:00` is one moment, and not a shift.
+- A time whose offset has a minus sign is refused, even `-00:00`, since `2027-01-11 06:00-14:00` is
+  likely to be a shift's hours. `Z` and an offset with a plus sign are taken at their word.
 - An unknown field in the plan, a column that isn't a part, and a name that's listed twice are refused.
 - In both files, a name or a variant is read and printed as it looks. Spaces around it and invisible
   characters are dropped, any kind of space counts as an ordinary one, and an umlaut is the same in

@@ -34,7 +34,8 @@ a file that can't be read, and 3 if output was lost. 500,000 cars at 10 stations
 | `parts` | Each has a `name`, a `station`, a `supplier` and a `rack_size`. |
 
 Times are German, and need an offset only in the hour that's repeated in October, as in
-`2027-10-31 02:30+01:00`. A shutdown or one of the line's shifts may have a `note`, which is ignored.
+`2027-10-31 02:30+01:00`. An offset with a minus sign is refused, here and after `--stop`. A shutdown
+or one of the line's shifts may have a `note`, which is ignored.
 
 ## The build order
 A UTF-8 CSV file, with commas or semicolons, such as [example/cars.csv](example/cars.csv). The first

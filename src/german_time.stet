@@ -50,11 +50,22 @@ pub fn parse(text: Str) -> Instant {
   if not text.contains(":") { fail BadTime.malformed }
 
   parsed = zone.parse_iso8601(text) else fail BadTime.malformed
+
+  // "06:00-14:00" is far likelier to be a shift's hours than a time in another zone.
+  if has_minus_offset(text) { fail BadTime.minus_offset }
+
   match parsed.moment_in(berlin) {
     :unique(moment) => to_instant(moment)
     :ambiguous(_, _) => fail BadTime.repeated
     :skipped(_, _) => fail BadTime.skipped
   }
+}
+
+// Goes by the text of a valid time, since -00:00 is parsed just as +00:00 is. Only tags, such as
+// [u-ca=iso8601], can follow the offset's digits.
+fn has_minus_offset(text: Str) -> Bool {
+  (untagged, _) = text.cut('[')
+  untagged.trim_chars(ascii_set("0123456789:")).ends_with("-")
 }
 
 // The offset tells apart the two hours that look alike when the clocks go back.

@@ -265,7 +265,7 @@ test "a rack that can't be timed stops the whole list" with scenarios {
 // In German time, this is already the year 10000. A car at position 0 needs no shift to get there.
 test "a start beyond the last date is refused, even if the line needn't move" with scenarios {
   with_example(() => {
-    late = example_plan.replace("2027-01-11 13:50", "9999-12-31 23:59-12:00")
+    late = example_plan.replace("2027-01-11 13:50", "9999-12-31 23:59Z")
     write_file("plan", late.replace(`"position": 9`, `"position": 0`).replace("217", "0"))
     write_file("cars", "car,harness,seats\nA101,standard,cloth\n")
     expect run_command("{each("arrivals", "racks")} plan cars")
