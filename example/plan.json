@@ -36,6 +36,9 @@
   ],
   "parts": [
     {"name": "harness", "station": "Cockpit", "supplier": "Kabel Nord", "rack_size": 3},
-    {"name": "seats", "station": "Seats", "supplier": "Sitzwerk Süd", "rack_size": 2}
+    {
+      "name": "seats", "station": "Seats", "supplier": "Sitzwerk Süd", "rack_size": 2,
+      "variants": ["cloth", "leather"]
+    }
   ]
 }

@@ -23,8 +23,14 @@ pub data Plan {
 pub data Station { name: Name, position: Position }
 pub data Supplier { name: Name, lead_ms: Int, calendar: Calendar }
 
-// `supplier` is an index into the plan's suppliers.
-pub data Part { name: Name, station: Station, supplier: Int, rack_size: RackSize }
+// `supplier` is an index into the plan's suppliers. `variants` is none if the part takes any.
+pub data Part {
+  name: Name,
+  station: Station,
+  supplier: Int,
+  rack_size: RackSize,
+  variants: Set<Text>?,
+}
 
 // These upper limits only rule out overflow. Anything larger takes more than 10,000 years.
 type Position = Int where 0 <= it <= 1_000_000_000_000_000_000
@@ -41,7 +47,17 @@ data PlanFile is Json {
 data LineEntry { start: Text, shifts: List<ShiftEntry>, shutdowns: List<ShutdownEntry> = [] }
 data ShiftEntry { shift: Flat<Shift>, takt_seconds: Takt, note: Text = "" }
 data ShutdownEntry { from: Text, to: Text, note: Text = "" }
-data PartEntry { name: Name, station: Name, supplier: Name, rack_size: RackSize }
+
+data PartEntry {
+  name: Name,
+  station: Name,
+  supplier: Name,
+  rack_size: RackSize,
+  variants: List<Name>?,
+}
+
+// A null list is refused, as the plan's others are, and doesn't let every variant through.
+PartEntry is Json { null_is_none = false }
 
 data SupplierEntry {
   name: Name,
@@ -114,7 +130,14 @@ fn read_part(entry: PartEntry, file: PlanFile) -> Part {
     else fail mistake("part \"{entry.name}\": there's no station \"{entry.station}\"")
   supplier = file.suppliers.find_where(supplier => supplier.name == entry.supplier)
     else fail mistake("part \"{entry.name}\": there's no supplier \"{entry.supplier}\"")
-  Part { name: entry.name, station, supplier, rack_size: entry.rack_size }
+  variants = entry.variants.map(names => read_variants("part \"{entry.name}\": variants", names))
+  Part { name: entry.name, station, supplier, rack_size: entry.rack_size, variants }
+}
+
+fn read_variants(place: Str, names: [Name]) -> Set<Text> {
+  if names.is_empty() { fail mistake("{place}: there has to be at least one") }
+  check_unique(place, names)
+  Set.of(names.map(name => name.text()))
 }
 
 fn check_unique(place: Str, names: [Name]) {

@@ -15,7 +15,10 @@ test "the example is read" {
     station: Station { name: "Seats", position: 217 },
     supplier: 1,
     rack_size: 2,
+    variants: Set.of<Text>(["cloth", "leather"]),
   }
+
+  expect plan.parts[0].variants is none
 }
 
 test "stations are put in line order" {
@@ -114,4 +117,24 @@ test "a name that looks blank, or like one that's listed, is refused" (spelling:
   expect refusal("harness", spelling.write("")).starts_with(`"parts[0].name": can't be blank`)
   expect refusal("Kabel Nord", spelling.write("Sitzwerk Süd"))
     == `suppliers: "Sitzwerk Süd" is listed twice`
+}
+
+const example_variants = `["cloth", "leather"]`
+
+test "a list of variants has to have names, and each just once" {
+  expect refusal(example_variants, "[]") == `part "seats": variants: there has to be at least one`
+  expect refusal(example_variants, `["cloth", "leather", "cloth"]`)
+    == `part "seats": variants: "cloth" is listed twice`
+  expect refusal(example_variants, `["cloth", " "]`)
+    == `"parts[1].variants[1]": can't be blank or hold a control character`
+  expect refusal(example_variants, each("null", `"cloth"`)).starts_with(`"parts[1].variants": `)
+  expect refusal(example_variants, `["cloth", "Cloth"]`) == "accepted"
+}
+
+test "listed variants are read as they look" (first: Spelling, second: Spelling) {
+  (one, other) = (first.write("grün hell"), second.write("grün hell"))
+  expect read(example_plan.replace("cloth", one)).parts[1].variants
+    == Set.of<Text>(["grün hell", "leather"])
+  expect refusal(example_variants, "[\"{one}\", \"{other}\"]")
+    == `part "seats": variants: "grün hell" is listed twice`
 }
