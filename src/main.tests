@@ -220,6 +220,32 @@ test "two build orders that were joined with both headers are refused" with scen
   })
 }
 
+test "the first variant that its part doesn't list is refused" with scenarios {
+  with_example(() => {
+    slip = each("Cloth", "clth", "-")
+    write_file("cars", "car,harness,seats\nA,standard,cloth\nB,standard,{slip}\nC,standard,wool\n")
+    expect run_command("{each(commands)} plan cars")
+      == refused("cars: line 3: part \"seats\" has no variant \"{slip}\" in the plan")
+  })
+}
+
+test "a listed variant needn't be used, and a part without a list takes any" with scenarios {
+  with_example(() => {
+    write_file("plan", example_plan.replace(`"cloth", "leather"`, `"leather", " cloth", "sport"`))
+    write_file(
+      "cars",
+      "car,harness,seats\nA101,standard,cloth\nA102,Standard,leather \nA103,standard,\nCar,standard,cloth\n",
+    )
+    expect run_command("racks plan cars") == printed([
+      racks_header,
+      "Kabel Nord,harness,standard,1,3,A101,Cockpit,2027-01-11 13:58:38.400+01:00,2027-01-08 15:58:38.400+01:00",
+      "Kabel Nord,harness,Standard,1,1,A102,Cockpit,2027-01-11 13:59:36.000+01:00,2027-01-08 15:59:36.000+01:00",
+      "Sitzwerk Süd,seats,cloth,1,2,A101,Seats,2027-01-11 18:37:54.000+01:00,2027-01-11 17:07:54.000+01:00",
+      "Sitzwerk Süd,seats,leather,1,1,A102,Seats,2027-01-11 18:39:06.000+01:00,2027-01-11 17:09:06.000+01:00",
+    ])
+  })
+}
+
 test "a shift's hours aren't taken for a time with an offset" with scenarios {
   with_example(() => {
     problem = "has an offset with a minus sign, so write just one time, such as 2027-01-11 06:00"
