@@ -3,19 +3,29 @@
 import csv
 import ./mistake { mistake }
 import ./name { Name, tidy }
+import ./plan { Part }
 
 // `variants[part][car]` is the variant of that part that the car needs, if it needs one.
 pub data BuildOrder { cars: List<Name>, variants: List<List<Text?>> }
 
+// No car needs a variant that its part's list leaves out.
+pub spec fn BuildOrder.keeps_to(self, parts: [Part]) -> Bool {
+  @variants.size == parts.size and every index, part in parts {
+    every needed in @variants[index] { needed is not some(variant) or part.has_variant(variant) }
+  }
+}
+
 // The first column names the car. The others are `parts`, in any order.
-pub fn read(text: Str, parts: [Name]) -> BuildOrder {
+pub fn read(text: Str, parts: [Part]) -> BuildOrder {
+  claim if succeeds { result.keeps_to(parts) }
+
   read_rows(text, parts) catch csv.ParseError(e) { fail mistake("{e}") }
 }
 
-fn read_rows(text: Str, parts: [Name]) -> BuildOrder {
+fn read_rows(text: Str, parts: [Part]) -> BuildOrder {
   var reader = csv.reader(text, separator_of(text))
   header = read_header(edit reader)
-  columns = find_columns(header, parts)
+  columns = find_columns(header, parts.map(part => part.name))
 
   var cars = Set<Name>(), variants = parts.map(_ => List<Text?>())
   while next_filled_row(edit reader) {

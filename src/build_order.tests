@@ -1,8 +1,13 @@
 import ./helpers { example_cars }
 import ./mistake { Mistake }
+import ./plan { Station }
 import ./spellings { Spelling }
 
-const parts: List<Name> = ["seats", "harness"]
+fn part_named(name: Name, take variants: Set<Text>? = none) -> Part {
+  Part { name, station: Station { name: "s", position: 0 }, supplier: 0, rack_size: 1, variants }
+}
+
+const parts: List<Part> = [part_named("seats"), part_named("harness")]
 
 test "columns are found by name, and an empty cell needs no part" {
   order = read(example_cars, parts)
@@ -22,15 +27,15 @@ test "an empty row is ignored, even above the header or with too few cells" {
 }
 
 test "commas in a part's name don't hide that the file has semicolons" {
-  order = read("car;Sitz, vorn, links\nA;grün, hell\n", ["Sitz, vorn, links"])
+  order = read("car;Sitz, vorn, links\nA;grün, hell\n", [part_named("Sitz, vorn, links")])
   expect order == BuildOrder { cars: ["A"], variants: [["grün, hell"]] }
 }
 
 expect read("car\nB\nA\n", []).cars == ["B", "A"]
 expect read("car,seats,harness\n", parts).cars.is_empty()
 
-fn refusal(text: Str) -> Text {
-  _ = read(text, parts) catch Mistake(e) { return e.message }
+fn refusal(text: Str, of_parts: [Part] = parts) -> Text {
+  _ = read(text, of_parts) catch Mistake(e) { return e.message }
   "accepted"
 }
 
@@ -59,7 +64,7 @@ test "a build order is read as it looks, however it's spelled" (spellings: [Spel
     text.add(spellings[index].write(cell) + if index % 2 == 0 { ";" } else { "\n" })
   }
 
-  expect read(text, ["Tür links"]) == BuildOrder {
+  expect read(text, [part_named("Tür links")]) == BuildOrder {
     cars: ["Prüf 1", "B", "C", "D"],
     variants: [["grün hell", none, "grun", "Grün"]],
   }
@@ -88,7 +93,7 @@ test "a table reads back with any separator, whatever marks its cells hold" (
   writer.write_row(["car", part])
   for index, car in cars { writer.write_row([car, variants[index]]) }
 
-  expect read(writer.take_text(), [Name(part)])
+  expect read(writer.take_text(), [part_named(Name(part))])
     == BuildOrder { cars: [Name(cars[0]), Name(cars[1])], variants: [[variants[0], variants[1]]] }
 }
 
@@ -137,6 +142,48 @@ test "no header that follows the first becomes a car, whatever its columns" (
 }
 
 expect read("car,seats,harness\nCar,car,\ncar 1,,car\n", parts).cars == ["Car", "car 1"]
+
+table Word | written: Str {
+  green    | "grün hell"
+  capital  | "Grün hell"
+  short    | "grün"
+  dash     | "-"
+}
+
+data Cell { word: Word?, spelling: Spelling }
+type Words = List<Word> where 1 <= it.size <= 4
+
+// Each pair is for the seats and then the harness, and the file has them the other way round.
+test "a build order is accepted just if every cell is empty or listed" (
+  lists: [Words?; 2],
+  rows: [[Cell; 2]; 3],
+) {
+  listing = List.filled_by(
+    2,
+    index => part_named(
+      parts[index].name,
+      lists[index].map(words => Set.of(words.map(word => "{word.written}"))),
+    ),
+  )
+
+  var text = "car,harness,seats\n", problems = List<Text>()
+  for car, row in rows {
+    cells = row.map(cell => cell.spelling.write(cell.word?.written else ""))
+    text.add("A{car},{cells[1]},{cells[0]}\n")
+    for index, cell in row {
+      if cell.word is some(word) and lists[index] is some(words) and not words.has(word) {
+        problem = "part \"{parts[index].name}\" has no variant \"{word.written}\" in the plan"
+        problems.push("line {car + 2}: {problem}")
+      }
+    }
+  }
+
+  if problems.first() is some(first) {
+    expect refusal(text, listing) == first
+  } else {
+    expect read(text, listing) == read(text, parts)
+  }
+}
 
 test "a car can't be listed twice in different spellings" (first: Spelling, second: Spelling) {
   expect refusal("car,seats,harness\n{first.write("Prüf 1")},,\n{second.write("Prüf 1")},,\n")

@@ -59,6 +59,7 @@ spec fn is_schedule(found: [Call], plan: Plan, order: BuildOrder, stoppages: [Sp
 
 // Returns a call for every rack, by part and then by first car. That order doesn't depend on time.
 pub fn calls(plan: Plan, order: BuildOrder, stoppages: [Span]) -> List<Call> {
+  proved require order.keeps_to(plan.parts)
   claim if succeeds {
     every call in result { call.is_right(plan, order, stoppages) }
   }
@@ -79,6 +80,11 @@ pub fn calls(plan: Plan, order: BuildOrder, stoppages: [Span]) -> List<Call> {
 
   claim if succeeds {
     every call in result { call.keeps_no_car_waiting(plan, stoppages) }
+  }
+
+  // No supplier is asked for a variant that its part's list leaves out.
+  claim if succeeds {
+    every call in result { plan.parts[call.part].has_variant(call.rack.variant) }
   }
 
   times = Timetable.new(plan, order.cars.size, stoppages)
@@ -209,6 +215,7 @@ pub data Change { call: Call, old_dispatch: Instant }
 
 // Returns the racks whose dispatch time the stoppages move, in the order of `calls`.
 pub fn changes(plan: Plan, order: BuildOrder, stoppages: [Span]) -> List<Change> {
+  proved require order.keeps_to(plan.parts)
   claim if succeeds {
     calls(plan, order, []) returns before
       and calls(plan, order, stoppages) returns after

@@ -9,7 +9,7 @@ import ./spans { Span }
 // Returns the program's racks, once its arrivals and racks have matched the model's.
 fn checked_calls(plant: Plant, stoppages: [Period]) -> List<Call> {
   the_plan = plan.read(plants.plan_json(plant))
-  order = build_order.read(plants.cars_csv(plant), the_plan.parts.map(part => part.name))
+  order = build_order.read(plants.cars_csv(plant), the_plan.parts)
   saturday = plant.season.saturday_ms
   stops = stoppages.map(stop => Span { from: saturday + stop.from, to: saturday + stop.to })
   times = Timetable.new(the_plan, car_count, stops)

@@ -50,7 +50,7 @@ fn run(command: Command) -> u8 {
 
   stoppages = inputs.stops.map(((from, to)) => plan.read_span("--stop", from, to))
   the_plan = load(inputs.plan, text => plan.read(text))
-  order = load(inputs.cars, text => build_order.read(text, the_plan.parts.map(part => part.name)))
+  order = load(inputs.cars, text => build_order.read(text, the_plan.parts))
 
   io.with_stdout(add => match command {
     :arrivals(_) =>

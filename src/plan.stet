@@ -32,6 +32,10 @@ pub data Part {
   variants: Set<Text>?,
 }
 
+pub spec fn Part.has_variant(self, variant: Text) -> Bool {
+  @variants is not some(listed) or listed.has(variant)
+}
+
 // These upper limits only rule out overflow. Anything larger takes more than 10,000 years.
 type Position = Int where 0 <= it <= 1_000_000_000_000_000_000
 type LeadMinutes = Int where 0 <= it <= 10_000_000_000
