@@ -6,8 +6,6 @@ Each has the answer that the program uses today.
 6. **How far ahead may a plan reach?** To the year 9999. The line is run a day at a time, so a
    position that's wrong by billions takes up to 20 seconds and 4 GB with three shifts. A limit,
    such as ten years, would refuse it at once, and would catch a mistyped year in a stoppage too.
-7. **Are `Cloth` and `cloth` the same variant?** No. The plan doesn't list variants, so any other
-   spelling that can be seen gets racks of its own. Such a list would let a slip be refused.
 
 ## Rules that must always hold
 1. The line makes no progress in a break, a shutdown or a stoppage, or outside its shifts.
@@ -19,6 +17,7 @@ Each has the answer that the program uses today.
    before its first car reaches the station.
 6. A stoppage never makes anything earlier, and the list after it has every dispatch time that
    changed and no other.
+7. No rack is ever called for a variant that its part's list leaves out.
 
 ## Other rules that a user would notice
 - A lead time is the supplier's working time. Its clock runs only in the supplier's hours, so a rack
@@ -49,6 +48,9 @@ Each has the answer that the program uses today.
 - In both files, a name or a variant is read and printed as it looks. Spaces around it and invisible
   characters are dropped, any kind of space counts as an ordinary one, and an umlaut is the same in
   one character or two. In a quoted cell, the spaces have to be inside the quotes.
+- Capitals matter, so `Cloth` and `cloth` are different variants, with a list or without one.
+- A part's `variants` can't be empty or `null`, or have a name twice. It may have one that no car
+  needs. The first cell that isn't in it is refused, with its line, its part and its text.
 - Rows of the build order that are empty are ignored, even above the header. Its separator is the
   comma, semicolon, tab or bar that follows `car`.
 - A row after the header whose first cell is `car` is refused as a second header, whatever its other

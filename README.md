@@ -31,7 +31,7 @@ a file that can't be read, and 3 if output was lost. 500,000 cars at 10 stations
 | `line.shutdowns` | Any holidays and past stoppages, each with `from` and `to`. |
 | `stations` | Each has a `name` and a `position`, a whole number of beats from position 0. |
 | `suppliers` | Each has a `name`, `lead_minutes`, `hours` (shifts without a takt) and any `shutdowns`. The lead time counts only the supplier's working time. |
-| `parts` | Each has a `name`, a `station`, a `supplier` and a `rack_size`. |
+| `parts` | Each has a `name`, a `station`, a `supplier` and a `rack_size`. It may have `variants`, a list of the names that its column may hold, such as `["cloth", "leather"]`. |
 
 Times are German, and need an offset only in the hour that's repeated in October, as in
 `2027-10-31 02:30+01:00`. An offset with a minus sign is refused, here and after `--stop`. A shutdown
@@ -40,8 +40,9 @@ or one of the line's shifts may have a `note`, which is ignored.
 ## The build order
 A UTF-8 CSV file, with commas or semicolons, such as [example/cars.csv](example/cars.csv). The first
 column is `car`, and each part of the plan has a column that gives the car's variant. Leave the cell
-empty if the car doesn't need that part, since any text, even `-` or `no`, is a variant. Each
-variant fills its own racks, in build order. For mixed racks, write the same word for every car.
+empty if the car doesn't need that part. If the part has `variants`, any other text is refused. If it
+hasn't, any text is a variant, even `-` or a typing mistake. Each variant fills its own racks, in
+build order. For mixed racks, write the same word for every car.
 
 If you join two build orders, leave out the second header. A later row whose first cell is `car` is
 refused.

@@ -23,13 +23,16 @@ pub fn read(text: Str, parts: [Part]) -> BuildOrder {
 }
 
 fn read_rows(text: Str, parts: [Part]) -> BuildOrder {
+  claim if succeeds { result.keeps_to(parts) }
+
   var reader = csv.reader(text, separator_of(text))
   header = read_header(edit reader)
   columns = find_columns(header, parts.map(part => part.name))
 
   var cars = Set<Name>(), variants = parts.map(_ => List<Text?>())
   while next_filled_row(edit reader) {
-    if tidy(reader.row[0]) == "car" {
+    first = tidy(reader.row[0])
+    if first == "car" {
       fail mistake("line {reader.line}: a second header, since its first cell is \"car\"")
     }
 
@@ -37,13 +40,15 @@ fn read_rows(text: Str, parts: [Part]) -> BuildOrder {
       fail csv.ParseError { line: reader.line, kind: :wrong_cell_count }
     }
 
-    car = read_cell(reader, 0) else fail mistake("line {reader.line}: the car has no name")
+    car = read_name(first, reader.line) else fail mistake("line {reader.line}: the car has no name")
     if cars.has(car) {
       fail mistake("line {reader.line}: car \"{car}\" is listed twice")
     }
 
     cars.add(car)
-    for part, column in columns { variants[part].push(read_cell(reader, column)?.text()) }
+    for part, column in columns {
+      variants[part].push(read_variant(tidy(reader.row[column]), reader.line, parts[part]))
+    }
   }
 
   BuildOrder { cars: cars.keys(), variants }
@@ -95,8 +100,18 @@ fn find_columns(header: [Text], parts: [Name]) -> List<Int> {
   })
 }
 
-fn read_cell(reader: csv.Reader, column: Int) -> Name? {
-  cell = tidy(reader.row[column])
+// In both of these, `cell` is already tidy.
+fn read_variant(take cell: Text, line: Int, part: Part) -> Text? {
+  claim if succeeds and result is some(variant) { part.has_variant(variant) }
+
+  if part.variants is some(listed) and not cell.is_empty() and not listed.has(cell) {
+    fail mistake("line {line}: part \"{part.name}\" has no variant \"{cell}\" in the plan")
+  }
+
+  read_name(cell, line)?.text()
+}
+
+fn read_name(take cell: Text, line: Int) -> Name? {
   if cell.is_empty() { return none }
-  Name.of(cell) else fail mistake("line {reader.line}: a cell has a control character")
+  Name.of(cell) else fail mistake("line {line}: a cell has a control character")
 }

@@ -199,6 +199,7 @@ test "a name is quoted where CSV needs it, and can't run as a formula" with scen
 // Text that's pasted into a spreadsheet brings no-break spaces, and umlauts in two characters.
 test "a cell that looks empty orders no rack, and cells that look alike share one" with scenarios {
   with_example(() => {
+    write_file("plan", example_plan.replace("leather", "grün"))
     write_file("cars", "car;harness;seats\nA;\u{a0};grün\nB;\u{200b};grün\u{a0}\nC;;gru\u{308}n\n")
     expect columns("racks plan cars", [1, 2, 3, 4, 5])
       == ["seats | grün | 1 | 2 | A", "seats | grün | 2 | 1 | C"]
@@ -226,6 +227,14 @@ test "the first variant that its part doesn't list is refused" with scenarios {
     write_file("cars", "car,harness,seats\nA,standard,cloth\nB,standard,{slip}\nC,standard,wool\n")
     expect run_command("{each(commands)} plan cars")
       == refused("cars: line 3: part \"seats\" has no variant \"{slip}\" in the plan")
+  })
+}
+
+test "a control character in an unlisted variant is shown as an escape" with scenarios {
+  with_example(() => {
+    write_file("cars", "car,harness,seats\nA,standard,\"cloth\nleather\"\n")
+    expect run_command("racks plan cars")
+      == refused(`cars: line 2: part "seats" has no variant "cloth\x0aleather" in the plan`)
   })
 }
 
