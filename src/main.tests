@@ -308,6 +308,76 @@ test "a start beyond the last date is refused, even if the line needn't move" wi
   })
 }
 
+fn too_long(station: Str) -> CommandResult {
+  refused("the last car doesn't reach station \"{station}\" within 3650 days of line.start")
+}
+
+test "a stoppage with a mistyped year is refused" with scenarios {
+  with_example(() => {
+    expect run_command("{each(commands)} plan cars --stop 2027-01-11T14:01 2072-01-11T14:21")
+      == too_long("Seats")
+  })
+}
+
+// A beat takes a whole day, and the work never reaches the shutdown.
+const slow_plan = """
+  \{
+    "line": \{
+      "start": "2027-01-11 06:00",
+      "shifts": [\{
+        "days": ["mon", "tue", "wed", "thu", "fri", "sat", "sun"], "from": "06:00", "to": "06:00",
+        "takt_seconds": 86400
+      }],
+      "shutdowns": [\{"from": "2072-01-01 00:00", "to": "2072-01-02 00:00"}]
+    },
+    "stations": [\{"name": "Gate", "position": 3649}]
+  }
+  """
+
+test "work may take exactly 3650 days, and not a millisecond more" with scenarios {
+  with_example(() => {
+    write_file("plan", slow_plan)
+    write_file("cars", "car\nA1\nA2\n")
+    expect run_command("arrivals plan cars") == printed([
+      "car,station,position,arrival",
+      "A1,Gate,3649,2037-01-07 06:00:00.000+01:00",
+      "A2,Gate,3649,2037-01-08 06:00:00.000+01:00",
+    ])
+
+    stop = "--stop 2027-01-12T10:00:00.000 2027-01-12T10:00:00.001"
+    expect run_command("{each("arrivals", "racks", "changes")} plan cars {stop}")
+      == too_long("Gate")
+  })
+}
+
+test "the limit is neither on dispatch times, nor on stoppages that aren't reached" with scenarios {
+  with_example(() => {
+    stops =
+      "--stop 2027-01-11T13:01Z 2027-01-11T14:03+01:00 --stop 2027-01-11T17:30 2027-01-11T17:50"
+    expect run_command("changes plan cars {stops} --stop 2072-01-11T14:01 2072-01-11T14:21")
+      == printed([
+        changes_header,
+        "Kabel Nord,harness,standard,2,1,A104,Cockpit,2027-01-11 07:01:54.000+01:00,2027-01-11 07:03:54.000+01:00,due out before the stoppage",
+        "Kabel Nord,harness,towbar,1,1,A105,Cockpit,2027-01-11 07:03:06.000+01:00,2027-01-11 07:05:06.000+01:00,due out before the stoppage",
+        "Sitzwerk Süd,seats,cloth,1,2,A101,Seats,2027-01-11 17:07:54.000+01:00,2027-01-11 17:29:54.000+01:00,",
+        "Sitzwerk Süd,seats,leather,1,1,A102,Seats,2027-01-11 17:09:06.000+01:00,2027-01-11 17:31:06.000+01:00,",
+        "Sitzwerk Süd,seats,cloth,2,1,A105,Seats,2027-01-11 17:12:42.000+01:00,2027-01-11 17:34:42.000+01:00,",
+      ])
+
+    // That's 600 weeks of the supplier's 85 hours, less the 17 of its shutdown.
+    write_file("plan", example_plan.replace(`"lead_minutes": 90`, `"lead_minutes": 3058980`))
+    expect columns("racks plan cars", [8])[0] == "2015-07-13 18:37:54.000+02:00"
+  })
+}
+
+// Its 3650 days would end after the last date that can be written.
+test "work that starts in the year 9999 is still timed" with scenarios {
+  with_example(() => {
+    write_file("plan", example_plan.replace("2027-01-11 13:50", "9999-01-11 13:50"))
+    expect columns("arrivals plan cars", [3]).last() == "9999-01-11 18:42:42.000+01:00"
+  })
+}
+
 test "every command prints what the model does" (drawn: Drawn) with scenarios {
   (plant, stoppages) = drawn.plant_and_stoppages()
   stopped = plant.stopped(stoppages)
