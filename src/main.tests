@@ -407,3 +407,37 @@ test "a stoppage before the start or in a shutdown changes nothing that's printe
     }
   })
 }
+
+// How long before the limit the last car arrives, or if it's negative, how long after.
+type Margin = Int where -2 * model.day_ms <= it <= 2 * model.day_ms
+
+// The line is started some ten years early, and is shut down until the drawn start. With no station
+// at position 0, that moves the limit and nothing else.
+test "work is refused just if it ends more than 3650 days after the start" (
+  drawn: Drawn,
+  margin: Margin,
+) with scenarios {
+  (unmoved, stoppages) = drawn.plant_and_stoppages()
+  plant = model.Plant { ..unmoved, positions: unmoved.positions.map(position => position + 1) }
+  stopped = plant.stopped(stoppages)
+  furthest = plant.furthest_station()
+  end = stopped.arrival(model.car_count - 1, furthest)
+  stops = plants.stop_options(plant.season, stoppages)
+  with_example(() => {
+    write_file("cars", plants.cars_csv(plant))
+    for to_spare in [margin, 0, -1] {
+      idle = model.Period { from: end + to_spare - 3650 * model.day_ms, to: plant.start }
+      write_file("plan", plants.plan_json(model.Plant {
+        ..plant.stopped([idle]),
+        start: idle.from,
+      }))
+
+      expect run_command("arrivals plan cars {stops}")
+        == if to_spare >= 0 {
+          printed(stopped.arrivals_report())
+        } else {
+          too_long("station{furthest}")
+        }
+    }
+  })
+}

@@ -136,6 +136,11 @@ fn Plant.works_in(self, period: Period) -> Bool {
   false
 }
 
+// Of several that are furthest, this is the last in the plan.
+pub fn Plant.furthest_station(self) -> Int {
+  @positions.find_last_where(position => position == @positions.max()) else panic("there's one")
+}
+
 pub fn Plant.arrival(self, car: Int, station: Int) -> Int {
   var left = (car + @positions[station]) * beat, at = @start
   if left == 0 { return at }

@@ -6,8 +6,15 @@ import time
 import ./calendar { Calendar }
 import ./german_time
 import ./line { Line, Takt }
+import ./name { Name }
 import ./plan { Plan, Station }
 import ./spans { Instant, Span }
+
+// How long after the start the last car may reach the furthest station.
+pub const max_days = 3650
+
+// The last car would reach this station, which is the furthest, later than that.
+pub data TooLong { station: Name }
 
 pub type Timetable { line: Line }
 
@@ -63,9 +70,18 @@ pub spec fn Timetable.follows(self, plan: Plan, stoppages: [Span]) -> Bool {
   }
 }
 
+// Within 3650 days of 24 hours, the line does the beats that bring the last car to every station.
+spec fn ends_in_time(plan: Plan, car_count: Int, stoppages: [Span]) -> Bool {
+  done = progress(plan, stoppages, plan.start + 3650 * 24h.ms())
+  car_count == 0 or every station in plan.stations {
+    done >= (car_count - 1 + station.position) * whole_beat(plan.takts)
+  }
+}
+
 // Runs the line until the last of `car_count` cars has reached the last station.
 pub fn Timetable.new(plan: Plan, car_count: Size, stoppages: [Span]) -> Timetable {
   claim if succeeds { result.follows(plan, stoppages) }
+  claim if succeeds { ends_in_time(plan, car_count, stoppages) }
 
   var line = Line.new(plan.start, plan.takts)
   if car_count == 0 { return Timetable { line } }
