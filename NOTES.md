@@ -1,12 +1,5 @@
 # Notes
 
-## Open questions about the spec
-Each has the answer that the program uses today.
-
-6. **How far ahead may a plan reach?** To the year 9999. The line is run a day at a time, so a
-   position that's wrong by billions takes up to 20 seconds and 4 GB with three shifts. A limit,
-   such as ten years, would refuse it at once, and would catch a mistyped year in a stoppage too.
-
 ## Rules that must always hold
 1. The line makes no progress in a break, a shutdown or a stoppage, or outside its shifts.
 2. An interrupted beat resumes where it stopped. No part of a beat is lost or counted twice, and
@@ -56,5 +49,11 @@ Each has the answer that the program uses today.
 - A row after the header whose first cell is `car` is refused as a second header, whatever its other
   cells hold. `Car` is a car's name.
 - A name that a spreadsheet would run as a formula is printed with a `'` before it.
+- The last car has to reach the furthest station within 3650 days of 24 hours after `line.start`,
+  counting shutdowns and stoppages. Exactly 3650 days is allowed. The refusal takes no longer than
+  timing ten years of work, and names that station, or the last in the plan if several are furthest.
+- That limit doesn't apply to a build order with no cars, to dispatch times, or to shutdowns and
+  stoppages that the work never reaches.
 - Work that doesn't fit in the years 0 to 9999 is refused, and work on their very first or last day
-  may be. Bad input prints no results.
+  may be. If the year 9999 ends before the 3650 days do, the message is about the years.
+- Bad input prints no results.

@@ -18,8 +18,13 @@ prints CSV. That has no byte-order mark, so import it into a spreadsheet as UTF-
 `--stop FROM TO` may be repeated, and `arrivals` and `racks` take it too. Once suppliers know of a
 stoppage, add it to the line's `shutdowns`, so that the next list has only what's new.
 
-It exits with 1 for a mistake in the files or in a stoppage's times, 2 for a wrong command line or
-a file that can't be read, and 3 if output was lost. 500,000 cars at 10 stations take a few seconds.
+The last car has to reach the furthest station within 3650 days of 24 hours after `line.start`,
+counting shutdowns and any `--stop`. Longer work is refused, since a year or a position is probably
+mistyped.
+
+It exits with 1 for that, or for a mistake in the files or in a stoppage's times, 2 for a wrong
+command line or a file that can't be read, and 3 if output was lost. 500,000 cars at 10 stations take
+a few seconds.
 
 ## The plan
 [example/plan.json](example/plan.json) shows every field.
@@ -56,6 +61,8 @@ time zone library. For every calculation that gives an answer, these are **prove
 - A car arrives in the first millisecond by which the line has done its beats, counting just the
   working time since the start, at each shift's own takt. Nothing is lost at a pause or a change of
   takt. The rule is `is_due` in [src/timetable.stet](src/timetable.stet).
+- The last car reaches every station within 3650 days of the start, and work that does is never
+  refused as too long. The rule is `ends_in_time`, in the same file.
 - No car reaches a station before the cars ahead of it, or before it reaches an earlier station.
 - Each car that needs a part is in exactly one rack of that part, of its own variant. A variant's
   racks are filled and numbered in build order, none is overfilled, and only the last has room left.
@@ -66,10 +73,10 @@ time zone library. For every calculation that gives an answer, these are **prove
   the racks whose dispatch time moved, each once, with its old and its new time.
 
 It isn't proved that valid input gets an answer. These are **checked at run time**, and a failure
-would stop the program: that stretches of work come in order, that every takt is counted without
-rounding, that the line was run far enough for every car, and that a supplier's hours go back far
-enough for every rack. The date that's found for a time is checked on every call too, and a wrong
-one is refused as beyond the years 0 to 9999.
+would stop the program: that the last station in line order is the furthest, that stretches of work
+come in order, that every takt is counted without rounding, that the line was run far enough for
+every car, and that a supplier's hours go back far enough for every rack. The date that's found for
+a time is checked on every call too, and a wrong one is refused as beyond the years 0 to 9999.
 
 The rest is **only tested**:
 - that valid input gets an answer, and that bad input is refused, such as a break outside its shift;

@@ -9,7 +9,7 @@ import ./german_time
 import ./mistake { Mistake, mistake }
 import ./plan
 import ./report
-import ./timetable { Timetable }
+import ./timetable { Timetable, TooLong, max_days }
 
 // Works out when cars reach each station of the line, and when suppliers have to dispatch parts.
 type Command =
@@ -75,6 +75,10 @@ fn main() -> u8 {
       Mistake(found) => io.report(1, "calltimes: {system.unquoted_line(found.message)}")
       german_time.OutOfDates(_) =>
         io.report(1, "calltimes: the work doesn't fit in the years 0 to 9999")
+      TooLong(work) => {
+        problem = "the last car doesn't reach station \"{work.station}\" within {max_days} days"
+        io.report(1, "calltimes: {system.unquoted_line(problem)} of line.start")
+      }
       io.Error(cause) => io.report(2, "calltimes: {cause}")
     }
   }

@@ -319,6 +319,16 @@ test "a stoppage with a mistyped year is refused" with scenarios {
   })
 }
 
+test "a position that's wrong by billions is refused, unless there are no cars" with scenarios {
+  with_example(() => {
+    write_file("plan", example_plan.replace("217", each("2170000000", "1000000000000000000")))
+    expect run_command("{each(commands)} plan cars") == too_long("Seats")
+
+    write_file("cars", "car,harness,seats\n")
+    expect run_command("racks plan cars") == printed([racks_header])
+  })
+}
+
 // A beat takes a whole day, and the work never reaches the shutdown.
 const slow_plan = """
   \{

@@ -18,7 +18,7 @@ pub data Plan {
   stations: List<Station>,
   suppliers: List<Supplier>,
   parts: List<Part>,
-}
+} where every station in stations { station.position <= stations[stations.size - 1].position }
 
 pub data Station { name: Name, position: Position }
 pub data Supplier { name: Name, lead_ms: Int, calendar: Calendar }
@@ -80,6 +80,8 @@ pub fn read(text: Str) -> Plan {
 
   shifts = file.line.shifts.map(entry => entry.shift.value)
   shutdowns = read_shutdowns("line.shutdowns", file.line.shutdowns)
+
+  // allow(slow-guard): the stations are only checked once.
   Plan {
     start: read_time("line.start", file.line.start),
     calendar: read_calendar("line.shifts", shifts, shutdowns),

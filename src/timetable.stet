@@ -16,6 +16,8 @@ pub const max_days = 3650
 // The last car would reach this station, which is the furthest, later than that.
 pub data TooLong { station: Name }
 
+const midnight = time.TimeOfDay { hour: 0, minute: 0, second: 0, ms: 0 }
+
 pub type Timetable { line: Line }
 
 pub spec fn Timetable.arrives(self, car: Int, station: Station, at: Int) -> Bool {
@@ -78,22 +80,24 @@ spec fn ends_in_time(plan: Plan, car_count: Int, stoppages: [Span]) -> Bool {
   }
 }
 
-// Runs the line until the last of `car_count` cars has reached the last station.
+// Runs the line until the last of `car_count` cars has reached the last station, or is too late.
 pub fn Timetable.new(plan: Plan, car_count: Size, stoppages: [Span]) -> Timetable {
   claim if succeeds { result.follows(plan, stoppages) }
   claim if succeeds { ends_in_time(plan, car_count, stoppages) }
+  claim if fails TooLong(_) { not ends_in_time(plan, car_count, stoppages) }
 
   var line = Line.new(plan.start, plan.takts)
   if car_count == 0 { return Timetable { line } }
 
   last_station = plan.stations.last() else panic("a plan has a station")
   beats = beats_to_reach(car_count - 1, last_station)
+  deadline = plan.start + max_days * german_time.day_ms
   before_start = Span { from: spans.earliest, to: plan.start }
   week = plan.calendar.also_closed([before_start]).also_closed(stoppages)
 
   // The plan may start in a night shift that began the day before.
   var date = calendar.days_after(german_time.date_of(plan.start), -1)
-  while line.time_after(beats) is none {
+  while line.time_after(beats) is none and german_time.first_showing(date, midnight) < deadline {
     // No earlier shift is missing, since any before the first date ended before the start.
     invariant has_run_before(line, week, plan.takts, time.epoch_day(date))
 
@@ -108,6 +112,14 @@ pub fn Timetable.new(plan: Plan, car_count: Size, stoppages: [Span]) -> Timetabl
   } by {
     arrival_is_due(line, plan, stoppages, week, time.epoch_day(date), done, at)
   }
+
+  end = line.time_after(beats) else {
+    proof count_is_the_plans(line, plan, stoppages, week, time.epoch_day(date), beats, deadline)
+    fail TooLong { station: last_station.name }
+  }
+
+  proof due_by(plan, stoppages, beats, end, deadline)
+  if end > deadline { fail TooLong { station: last_station.name } }
 
   Timetable { line }
 }

@@ -42,6 +42,11 @@ expect_output 250001 "$rack,2028-05-25 08:56:38.400+02:00,2028-05-25 07:26:38.40
 expect_output 250001 "$rack,2028-05-25 07:26:38.400+02:00,2028-05-25 07:46:38.400+02:00," \
   changes plan.json cars.csv --stop 2027-01-11T06:00 2027-01-11T06:20
 
+# The furthest position that a plan can have is refused after ten years, and not at the year 9999.
+sed 's/"position": 101/"position": 1000000000000000000/' plan.json > far.json
+expect_output 1 'exit code 1' racks far.json cars.csv 2> errors
+grep -q '"s10" within 3650 days' errors || { echo "expected the limit, but got $(cat errors)"; exit 1; }
+
 # Lost output isn't a success.
 if [ -c /dev/full ]; then
   code=0

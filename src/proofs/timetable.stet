@@ -36,6 +36,17 @@ spec fn is_stopped_week(week: Calendar, plan: Plan, stoppages: [Span]) -> Bool {
   }
 }
 
+// All the work before `until` is in shifts that start before `day`.
+spec fn starts_before(week: Calendar, day: Int, until: Int) -> Bool {
+  every other: Int {
+    every shift: Int {
+      every at: Int {
+        if at < until and week.works_from(other, shift, at) { other < day }
+      }
+    }
+  }
+}
+
 proof fn arrival_is_due(
   line: Line,
   plan: Plan,
@@ -51,8 +62,18 @@ proof fn arrival_is_due(
 
   if beats == 0 or not line.completes(beats, at) { return }
 
-  count_is_the_plans(line, plan, stoppages, week, day, beats, at, at - 1)
-  count_is_the_plans(line, plan, stoppages, week, day, beats, at - 1, at - 1)
+  misses_nothing(line, week, plan.takts, day, at - 1)
+  count_is_the_plans(line, plan, stoppages, week, day, beats, at)
+  count_is_the_plans(line, plan, stoppages, week, day, beats, at - 1)
+}
+
+// The line has missed nothing up to a time at which it moves. A shift that works by then began no
+// later than the one that works then, so it was run.
+proof fn misses_nothing(line: Line, week: Calendar, takts: [Takt], day: Int, moving: Int) {
+  require has_run_before(line, week, takts, day), line.is_moving(moving)
+  claim starts_before(week, day, moving + 1)
+
+  line.moves_at_some_takt(moving)
 }
 
 proof fn count_is_the_plans(
@@ -63,11 +84,10 @@ proof fn count_is_the_plans(
   day: Int,
   beats: Int,
   until: Int,
-  moving: Int,
 ) {
   require line.start == plan.start, is_stopped_week(week, plan, stoppages)
   require has_run_before(line, week, plan.takts, day)
-  require plan.start <= until <= moving + 1, line.is_moving(moving)
+  require plan.start <= until, starts_before(week, day, until)
   claim line.has_beaten(beats, until)
     == (progress(plan, stoppages, until) >= beats * whole_beat(plan.takts))
 
@@ -79,13 +99,12 @@ proof fn count_is_the_plans(
       }
     }
   } by {
-    speed_is_the_plans(line, plan, stoppages, week, day, plan.start + ms, moving)
+    speed_is_the_plans(line, plan, stoppages, week, day, plan.start + ms)
   }
 
   line.agrees_with_count(speeds, whole_beat(plan.takts), beats)
 }
 
-// The line has missed nothing before a time at which it moves.
 proof fn speed_is_the_plans(
   line: Line,
   plan: Plan,
@@ -93,10 +112,9 @@ proof fn speed_is_the_plans(
   week: Calendar,
   day: Int,
   at: Int,
-  later: Int,
 ) {
   require is_stopped_week(week, plan, stoppages), has_run_before(line, week, plan.takts, day)
-  require plan.start <= at <= later, line.is_moving(later)
+  require plan.start <= at, starts_before(week, day, at + 1)
   claim line.is_moving(at) or speed_at(plan, stoppages, at) == 0
   claim every takt: Takt {
     if line.moves_at(takt, at) {
@@ -108,15 +126,6 @@ proof fn speed_is_the_plans(
     every shift: Int {
       week.works_from(other, shift, at)
         == (plan.calendar.works_from(other, shift, at) and not spans.covers(stoppages, at))
-    }
-  }
-
-  line.moves_at_some_takt(later)
-
-  // A shift that works at `at` began no later than the one that works at `later`, so it was run.
-  prove every other: Int {
-    every shift: Int {
-      if week.works_from(other, shift, at) { other < day }
     }
   }
 
@@ -135,6 +144,12 @@ proof fn takt_divides_beat(takts: [Takt], takt: Takt) {
 
   (others, last) = (takts[..takts.size - 1], takts[takts.size - 1])
   if last != takt { takt_divides_beat(others, takt) }
+}
+
+// A due time is within a limit just if the line has done the beats by then.
+proof fn due_by(plan: Plan, stoppages: [Span], beats: Int, at: Int, limit: Int) {
+  require is_due(plan, stoppages, beats, at), plan.start <= limit
+  claim (at <= limit) == (progress(plan, stoppages, limit) >= beats * whole_beat(plan.takts))
 }
 
 // Adding stoppages never brings an arrival forward.
