@@ -41,8 +41,14 @@ pub data Rota { turns: List<Turn>, shutdowns: List<Period> }
 pub data Supplier { rota: Rota, lead_minutes: Int }
 
 // `station` and `supplier` are indexes into the plant's lists, and `needs` has an item for each
-// car.
-pub data Part { station: Int, supplier: Int, rack_size: Int, needs: List<Variant?> }
+// car. A list of variants has all that the cars need, so it changes no answer.
+pub data Part {
+  station: Int,
+  supplier: Int,
+  rack_size: Int,
+  lists_variants: Bool,
+  needs: List<Variant?>,
+}
 
 pub const car_count = 8
 

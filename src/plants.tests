@@ -33,6 +33,7 @@ data DrawnPart {
   station: Int where 0 <= it < 3,
   supplier: Int where 0 <= it < 2,
   more_slots: UpTo3,
+  lists_variants: Bool,
   needs: [Variant?; car_count],
 }
 
@@ -99,6 +100,7 @@ pub fn Drawn.plant_and_stoppages(self) -> (Plant, List<Period>) {
       station: drawn.station,
       supplier: drawn.supplier,
       rack_size: drawn.more_slots + 1,
+      lists_variants: drawn.lists_variants,
       needs: copy drawn.needs[..],
     }),
   }
@@ -155,10 +157,11 @@ fn supplier_json(season: Season, supplier: Supplier) -> Text {
 }
 
 fn part_json(part: Part) -> Text {
+  variants = if part.lists_variants { `, "variants": ["blue", "unused", "red"]` } else { "" }
   """
     "station": "station{part.station}",
     "supplier": "supplier{part.supplier}",
-    "rack_size": {part.rack_size}
+    "rack_size": {part.rack_size}{variants}
     """
 }
 
