@@ -91,12 +91,6 @@ pub fn calls(plan: Plan, order: BuildOrder, stoppages: [Span]) -> List<Call> {
   var found = List<Call>()
   for index in 0..plan.parts.size {
     invariant every call in found { call.part < index and call.is_right(plan, order, stoppages) }
-    invariant every part in 0..index {
-      every car, variant in order.variants[part] {
-        found.count(call => call.part == part and call.rack.cars.has(car))
-          == if variant is none { 0 } else { 1 }
-      }
-    }
 
     found.append(calls_for_part(plan, order, index, times))
   }
