@@ -222,8 +222,9 @@ pub fn changes(plan: Plan, order: BuildOrder, stoppages: [Span]) -> List<Change>
     every change in result { change.old_dispatch < change.call.dispatch }
   }
 
-  before = calls(plan, order, [])
+  // This comes first, so that a stoppage that's too long is refused before any rack is timed.
   after = calls(plan, order, stoppages)
+  before = calls(plan, order, [])
   proof stoppages_only_delay(plan, order, [], stoppages, before, after)
   compare(before, after)
 }

@@ -329,6 +329,17 @@ test "a position that's wrong by billions is refused, unless there are no cars" 
   })
 }
 
+// The seats would have to leave before the year 0, with the stoppage or without it.
+test "work that's too long is refused before any rack is timed" with scenarios {
+  with_example(() => {
+    early = example_plan.replace("2027-01-11 13:50", "0000-02-01 13:50")
+    write_file("plan", early.replace(`"lead_minutes": 90`, `"lead_minutes": 90000`))
+    expect run_command(
+      "{each("racks", "changes")} plan cars --stop 0000-02-01T14:01 0020-02-01T14:21"
+    ) == too_long("Seats")
+  })
+}
+
 // A beat takes a whole day, and the work never reaches the shutdown.
 const slow_plan = """
   \{
