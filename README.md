@@ -66,6 +66,8 @@ time zone library. For every calculation that gives an answer, these are **prove
 - No car reaches a station before the cars ahead of it, or before it reaches an earlier station.
 - Each car that needs a part is in exactly one rack of that part, of its own variant. A variant's
   racks are filled and numbered in build order, none is overfilled, and only the last has room left.
+- No rack is called for a variant that its part's list leaves out. This proof includes the reader of
+  the build order. Reading the list from the plan is only tested, and so is accepting a listed variant.
 - A rack is needed when its first car reaches the part's station. It's dispatched at the last moment
   at which its supplier is open and has the whole lead time left, which is in time for every car in
   it. The rule is `is_last_in_time` in [src/hours.stet](src/hours.stet).
@@ -79,7 +81,9 @@ every car, and that a supplier's hours go back far enough for every rack. The da
 a time is checked on every call too, and a wrong one is refused as beyond the years 0 to 9999.
 
 The rest is **only tested**:
-- that valid input gets an answer, and that bad input is refused, such as a break outside its shift;
+- that valid input gets an answer, and that other bad input is refused, such as a break outside its
+  shift, a second header or an offset with a minus sign;
+- what each refusal says, and that work which is too long is refused quickly;
 - reading the files and the command line, which includes giving each name one spelling, pairing each
   shift with its takt and each part with its station, supplier and column, and handing all that to
   the calculation;
@@ -90,4 +94,5 @@ The rest is **only tested**:
 Two tests compare the program with a separate, plain model on thousands of generated plants. One
 checks the calculation, and the other all that the three commands print. Each plant has three
 stations, two suppliers, three parts and up to three stoppages. Its shifts, breaks and stoppages may
-begin at any millisecond, and may meet a clock change.
+begin at any millisecond, and may meet a clock change. A third test starts such plants ten years
+early, so that their work ends just inside or outside the 3650 days.
