@@ -8,9 +8,10 @@
 4. Every car that needs a part is in exactly one rack of that part, and no rack is overfilled.
 5. No rack is late: it's dispatched in the supplier's own hours, with the whole lead time left
    before its first car reaches the station.
-6. A stoppage never makes anything earlier, and the list after it has every dispatch time that
-   changed and no other.
+6. A stoppage never makes anything earlier, and changes no truck's load or number. The list after it
+   has every dispatch time that changed and no other.
 7. No rack is ever called for a variant that its part's list leaves out.
+8. Every rack is on exactly one truck of its own supplier, and no truck is overloaded.
 
 ## Other rules that a user would notice
 - A lead time is the supplier's working time. Its clock runs only in the supplier's hours, so a rack
@@ -21,12 +22,27 @@
 - A beat that ends just as a pause begins is complete before the pause.
 - The first car reaches a station at position 0 at `line.start`, even if the line isn't working then.
 - Beats are counted exactly, and an arrival is then rounded up to a whole millisecond.
-- A rack may be dispatched at opening time, or with no lead time at closing time.
+- A truck may leave at opening time, or with no lead time at closing time. A rack's dispatch time is
+  its truck's.
 - The last rack of a variant leaves even if it isn't full. Each variant's racks are numbered from 1.
+- A supplier's racks are loaded by the first car's place in the build order plus its station's
+  position, and then in the plan's order of parts. A rack takes all its `rack_places`, full or not.
+  One that doesn't fit begins the next truck, and no later rack overtakes it.
+- The last truck leaves even if it isn't full. Each supplier's trucks are numbered from 1. If it has
+  no `truck`, each rack counts as one, whose `places` are the rack's.
+- A truck is needed when its first rack is. It leaves at the last moment in its supplier's hours at
+  which every rack on it has the whole lead time left, and `loading_minutes` of working time remain
+  before the supplier's next truck leaves. So a busy dock only ever makes earlier trucks leave sooner.
+- `loading_minutes` is only kept between two trucks, so a supplier's first truck needs none after
+  opening time, and with just one truck any value will do.
+- A part whose rack is too big for its supplier's truck is refused by name, even if no car needs it.
+  `null` is refused for `truck`, `places`, `loading_minutes` and `rack_places`.
 - `changes` is in the order of the old dispatch times. There and in `racks`, racks that tie are in
-  the plan's order of parts, and then in build order.
-- A rack that was due out before the stoppage is still listed if its time changes, with a note.
-- That note goes by the start of the earliest `--stop` in which the line would have worked. So a rack
+  the plan's order of parts, and then in build order. In `trucks`, `loads` and `changes --trucks`,
+  trucks that tie are in the plan's order of suppliers, and then by number.
+- A rack or a truck that was due out before the stoppage is still listed if its time changes, with a
+  note.
+- That note goes by the start of the earliest `--stop` in which the line would have worked. So one
   that's due out just as that begins, or between it and a later one, has no note.
 - Suppliers' hours are German time too.
 - A shift or a break begins when the clocks first reach its time, and a shift ends in the same way.
