@@ -4,7 +4,14 @@ import ./plan { Station }
 import ./spellings { Spelling }
 
 fn part_named(name: Name, take variants: Set<Text>? = none) -> Part {
-  Part { name, station: Station { name: "s", position: 0 }, supplier: 0, rack_size: 1, variants }
+  Part {
+    name,
+    station: Station { name: "s", position: 0 },
+    supplier: 0,
+    rack_size: 1,
+    rack_places: 1,
+    variants,
+  }
 }
 
 const parts: List<Part> = [part_named("seats"), part_named("harness")]

@@ -27,3 +27,5 @@ pub fn shift(days: [Weekday], hours: Str, breaks: [Str] = []) -> Shift {
 
 pub const example_plan: Str = embed "../example/plan.json"
 pub const example_cars: Str = embed "../example/cars.csv"
+pub const trucks_plan: Str = embed "../example/trucks/plan.json"
+pub const trucks_cars: Str = embed "../example/trucks/cars.csv"

@@ -1,7 +1,7 @@
 // These tests run the real main on a simulated machine.
 import csv
 import server/scenarios { CommandResult, run_command, write_file }
-import ./helpers { example_cars, example_plan }
+import ./helpers { example_cars, example_plan, trucks_plan }
 import ./model
 import ./plants { Drawn }
 
@@ -396,6 +396,16 @@ test "work that starts in the year 9999 is still timed" with scenarios {
   with_example(() => {
     write_file("plan", example_plan.replace("2027-01-11 13:50", "9999-01-11 13:50"))
     expect columns("arrivals plan cars", [3]).last() == "9999-01-11 18:42:42.000+01:00"
+  })
+}
+
+test "a rack that's too big for its truck is refused, even if no car needs it" with scenarios {
+  with_example(() => {
+    write_file("plan", trucks_plan.replace(`"rack_places": 3`, `"rack_places": 5`))
+    write_file("cars", "car,seats,mats,axle\nA1,,black,\n")
+    expect run_command("{each(commands)} plan cars") == refused(
+      `plan: part "seats": a rack takes 5 places, but a truck of supplier "Sitzwerk" has only 4`
+    )
   })
 }
 

@@ -18,10 +18,18 @@ pub data Plan {
   stations: List<Station>,
   suppliers: List<Supplier>,
   parts: List<Part>,
-} where every station in stations { station.position <= stations[stations.size - 1].position }
+}
+  where (every station in stations { station.position <= stations[stations.size - 1].position })
+    and every part in parts {
+      suppliers.get(part.supplier)?.truck is not some(truck) or part.rack_places <= truck.places
+    }
 
 pub data Station { name: Name, position: Position }
-pub data Supplier { name: Name, lead_ms: Int, calendar: Calendar }
+
+// `truck` is none if the supplier sends each rack alone.
+pub data Supplier { name: Name, lead_ms: Int, calendar: Calendar, truck: TruckKind? }
+
+pub data TruckKind { places: Places, loading_minutes: LoadingMinutes = 0 }
 
 // `supplier` is an index into the plan's suppliers. `variants` is none if the part takes any.
 pub data Part {
@@ -29,12 +37,16 @@ pub data Part {
   station: Station,
   supplier: Int,
   rack_size: RackSize,
+  rack_places: Places,
   variants: Set<Text>?,
 }
 
 pub spec fn Part.has_variant(self, variant: Text) -> Bool {
   @variants is not some(listed) or listed.has(variant)
 }
+
+pub type Places = Int where it >= 1
+type LoadingMinutes = Int where it >= 0
 
 // These upper limits only rule out overflow. Anything larger takes more than 10,000 years.
 type Position = Int where 0 <= it <= 1_000_000_000_000_000_000
@@ -57,6 +69,7 @@ data PartEntry {
   station: Name,
   supplier: Name,
   rack_size: RackSize,
+  rack_places: Places = 1,
   variants: List<Name>?,
 }
 
@@ -68,7 +81,10 @@ data SupplierEntry {
   lead_minutes: LeadMinutes,
   hours: List<Shift>,
   shutdowns: List<ShutdownEntry> = [],
+  truck: TruckKind?,
 }
+
+SupplierEntry is Json { null_is_none = false }
 
 pub fn read(text: Str) -> Plan {
   file = json.decode_strict<PlanFile>(text) catch e { fail mistake("{e}") }
@@ -128,6 +144,7 @@ fn read_supplier(entry: SupplierEntry) -> Supplier {
     name: entry.name,
     lead_ms: entry.lead_minutes * 60_000,
     calendar: read_calendar("{place}: hours", entry.hours, shutdowns),
+    truck: entry.truck,
   }
 }
 
@@ -136,8 +153,20 @@ fn read_part(entry: PartEntry, file: PlanFile) -> Part {
     else fail mistake("part \"{entry.name}\": there's no station \"{entry.station}\"")
   supplier = file.suppliers.find_where(supplier => supplier.name == entry.supplier)
     else fail mistake("part \"{entry.name}\": there's no supplier \"{entry.supplier}\"")
+  if file.suppliers[supplier].truck is some(truck) and entry.rack_places > truck.places {
+    room = "a truck of supplier \"{entry.supplier}\" has only {truck.places}"
+    fail mistake("part \"{entry.name}\": a rack takes {entry.rack_places} places, but {room}")
+  }
+
   variants = entry.variants.map(names => read_variants("part \"{entry.name}\": variants", names))
-  Part { name: entry.name, station, supplier, rack_size: entry.rack_size, variants }
+  Part {
+    name: entry.name,
+    station,
+    supplier,
+    rack_size: entry.rack_size,
+    rack_places: entry.rack_places,
+    variants,
+  }
 }
 
 fn read_variants(place: Str, names: [Name]) -> Set<Text> {

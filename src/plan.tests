@@ -1,4 +1,4 @@
-import ./helpers { at, between, example_plan, shift, weekdays }
+import ./helpers { at, between, example_plan, shift, trucks_plan, weekdays }
 import ./mistake { Mistake }
 import ./spellings { Spelling }
 
@@ -15,6 +15,7 @@ test "the example is read" {
     station: Station { name: "Seats", position: 217 },
     supplier: 1,
     rack_size: 2,
+    rack_places: 1,
     variants: Set.of<Text>(["cloth", "leather"]),
   }
 
@@ -26,9 +27,9 @@ test "stations are put in line order" {
   expect plan.stations.map(station => station.position) == [217, 300]
 }
 
-// Returns the message for the example with one change.
-fn refusal(before: Str, after: Str) -> Text {
-  _ = read(example_plan.replace(before, after)) catch Mistake(e) { return e.message }
+// Returns the message for an example with one change.
+fn refusal(before: Str, after: Str, example: Str = example_plan) -> Text {
+  _ = read(example.replace(before, after)) catch Mistake(e) { return e.message }
   "accepted"
 }
 
@@ -137,4 +138,36 @@ test "listed variants are read as they look" (first: Spelling, second: Spelling)
     == Set.of<Text>(["grün hell", "leather"])
   expect refusal(example_variants, "[\"{one}\", \"{other}\"]")
     == `part "seats": variants: "grün hell" is listed twice`
+}
+
+const example_truck = `{"places": 4, "loading_minutes": 45}`
+
+test "trucks and racks' places are read, or left out" {
+  plan = read(trucks_plan)
+  expect plan.suppliers[0].truck == TruckKind { places: 4, loading_minutes: 45 }
+  expect plan.suppliers[1].truck is none
+  expect plan.parts.map(part => part.rack_places) == [3, 1, 5]
+  expect read(trucks_plan.replace(example_truck, `{"places": 4}`)).suppliers[0].truck
+    == TruckKind { places: 4, loading_minutes: 0 }
+}
+
+test "places are whole numbers from 1, and loading minutes from 0" {
+  slip = each("-1", "4.5", "null", `"4"`, "true")
+  expect refusal(`"places": 4`, "\"places\": {each(slip, "0")}", trucks_plan)
+    .starts_with(`"suppliers[0].truck.places": `)
+  expect refusal("45", slip, trucks_plan).starts_with(`"suppliers[0].truck.loading_minutes": `)
+  expect refusal(`"rack_places": 5`, "\"rack_places\": {each(slip, "0")}", trucks_plan)
+    .starts_with(`"parts[2].rack_places": `)
+  expect refusal("45", each("0", "{Int.max_value()}"), trucks_plan) == "accepted"
+}
+
+test "a truck has to have places, and no unknown field" {
+  truck = each("null", "4", "[4, 45]", `{}`, `{"loading_minutes": 45}`, `{"places": 4, "docks": 2}`)
+  expect refusal(example_truck, truck, trucks_plan).starts_with(`"suppliers[0].truck`)
+}
+
+test "a rack may fill its supplier's truck, but can't be bigger" {
+  expect refusal(`"rack_places": 3`, `"rack_places": 4`, trucks_plan) == "accepted"
+  expect refusal(`"rack_places": 3`, `"rack_places": 5`, trucks_plan)
+    == `part "seats": a rack takes 5 places, but a truck of supplier "Sitzwerk" has only 4`
 }
