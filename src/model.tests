@@ -38,7 +38,9 @@ pub data Turn { hours: Period, pause: Period, pace: Pace, day_off: Int }
 
 pub data Rota { turns: List<Turn>, shutdowns: List<Period> }
 
-pub data Supplier { rota: Rota, lead_minutes: Int }
+pub data TruckKind { places: Int, loading_minutes: Int }
+
+pub data Supplier { rota: Rota, lead_minutes: Int, truck: TruckKind? }
 
 // `station` and `supplier` are indexes into the plant's lists, and `needs` has an item for each
 // car. A list of variants has all that the cars need, so it changes no answer.
@@ -46,6 +48,7 @@ pub data Part {
   station: Int,
   supplier: Int,
   rack_size: Int,
+  rack_places: Int,
   lists_variants: Bool,
   needs: List<Variant?>,
 }
@@ -70,6 +73,8 @@ pub data Rack {
   needed: Int,
   dispatch: Int,
 }
+
+pub data Truck { supplier: Int, number: Int, racks: List<Rack>, places: Int }
 
 fn Period.has(self, at: Int) -> Bool { @from <= at < @to }
 
@@ -197,6 +202,29 @@ pub fn Plant.racks(self) -> List<Rack> {
   }
 
   found.sorted_by(rack => (rack.part, rack.cars[0]))
+}
+
+fn Plant.places(self, racks: [Rack]) -> Int { racks.sum(rack => @parts[rack.part].rack_places) }
+
+// Each of the supplier's trucks takes as many of the waiting racks as it can, from the front.
+pub fn Plant.trucks(self, supplier: Int) -> List<Truck> {
+  var waiting = @racks()
+    .filter(rack => @parts[rack.part].supplier == supplier)
+    .sorted_by(rack => (rack.cars[0] + @positions[@parts[rack.part].station], rack.part))
+  var found = List<Truck>()
+  while not waiting.is_empty() {
+    var count = 1
+    if @suppliers[supplier].truck is some(kind) {
+      count = waiting.size
+      while @places(waiting[..count]) > kind.places { count -= 1 }
+    }
+
+    racks = copy waiting[..count]
+    found.push(Truck { supplier, number: found.size + 1, places: @places(racks), racks })
+    waiting.remove_range(0, count)
+  }
+
+  found
 }
 
 // The rest is what each command should print. Everything is named by its kind and its index.

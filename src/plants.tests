@@ -2,7 +2,7 @@
 
 import time
 import ./model {
-  Pace, Part, Period, Plant, Rota, Season, Supplier, Turn, Variant, car_count, day_ms,
+  Pace, Part, Period, Plant, Rota, Season, Supplier, TruckKind, Turn, Variant, car_count, day_ms,
 }
 
 // Times are drawn in ticks of a quarter of an hour, so that they often coincide. Each is then
@@ -27,12 +27,16 @@ data DrawnTurn {
 data DrawnPause { from: TickOfDay, length: UpTo26 }
 data DrawnPauses { first: DrawnPause, others: [DrawnPause?; 2] }
 data DrawnRota { first_tick: TickOfDay, turns: [DrawnTurn; 3], shutdowns: DrawnPauses }
-data DrawnSupplier { rota: DrawnRota, lead_ticks: UpTo26 }
+
+// A truck has room for the largest rack, which takes 4 places.
+data DrawnTruck { places: Int where 4 <= it <= 12, loading_ticks: UpTo26 }
+data DrawnSupplier { rota: DrawnRota, lead_ticks: UpTo26, truck: DrawnTruck? }
 
 data DrawnPart {
   station: Int where 0 <= it < 3,
   supplier: Int where 0 <= it < 2,
   more_slots: UpTo3,
+  more_places: UpTo3,
   lists_variants: Bool,
   needs: [Variant?; car_count],
 }
@@ -95,11 +99,16 @@ pub fn Drawn.plant_and_stoppages(self) -> (Plant, List<Period>) {
     suppliers: @suppliers.map(drawn => Supplier {
       rota: ruler.rota(drawn.rota),
       lead_minutes: ruler.ms(drawn.lead_ticks) / 60_000,
+      truck: drawn.truck.map(truck => TruckKind {
+        places: truck.places,
+        loading_minutes: ruler.ms(truck.loading_ticks) / 60_000,
+      }),
     }),
     parts: @parts.map(drawn => Part {
       station: drawn.station,
       supplier: drawn.supplier,
       rack_size: drawn.more_slots + 1,
+      rack_places: drawn.more_places + 1,
       lists_variants: drawn.lists_variants,
       needs: copy drawn.needs[..],
     }),
@@ -148,11 +157,22 @@ fn named_json<T>(prefix: Str, items: [T], fields: fn(T) -> Text) -> Text {
   "[{entries.join(",")}]"
 }
 
+// A field is left out if it has its default.
+fn optional_json(name: Str, value: Int, if_left_out: Int) -> Text {
+  if value == if_left_out { "" } else { ", \"{name}\": {value}" }
+}
+
+fn truck_json(truck: TruckKind?) -> Text {
+  kind = truck else return ""
+  loading = optional_json("loading_minutes", kind.loading_minutes, 0)
+  ", \"truck\": \{\"places\": {kind.places}{loading}}"
+}
+
 fn supplier_json(season: Season, supplier: Supplier) -> Text {
   """
     "lead_minutes": {supplier.lead_minutes},
     "hours": {shifts_json(supplier.rota, false)},
-    "shutdowns": {shutdowns_json(season, supplier.rota)}
+    "shutdowns": {shutdowns_json(season, supplier.rota)}{truck_json(supplier.truck)}
     """
 }
 
@@ -161,7 +181,7 @@ fn part_json(part: Part) -> Text {
   """
     "station": "station{part.station}",
     "supplier": "supplier{part.supplier}",
-    "rack_size": {part.rack_size}{variants}
+    "rack_size": {part.rack_size}{optional_json("rack_places", part.rack_places, 1)}{variants}
     """
 }
 
