@@ -140,3 +140,16 @@ pub fn Hours.latest_dispatch(self, needed: Instant, lead_ms: Int) -> Instant? {
 
   none
 }
+
+// Returns the last time at which the supplier is open and has `work_ms` of working time left before
+// `until`. If these hours don't go back that far, it replaces them with some that do and that may
+// end at `until`, so a later call can't have a later `until`.
+pub fn Hours.count_back(edit self, week: Calendar, until: Instant, work_ms: Int) -> Instant {
+  require work_ms >= 0
+
+  if @latest_dispatch(until, work_ms) is some(at) { return at }
+
+  // `covering` finds more work than it's asked for, and there may be no more than `work_ms`.
+  self = Hours.covering(week, until, until, max(work_ms - 1, 0))
+  @latest_dispatch(until, work_ms) else panic("the hours cover the work")
+}
