@@ -3,8 +3,11 @@
 part proofs/dispatch
 
 import ./build_order { BuildOrder }
+import ./calendar { Calendar }
+import ./german_time { OutOfDates }
 import ./hours { Hours }
-import ./plan { Plan, Station }
+import ./loading { Load }
+import ./plan { Plan, Station, Supplier }
 import ./racks { Rack }
 import ./spans { Instant, Span }
 import ./timetable { Timetable }
@@ -202,6 +205,61 @@ fn time_rack(
   }
 
   (needed, dispatch)
+}
+
+// `needed` has a time for each of the load's racks. The truck is needed when the first of them is.
+pub data Truck { load: Load, needed: List<Instant>, dispatch: Instant }
+
+// Returns a list for each supplier, with its trucks by number.
+pub fn trucks(plan: Plan, order: BuildOrder, stoppages: [Span]) -> List<List<Truck>> {
+  times = Timetable.new(plan, order.cars.size, stoppages)
+  var found = List<List<Truck>>()
+  for index, supplier in plan.suppliers {
+    found.push(time_trucks(plan, supplier, loading.loads(plan, order, index), times))
+  }
+
+  found
+}
+
+fn time_trucks(
+  plan: Plan,
+  supplier: Supplier,
+  take loads: List<Load>,
+  times: Timetable,
+) -> List<Truck> {
+  if loads.is_empty() { return [] }
+
+  first = time_needed(plan, loads[0].calls[0], times)
+  last = time_needed(plan, loads[loads.size - 1].calls[0], times)
+  open = Hours.covering(supplier.calendar, first, last, supplier.lead_ms)
+
+  var found = List<Truck>()
+  for load in take loads {
+    needed = load.calls.map(call => time_needed(plan, call, times))
+    dispatch =
+      open.latest_dispatch(needed[0], supplier.lead_ms) else panic("the hours cover every rack")
+    found.push(Truck { load, needed, dispatch })
+  }
+
+  if supplier.truck is some(kind) {
+    share_dock(edit found, supplier.calendar, open, kind.loading_minutes)
+  }
+
+  found
+}
+
+fn time_needed(plan: Plan, call: loading.Call, times: Timetable) -> Instant {
+  times.arrival(call.rack.cars[0], plan.parts[call.part].station)
+}
+
+// Working back from the last truck, has each one leave in time for the next to be loaded.
+fn share_dock(edit trucks: List<Truck>, week: Calendar, take open: Hours, loading_minutes: Int) {
+  for next in reverse 1..trucks.size {
+    // A time that's too long to count is far more than 10,000 years.
+    loading_ms = loading_minutes.checked_mul(60_000) else fail OutOfDates {}
+    dock_needed = open.count_back(week, trucks[next].dispatch, loading_ms)
+    trucks[next - 1].dispatch = min(trucks[next - 1].dispatch, dock_needed)
+  }
 }
 
 // `call` has the new times.

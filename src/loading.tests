@@ -1,6 +1,5 @@
 import ./build_order
 import ./helpers { trucks_cars, trucks_plan }
-import ./model
 import ./plan
 import ./plants { Drawn }
 

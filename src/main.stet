@@ -15,6 +15,7 @@ import ./timetable { Timetable, TooLong, max_days }
 type Command =
   | arrivals(Inputs)  // list when every car reaches every station
   | racks(Inputs)     // list when each rack has to leave its supplier
+  | trucks(Inputs)    // list when each truck has to leave its supplier
   | changes(Inputs)   // list the dispatch times that --stop changes
 
 data Inputs {
@@ -37,7 +38,7 @@ fn load<T: Owned>(file: cli.File, parse: fn(Str) -> T fails Mistake) -> T {
 
 fn Command.inputs(self) -> Inputs {
   match self {
-    :arrivals(inputs) | :racks(inputs) | :changes(inputs) => inputs
+    :arrivals(inputs) | :racks(inputs) | :trucks(inputs) | :changes(inputs) => inputs
   }
 }
 
@@ -56,6 +57,7 @@ fn run(command: Command) -> u8 {
     :arrivals(_) =>
       report.arrivals(the_plan, order, Timetable.new(the_plan, order.cars.size, stoppages), add)
     :racks(_) => report.racks(the_plan, order, dispatch.calls(the_plan, order, stoppages), add)
+    :trucks(_) => report.trucks(the_plan, dispatch.trucks(the_plan, order, stoppages), add)
     :changes(_) => {
       changed = dispatch.changes(the_plan, order, stoppages)
       stopped_at = Timetable.new(the_plan, order.cars.size, []).first_halt(stoppages)

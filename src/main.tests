@@ -1,7 +1,7 @@
 // These tests run the real main on a simulated machine.
 import csv
 import server/scenarios { CommandResult, run_command, write_file }
-import ./helpers { example_cars, example_plan, trucks_plan }
+import ./helpers { example_cars, example_plan, trucks_cars, trucks_plan }
 import ./model
 import ./plants { Drawn }
 
@@ -209,6 +209,7 @@ test "a cell that looks empty orders no rack, and cells that look alike share on
 const commands: List<Text> = [
   "arrivals",
   "racks",
+  "trucks",
   "changes --stop 2027-01-11T14:01 2027-01-11T14:21",
 ]
 
@@ -399,13 +400,122 @@ test "work that starts in the year 9999 is still timed" with scenarios {
   })
 }
 
+// Runs the scene on the example that has trucks, with each pair's first text replaced by its
+// second.
+fn with_trucks(edits: [(Str, Str)], scene: fn()) {
+  var plan_text: Text = trucks_plan
+  for (before, after) in edits { plan_text = plan_text.replace(before, after) }
+  files: [(Str, [u8])] = [("plan", plan_text), ("cars", trucks_cars)]
+  scenarios.run(main, autostart: false, files: files, scene)
+}
+
+const no_loading_time: (Str, Str) = (`, "loading_minutes": 45`, "")
+
 test "a rack that's too big for its truck is refused, even if no car needs it" with scenarios {
-  with_example(() => {
-    write_file("plan", trucks_plan.replace(`"rack_places": 3`, `"rack_places": 5`))
+  with_trucks([(`"rack_places": 3`, `"rack_places": 5`)], () => {
     write_file("cars", "car,seats,mats,axle\nA1,,black,\n")
     expect run_command("{each(commands)} plan cars") == refused(
       `plan: part "seats": a rack takes 5 places, but a truck of supplier "Sitzwerk" has only 4`
     )
+  })
+}
+
+const trucks_header = "supplier,truck,racks,places,needed,dispatch"
+
+test "trucks are listed as they leave, and by supplier where they tie" with scenarios {
+  with_trucks([no_loading_time], () => {
+    expect run_command("trucks plan cars") == printed([
+      trucks_header,
+      "Sitzwerk,1,2,4,2027-01-11 10:00:00.000+01:00,2027-01-11 09:00:00.000+01:00",
+      "Sitzwerk,2,2,4,2027-01-11 10:20:00.000+01:00,2027-01-11 09:20:00.000+01:00",
+      "Sitzwerk,3,2,2,2027-01-11 10:30:00.000+01:00,2027-01-11 09:30:00.000+01:00",
+      "Achsen,1,1,5,2027-01-11 10:50:00.000+01:00,2027-01-11 09:30:00.000+01:00",
+      "Achsen,2,1,5,2027-01-11 11:00:00.000+01:00,2027-01-11 09:40:00.000+01:00",
+      "Sitzwerk,4,2,4,2027-01-11 10:50:00.000+01:00,2027-01-11 09:50:00.000+01:00",
+    ])
+  })
+}
+
+test "with no lead or loading time, several trucks may leave at closing time" with scenarios {
+  no_lead = `"lead_minutes": 0`
+  edits: [(Str, Str)] = [
+    no_loading_time,
+    ("10:00", "15:00"),
+    (`"lead_minutes": 60`, no_lead),
+    (`"lead_minutes": 80`, no_lead),
+  ]
+  with_trucks(edits, () => {
+    expect run_command("trucks plan cars --stop 2027-01-11T15:05 2027-01-11T17:00") == printed([
+      trucks_header,
+      "Sitzwerk,1,2,4,2027-01-11 15:00:00.000+01:00,2027-01-11 15:00:00.000+01:00",
+      "Sitzwerk,2,2,4,2027-01-11 17:15:00.000+01:00,2027-01-11 16:00:00.000+01:00",
+      "Sitzwerk,3,2,2,2027-01-11 17:25:00.000+01:00,2027-01-11 16:00:00.000+01:00",
+      "Sitzwerk,4,2,4,2027-01-11 17:45:00.000+01:00,2027-01-11 16:00:00.000+01:00",
+      "Achsen,1,1,5,2027-01-11 17:45:00.000+01:00,2027-01-11 16:00:00.000+01:00",
+      "Achsen,2,1,5,2027-01-11 17:55:00.000+01:00,2027-01-11 16:00:00.000+01:00",
+    ])
+  })
+}
+
+const busy_dock_plan = """
+  \{
+    "line": \{
+      "start": "2027-01-11 08:00",
+      "shifts": [\{
+        "days": ["mon", "tue", "wed", "thu", "fri"], "from": "06:00", "to": "22:00",
+        "takt_seconds": 600
+      }]
+    },
+    "stations": [\{"name": "Axle", "position": 0}],
+    "suppliers": [\{
+      "name": "Achsen",
+      "lead_minutes": 30,
+      "hours": [\{
+        "days": ["mon", "tue", "wed", "thu", "fri"], "from": "07:00", "to": "16:00",
+        "breaks": [\{"from": "15:00", "to": "15:30"}]
+      }],
+      "shutdowns": [\{"from": "2027-01-08 00:00", "to": "2027-01-09 00:00"}],
+      "truck": \{"places": 2, "loading_minutes": 45}
+    }],
+    "parts": [\{"name": "axle", "station": "Axle", "supplier": "Achsen", "rack_size": 1}]
+  }
+  """
+
+// Each car needs a rack of its own, and a truck takes two.
+fn write_busy_dock(start: Str, loading_minutes: Int, car_count: Int) {
+  write_file("plan", busy_dock_plan.replace("2027-01-11", start).replace("45", "{loading_minutes}"))
+  write_file("cars", "car,axle\n" + List.filled_by(car_count, car => "B{car + 1},plain\n").join(""))
+}
+
+test "a busy dock reaches back across a weekend, a shutdown and a break" with scenarios {
+  with_example(() => {
+    write_busy_dock("2027-01-11", 45, 7)
+    expect run_command("trucks plan cars") == printed([
+      trucks_header,
+      "Achsen,1,2,2,2027-01-11 08:00:00.000+01:00,2027-01-07 14:45:00.000+01:00",
+      "Achsen,2,2,2,2027-01-11 08:20:00.000+01:00,2027-01-11 07:00:00.000+01:00",
+      "Achsen,3,2,2,2027-01-11 08:40:00.000+01:00,2027-01-11 07:45:00.000+01:00",
+      "Achsen,4,1,1,2027-01-11 09:00:00.000+01:00,2027-01-11 08:30:00.000+01:00",
+    ])
+  })
+}
+
+// The supplier first opens at 07:00 on 3 January, and the second truck leaves at 07:50 on the 4th.
+test "a busy dock may reach back to the year 0, and no further" with scenarios {
+  with_example(() => {
+    write_busy_dock("0000-01-04", 510 + 50, 3)
+    expect columns("trucks plan cars", [5]).map(time => time.first_bytes(16))
+      == ["0000-01-03 07:00", "0000-01-04 07:50"]
+
+    write_busy_dock("0000-01-04", each(510 + 51, Int.max_value()), 3)
+    expect run_command("trucks plan cars") == refused("the work doesn't fit in the years 0 to 9999")
+  })
+}
+
+test "a supplier's only truck needs no loading time" with scenarios {
+  with_example(() => {
+    write_busy_dock("2027-01-11", Int.max_value(), 2)
+    expect columns("trucks plan cars", [5]) == ["2027-01-11 07:30:00.000+01:00"]
   })
 }
 
@@ -419,6 +529,7 @@ test "every command prints what the model does" (drawn: Drawn) with scenarios {
     expect run_command("arrivals plan cars {stops}") == printed(stopped.arrivals_report())
     expect run_command("racks plan cars") == printed(plant.racks_report())
     expect run_command("racks plan cars {stops}") == printed(stopped.racks_report())
+    expect run_command("trucks plan cars {stops}") == printed(stopped.trucks_report())
     expect run_command("changes plan cars {stops}") == printed(plant.changes_report(stoppages))
   })
 }

@@ -74,7 +74,7 @@ pub data Rack {
   dispatch: Int,
 }
 
-pub data Truck { supplier: Int, number: Int, racks: List<Rack>, places: Int }
+pub data Truck { supplier: Int, number: Int, racks: List<Rack>, places: Int, dispatch: Int }
 
 fn Period.has(self, at: Int) -> Bool { @from <= at < @to }
 
@@ -169,8 +169,9 @@ pub fn Plant.arrival(self, car: Int, station: Int) -> Int {
   }
 }
 
-fn Supplier.dispatch(self, season: Season, needed: Int) -> Int {
-  var left = @lead_minutes * 60_000, at = needed
+// The last moment in the supplier's hours that has this much working time left before `until`.
+fn Supplier.last_with(self, minutes: Int, season: Season, until: Int) -> Int {
+  var left = minutes * 60_000, at = until
   if left == 0 and @rota.working(season, at) is not none { return at }
 
   edges = @rota.edges()
@@ -195,7 +196,8 @@ pub fn Plant.racks(self) -> List<Rack> {
       for cars in alike.chunks(part.rack_size) {
         number += 1
         needed = @arrival(cars[0], part.station)
-        dispatch = @suppliers[part.supplier].dispatch(@season, needed)
+        supplier = @suppliers[part.supplier]
+        dispatch = supplier.last_with(supplier.lead_minutes, @season, needed)
         found.push(Rack { part: index, variant, number, cars: copy cars, needed, dispatch })
       }
     }
@@ -220,8 +222,19 @@ pub fn Plant.trucks(self, supplier: Int) -> List<Truck> {
     }
 
     racks = copy waiting[..count]
-    found.push(Truck { supplier, number: found.size + 1, places: @places(racks), racks })
+    dispatch = racks.map(rack => rack.dispatch).min() else panic("a truck has a rack")
+    found.push(Truck { supplier, number: found.size + 1, places: @places(racks), racks, dispatch })
     waiting.remove_range(0, count)
+  }
+
+  // A truck has to leave time to load each later one, and all those between them.
+  kind = @suppliers[supplier].truck else return found
+  for index in 0..found.size {
+    for later in index + 1..found.size {
+      minutes = (later - index) * kind.loading_minutes
+      in_time = @suppliers[supplier].last_with(minutes, @season, found[later].dispatch)
+      found[index].dispatch = min(found[index].dispatch, in_time)
+    }
   }
 
   found
@@ -265,6 +278,24 @@ pub fn Plant.racks_report(self) -> List<Text> {
   for rack in @racks_as_they_leave() {
     times = "{@season.printed(rack.needed)},{@season.printed(rack.dispatch)}"
     lines.push("{@rack_cells(rack)},{times}")
+  }
+
+  lines
+}
+
+fn Plant.trucks_as_they_leave(self) -> List<Truck> {
+  var all = List<Truck>()
+  for supplier, _ in @suppliers { all.append(@trucks(supplier)) }
+  all.sorted_by(truck => (truck.dispatch, truck.supplier, truck.number))
+}
+
+fn Truck.cells(self) -> Text { "supplier{@supplier},{@number},{@racks.size},{@places}" }
+
+pub fn Plant.trucks_report(self) -> List<Text> {
+  var lines: List<Text> = ["supplier,truck,racks,places,needed,dispatch"]
+  for truck in @trucks_as_they_leave() {
+    times = "{@season.printed(truck.racks[0].needed)},{@season.printed(truck.dispatch)}"
+    lines.push("{truck.cells()},{times}")
   }
 
   lines

@@ -3,8 +3,9 @@
 import csv
 import io
 import ./build_order { BuildOrder }
-import ./dispatch { Call, Change }
+import ./dispatch { Call, Change, Truck }
 import ./german_time
+import ./loading { Load }
 import ./plan { Plan }
 import ./spans { Instant }
 import ./timetable { Timetable }
@@ -26,6 +27,26 @@ pub fn racks(plan: Plan, order: BuildOrder, calls: [Call], add: fn([u8]) fails i
     times: List<Text> = [german_time.format(call.needed), german_time.format(call.dispatch)]
     add(row(rack_cells(plan, order, call) + times))
   }
+}
+
+// Lists the trucks in the order in which they leave.
+pub fn trucks(plan: Plan, by_supplier: [List<Truck>], add: fn([u8]) fails io.Error) {
+  add(row(truck_headings + ["needed", "dispatch"]))
+  for truck in as_they_leave(by_supplier) {
+    times: List<Text> = [german_time.format(truck.needed[0]), german_time.format(truck.dispatch)]
+    add(row(truck_cells(plan, truck.load) + times))
+  }
+}
+
+// The sort is stable, so trucks that tie stay in the order of their suppliers and numbers.
+fn as_they_leave(by_supplier: [List<Truck>]) -> List<read Truck> {
+  var found = List<read Truck>()
+  for sent in by_supplier {
+    for truck in sent { found.push(truck) }
+  }
+
+  found.sort_by_int(truck => truck.dispatch)
+  found
 }
 
 // Lists the changes in the order in which the racks were to leave. `stopped_at` is none if no
@@ -64,6 +85,12 @@ fn rack_cells(plan: Plan, order: BuildOrder, call: Call) -> List<Text> {
     order.cars[call.rack.cars[0]].text(),
     part.station.name.text(),
   ]
+}
+
+const truck_headings: List<Text> = ["supplier", "truck", "racks", "places"]
+
+fn truck_cells(plan: Plan, load: Load) -> List<Text> {
+  [plan.suppliers[load.supplier].name.text(), "{load.number}", "{load.calls.size}", "{load.places}"]
 }
 
 fn row(cells: [Text]) -> Text {
