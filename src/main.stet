@@ -16,6 +16,7 @@ type Command =
   | arrivals(Inputs)  // list when every car reaches every station
   | racks(Inputs)     // list when each rack has to leave its supplier
   | trucks(Inputs)    // list when each truck has to leave its supplier
+  | loads(Inputs)     // list the racks on each truck
   | changes(Inputs)   // list the dispatch times that --stop changes
 
 data Inputs {
@@ -38,7 +39,8 @@ fn load<T: Owned>(file: cli.File, parse: fn(Str) -> T fails Mistake) -> T {
 
 fn Command.inputs(self) -> Inputs {
   match self {
-    :arrivals(inputs) | :racks(inputs) | :trucks(inputs) | :changes(inputs) => inputs
+    :arrivals(inputs) | :racks(inputs) | :trucks(inputs) | :loads(inputs) | :changes(inputs) =>
+      inputs
   }
 }
 
@@ -58,6 +60,7 @@ fn run(command: Command) -> u8 {
       report.arrivals(the_plan, order, Timetable.new(the_plan, order.cars.size, stoppages), add)
     :racks(_) => report.racks(the_plan, order, dispatch.calls(the_plan, order, stoppages), add)
     :trucks(_) => report.trucks(the_plan, dispatch.trucks(the_plan, order, stoppages), add)
+    :loads(_) => report.loads(the_plan, order, dispatch.trucks(the_plan, order, stoppages), add)
     :changes(_) => {
       changed = dispatch.changes(the_plan, order, stoppages)
       stopped_at = Timetable.new(the_plan, order.cars.size, []).first_halt(stoppages)

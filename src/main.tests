@@ -185,6 +185,8 @@ test "a build order with no cars prints just the header" with scenarios {
     write_file("cars", "car,harness,seats\n")
     expect run_command("arrivals plan cars") == printed(["car,station,position,arrival"])
     expect run_command("racks plan cars") == printed([racks_header])
+    expect run_command("trucks plan cars") == printed([trucks_header])
+    expect run_command("loads plan cars") == printed([loads_header])
   })
 }
 
@@ -210,6 +212,7 @@ const commands: List<Text> = [
   "arrivals",
   "racks",
   "trucks",
+  "loads",
   "changes --stop 2027-01-11T14:01 2027-01-11T14:21",
 ]
 
@@ -436,6 +439,26 @@ test "trucks are listed as they leave, and by supplier where they tie" with scen
   })
 }
 
+const loads_header = "supplier,truck,part,variant,rack,quantity,first_car,station,needed,dispatch"
+
+test "loads lists each truck's racks in loading order, each with its own need" with scenarios {
+  with_trucks([no_loading_time], () => {
+    expect run_command("loads plan cars") == printed([
+      loads_header,
+      "Sitzwerk,1,mats,black,1,2,A1,Axle,2027-01-11 10:00:00.000+01:00,2027-01-11 09:00:00.000+01:00",
+      "Sitzwerk,1,seats,cloth,1,2,A1,Seats,2027-01-11 10:20:00.000+01:00,2027-01-11 09:00:00.000+01:00",
+      "Sitzwerk,2,mats,grey,1,1,A3,Axle,2027-01-11 10:20:00.000+01:00,2027-01-11 09:20:00.000+01:00",
+      "Sitzwerk,2,seats,leather,1,1,A2,Seats,2027-01-11 10:30:00.000+01:00,2027-01-11 09:20:00.000+01:00",
+      "Sitzwerk,3,mats,black,2,1,A4,Axle,2027-01-11 10:30:00.000+01:00,2027-01-11 09:30:00.000+01:00",
+      "Sitzwerk,3,mats,red,1,1,A5,Axle,2027-01-11 10:40:00.000+01:00,2027-01-11 09:30:00.000+01:00",
+      "Achsen,1,axle,sport,1,1,A6,Axle,2027-01-11 10:50:00.000+01:00,2027-01-11 09:30:00.000+01:00",
+      "Achsen,2,axle,plain,1,1,A7,Axle,2027-01-11 11:00:00.000+01:00,2027-01-11 09:40:00.000+01:00",
+      "Sitzwerk,4,seats,cloth,2,1,A4,Seats,2027-01-11 10:50:00.000+01:00,2027-01-11 09:50:00.000+01:00",
+      "Sitzwerk,4,mats,blue,1,1,A7,Axle,2027-01-11 11:00:00.000+01:00,2027-01-11 09:50:00.000+01:00",
+    ])
+  })
+}
+
 test "with no lead or loading time, several trucks may leave at closing time" with scenarios {
   no_lead = `"lead_minutes": 0`
   edits: [(Str, Str)] = [
@@ -530,6 +553,7 @@ test "every command prints what the model does" (drawn: Drawn) with scenarios {
     expect run_command("racks plan cars") == printed(plant.racks_report())
     expect run_command("racks plan cars {stops}") == printed(stopped.racks_report())
     expect run_command("trucks plan cars {stops}") == printed(stopped.trucks_report())
+    expect run_command("loads plan cars {stops}") == printed(stopped.loads_report())
     expect run_command("changes plan cars {stops}") == printed(plant.changes_report(stoppages))
   })
 }

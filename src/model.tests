@@ -301,6 +301,20 @@ pub fn Plant.trucks_report(self) -> List<Text> {
   lines
 }
 
+pub fn Plant.loads_report(self) -> List<Text> {
+  var lines: List<Text> = [
+    "supplier,truck,part,variant,rack,quantity,first_car,station,needed,dispatch",
+  ]
+  for truck in @trucks_as_they_leave() {
+    for rack in truck.racks {
+      times = "{@season.printed(rack.needed)},{@season.printed(truck.dispatch)}"
+      lines.push("{@rack_cells(rack).replace(",part", ",{truck.number},part")},{times}")
+    }
+  }
+
+  lines
+}
+
 pub fn Plant.changes_report(self, stoppages: [Period]) -> List<Text> {
   after = @stopped(stoppages).racks()
   halts = stoppages.filter(stoppage => @works_in(stoppage))

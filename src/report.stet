@@ -7,6 +7,7 @@ import ./dispatch { Call, Change, Truck }
 import ./german_time
 import ./loading { Load }
 import ./plan { Plan }
+import ./racks { Rack }
 import ./spans { Instant }
 import ./timetable { Timetable }
 
@@ -22,10 +23,11 @@ pub fn arrivals(plan: Plan, order: BuildOrder, times: Timetable, add: fn([u8]) f
 
 // Lists the racks in the order in which they leave.
 pub fn racks(plan: Plan, order: BuildOrder, calls: [Call], add: fn([u8]) fails io.Error) {
-  add(row(rack_headings + ["needed", "dispatch"]))
+  add(row(["supplier"] + rack_headings + ["needed", "dispatch"]))
   for call in calls.sorted_by(call => call.dispatch) {
     times: List<Text> = [german_time.format(call.needed), german_time.format(call.dispatch)]
-    add(row(rack_cells(plan, order, call) + times))
+    sender = supplier_name(plan, plan.parts[call.part].supplier)
+    add(row([sender] + rack_cells(plan, order, call.part, call.rack) + times))
   }
 }
 
@@ -33,8 +35,23 @@ pub fn racks(plan: Plan, order: BuildOrder, calls: [Call], add: fn([u8]) fails i
 pub fn trucks(plan: Plan, by_supplier: [List<Truck>], add: fn([u8]) fails io.Error) {
   add(row(truck_headings + ["needed", "dispatch"]))
   for truck in as_they_leave(by_supplier) {
-    times: List<Text> = [german_time.format(truck.needed[0]), german_time.format(truck.dispatch)]
-    add(row(truck_cells(plan, truck.load) + times))
+    add(row(truck_cells(plan, truck.load) + time_cells(truck, 0)))
+  }
+}
+
+// Lists each truck's racks in loading order, and the trucks in the order in which they leave.
+pub fn loads(
+  plan: Plan,
+  order: BuildOrder,
+  by_supplier: [List<Truck>],
+  add: fn([u8]) fails io.Error,
+) {
+  add(row(["supplier", "truck"] + rack_headings + ["needed", "dispatch"]))
+  for truck in as_they_leave(by_supplier) {
+    for slot, call in truck.load.calls {
+      sender: List<Text> = [supplier_name(plan, truck.load.supplier), "{truck.load.number}"]
+      add(row(sender + rack_cells(plan, order, call.part, call.rack) + time_cells(truck, slot)))
+    }
   }
 }
 
@@ -58,7 +75,7 @@ pub fn changes(
   stopped_at: Instant?,
   add: fn([u8]) fails io.Error,
 ) {
-  add(row(rack_headings + ["old_dispatch", "new_dispatch", "note"]))
+  add(row(["supplier"] + rack_headings + ["old_dispatch", "new_dispatch", "note"]))
   for change in changed.sorted_by(change => change.old_dispatch) {
     was_due = change.old_dispatch < (stopped_at else panic("only a halt changes a dispatch"))
     cells: List<Text> = [
@@ -66,31 +83,35 @@ pub fn changes(
       german_time.format(change.call.dispatch),
       if was_due { "due out before the stoppage" } else { "" },
     ]
-    add(row(rack_cells(plan, order, change.call) + cells))
+    sender = supplier_name(plan, plan.parts[change.call.part].supplier)
+    add(row([sender] + rack_cells(plan, order, change.call.part, change.call.rack) + cells))
   }
 }
 
-const rack_headings: List<Text> = [
-  "supplier", "part", "variant", "rack", "quantity", "first_car", "station",
-]
+const rack_headings: List<Text> = ["part", "variant", "rack", "quantity", "first_car", "station"]
 
-fn rack_cells(plan: Plan, order: BuildOrder, call: Call) -> List<Text> {
-  part = plan.parts[call.part]
+fn rack_cells(plan: Plan, order: BuildOrder, part: Int, rack: Rack) -> List<Text> {
   [
-    plan.suppliers[part.supplier].name.text(),
-    part.name.text(),
-    call.rack.variant,
-    "{call.rack.number}",
-    "{call.rack.cars.size}",
-    order.cars[call.rack.cars[0]].text(),
-    part.station.name.text(),
+    plan.parts[part].name.text(),
+    rack.variant,
+    "{rack.number}",
+    "{rack.cars.size}",
+    order.cars[rack.cars[0]].text(),
+    plan.parts[part].station.name.text(),
   ]
 }
 
 const truck_headings: List<Text> = ["supplier", "truck", "racks", "places"]
 
 fn truck_cells(plan: Plan, load: Load) -> List<Text> {
-  [plan.suppliers[load.supplier].name.text(), "{load.number}", "{load.calls.size}", "{load.places}"]
+  [supplier_name(plan, load.supplier), "{load.number}", "{load.calls.size}", "{load.places}"]
+}
+
+fn supplier_name(plan: Plan, supplier: Int) -> Text { plan.suppliers[supplier].name.text() }
+
+// When the rack in this slot of the truck is needed, and when it leaves.
+fn time_cells(truck: Truck, slot: Int) -> List<Text> {
+  [german_time.format(truck.needed[slot]), german_time.format(truck.dispatch)]
 }
 
 fn row(cells: [Text]) -> Text {
