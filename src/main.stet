@@ -58,7 +58,7 @@ fn run(command: Command) -> u8 {
   io.with_stdout(add => match command {
     :arrivals(_) =>
       report.arrivals(the_plan, order, Timetable.new(the_plan, order.cars.size, stoppages), add)
-    :racks(_) => report.racks(the_plan, order, dispatch.calls(the_plan, order, stoppages), add)
+    :racks(_) => report.racks(the_plan, order, dispatch.trucks(the_plan, order, stoppages), add)
     :trucks(_) => report.trucks(the_plan, dispatch.trucks(the_plan, order, stoppages), add)
     :loads(_) => report.loads(the_plan, order, dispatch.trucks(the_plan, order, stoppages), add)
     :changes(_) => {

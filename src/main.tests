@@ -480,6 +480,46 @@ test "with no lead or loading time, several trucks may leave at closing time" wi
   })
 }
 
+test "a rack leaves with its truck, and racks that tie are still listed by part" with scenarios {
+  with_trucks([], () => {
+    expect run_command("racks plan cars") == printed([
+      racks_header,
+      "Sitzwerk,seats,cloth,1,2,A1,Seats,2027-01-11 10:20:00.000+01:00,2027-01-11 07:35:00.000+01:00",
+      "Sitzwerk,mats,black,1,2,A1,Axle,2027-01-11 10:00:00.000+01:00,2027-01-11 07:35:00.000+01:00",
+      "Sitzwerk,seats,leather,1,1,A2,Seats,2027-01-11 10:30:00.000+01:00,2027-01-11 08:20:00.000+01:00",
+      "Sitzwerk,mats,grey,1,1,A3,Axle,2027-01-11 10:20:00.000+01:00,2027-01-11 08:20:00.000+01:00",
+      "Sitzwerk,mats,black,2,1,A4,Axle,2027-01-11 10:30:00.000+01:00,2027-01-11 09:05:00.000+01:00",
+      "Sitzwerk,mats,red,1,1,A5,Axle,2027-01-11 10:40:00.000+01:00,2027-01-11 09:05:00.000+01:00",
+      "Achsen,axle,sport,1,1,A6,Axle,2027-01-11 10:50:00.000+01:00,2027-01-11 09:30:00.000+01:00",
+      "Achsen,axle,plain,1,1,A7,Axle,2027-01-11 11:00:00.000+01:00,2027-01-11 09:40:00.000+01:00",
+      "Sitzwerk,seats,cloth,2,1,A4,Seats,2027-01-11 10:50:00.000+01:00,2027-01-11 09:50:00.000+01:00",
+      "Sitzwerk,mats,blue,1,1,A7,Axle,2027-01-11 11:00:00.000+01:00,2027-01-11 09:50:00.000+01:00",
+    ])
+  })
+}
+
+const short_times: [(Str, Str)] = [(`"lead_minutes": 60`, `"lead_minutes": 10`), ("45", "25")]
+const two_hour_stop = "--stop 2027-01-11T10:25 2027-01-11T12:25"
+
+// The first two trucks are needed before the stoppage, but no longer have to make way at the dock.
+test "a stoppage lists the racks whose truck it moves" with scenarios {
+  with_trucks(short_times, () => {
+    expect run_command("changes plan cars {two_hour_stop}") == printed([
+      changes_header,
+      "Sitzwerk,seats,cloth,1,2,A1,Seats,2027-01-11 09:25:00.000+01:00,2027-01-11 09:45:00.000+01:00,due out before the stoppage",
+      "Sitzwerk,mats,black,1,2,A1,Axle,2027-01-11 09:25:00.000+01:00,2027-01-11 09:45:00.000+01:00,due out before the stoppage",
+      "Achsen,axle,sport,1,1,A6,Axle,2027-01-11 09:30:00.000+01:00,2027-01-11 11:30:00.000+01:00,due out before the stoppage",
+      "Achsen,axle,plain,1,1,A7,Axle,2027-01-11 09:40:00.000+01:00,2027-01-11 11:40:00.000+01:00,due out before the stoppage",
+      "Sitzwerk,seats,leather,1,1,A2,Seats,2027-01-11 09:50:00.000+01:00,2027-01-11 10:10:00.000+01:00,due out before the stoppage",
+      "Sitzwerk,mats,grey,1,1,A3,Axle,2027-01-11 09:50:00.000+01:00,2027-01-11 10:10:00.000+01:00,due out before the stoppage",
+      "Sitzwerk,mats,black,2,1,A4,Axle,2027-01-11 10:15:00.000+01:00,2027-01-11 12:15:00.000+01:00,due out before the stoppage",
+      "Sitzwerk,mats,red,1,1,A5,Axle,2027-01-11 10:15:00.000+01:00,2027-01-11 12:15:00.000+01:00,due out before the stoppage",
+      "Sitzwerk,seats,cloth,2,1,A4,Seats,2027-01-11 10:40:00.000+01:00,2027-01-11 12:40:00.000+01:00,",
+      "Sitzwerk,mats,blue,1,1,A7,Axle,2027-01-11 10:40:00.000+01:00,2027-01-11 12:40:00.000+01:00,",
+    ])
+  })
+}
+
 const busy_dock_plan = """
   \{
     "line": \{

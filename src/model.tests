@@ -65,14 +65,7 @@ pub data Plant {
   parts: List<Part>,
 }
 
-pub data Rack {
-  part: Int,
-  variant: Variant,
-  number: Int,
-  cars: List<Int>,
-  needed: Int,
-  dispatch: Int,
-}
+pub data Rack { part: Int, variant: Variant, number: Int, cars: List<Int>, needed: Int }
 
 pub data Truck { supplier: Int, number: Int, racks: List<Rack>, places: Int, dispatch: Int }
 
@@ -187,7 +180,7 @@ fn Supplier.last_with(self, minutes: Int, season: Season, until: Int) -> Int {
 }
 
 // Every rack, by part and then by first car.
-pub fn Plant.racks(self) -> List<Rack> {
+fn Plant.racks(self) -> List<Rack> {
   var found = List<Rack>()
   for index, part in @parts {
     for variant in Variant.all {
@@ -196,9 +189,7 @@ pub fn Plant.racks(self) -> List<Rack> {
       for cars in alike.chunks(part.rack_size) {
         number += 1
         needed = @arrival(cars[0], part.station)
-        supplier = @suppliers[part.supplier]
-        dispatch = supplier.last_with(supplier.lead_minutes, @season, needed)
-        found.push(Rack { part: index, variant, number, cars: copy cars, needed, dispatch })
+        found.push(Rack { part: index, variant, number, cars: copy cars, needed })
       }
     }
   }
@@ -213,30 +204,38 @@ pub fn Plant.trucks(self, supplier: Int) -> List<Truck> {
   var waiting = @racks()
     .filter(rack => @parts[rack.part].supplier == supplier)
     .sorted_by(rack => (rack.cars[0] + @positions[@parts[rack.part].station], rack.part))
+  sender = @suppliers[supplier]
   var found = List<Truck>()
   while not waiting.is_empty() {
     var count = 1
-    if @suppliers[supplier].truck is some(kind) {
+    if sender.truck is some(kind) {
       count = waiting.size
       while @places(waiting[..count]) > kind.places { count -= 1 }
     }
 
     racks = copy waiting[..count]
-    dispatch = racks.map(rack => rack.dispatch).min() else panic("a truck has a rack")
+    dispatch = racks.map(rack => sender.last_with(sender.lead_minutes, @season, rack.needed)).min()
+      else panic("a truck has a rack")
     found.push(Truck { supplier, number: found.size + 1, places: @places(racks), racks, dispatch })
     waiting.remove_range(0, count)
   }
 
   // A truck has to leave time to load each later one, and all those between them.
-  kind = @suppliers[supplier].truck else return found
+  kind = sender.truck else return found
   for index in 0..found.size {
     for later in index + 1..found.size {
       minutes = (later - index) * kind.loading_minutes
-      in_time = @suppliers[supplier].last_with(minutes, @season, found[later].dispatch)
+      in_time = sender.last_with(minutes, @season, found[later].dispatch)
       found[index].dispatch = min(found[index].dispatch, in_time)
     }
   }
 
+  found
+}
+
+pub fn Plant.all_trucks(self) -> List<Truck> {
+  var found = List<Truck>()
+  for supplier, _ in @suppliers { found.append(@trucks(supplier)) }
   found
 }
 
@@ -269,14 +268,17 @@ fn Plant.rack_cells(self, rack: Rack) -> Text {
     + "car{rack.cars[0]},station{part.station}"
 }
 
-fn Plant.racks_as_they_leave(self) -> List<Rack> {
-  @racks().sorted_by(rack => (rack.dispatch, rack.part, rack.cars[0]))
+// Each rack, with its truck's dispatch time.
+fn Plant.racks_as_they_leave(self) -> List<(Rack, Int)> {
+  @all_trucks()
+    .flat_map(truck => truck.racks.map(rack => (rack, truck.dispatch)))
+    .sorted_by(((rack, dispatch)) => (dispatch, rack.part, rack.cars[0]))
 }
 
 pub fn Plant.racks_report(self) -> List<Text> {
   var lines: List<Text> = ["{rack_headings},needed,dispatch"]
-  for rack in @racks_as_they_leave() {
-    times = "{@season.printed(rack.needed)},{@season.printed(rack.dispatch)}"
+  for (rack, dispatch) in @racks_as_they_leave() {
+    times = "{@season.printed(rack.needed)},{@season.printed(dispatch)}"
     lines.push("{@rack_cells(rack)},{times}")
   }
 
@@ -284,9 +286,7 @@ pub fn Plant.racks_report(self) -> List<Text> {
 }
 
 fn Plant.trucks_as_they_leave(self) -> List<Truck> {
-  var all = List<Truck>()
-  for supplier, _ in @suppliers { all.append(@trucks(supplier)) }
-  all.sorted_by(truck => (truck.dispatch, truck.supplier, truck.number))
+  @all_trucks().sorted_by(truck => (truck.dispatch, truck.supplier, truck.number))
 }
 
 fn Truck.cells(self) -> Text { "supplier{@supplier},{@number},{@racks.size},{@places}" }
@@ -316,16 +316,17 @@ pub fn Plant.loads_report(self) -> List<Text> {
 }
 
 pub fn Plant.changes_report(self, stoppages: [Period]) -> List<Text> {
-  after = @stopped(stoppages).racks()
+  after = @stopped(stoppages).racks_as_they_leave()
   halts = stoppages.filter(stoppage => @works_in(stoppage))
   var lines: List<Text> = ["{rack_headings},old_dispatch,new_dispatch,note"]
-  for rack in @racks_as_they_leave() {
-    moved = after.first_where(other => other.part == rack.part and other.cars == rack.cars)
-      else panic("a stoppage doesn't change the packing")
-    if moved.dispatch == rack.dispatch { continue }
+  for (rack, dispatch) in @racks_as_they_leave() {
+    (_, moved) = after.first_where(
+      ((other, _)) => other.part == rack.part and other.cars == rack.cars
+    ) else panic("a stoppage doesn't change the packing")
+    if moved == dispatch { continue }
 
-    times = "{@season.printed(rack.dispatch)},{@season.printed(moved.dispatch)}"
-    was_due = halts.all(halt => rack.dispatch < halt.from)
+    times = "{@season.printed(dispatch)},{@season.printed(moved)}"
+    was_due = halts.all(halt => dispatch < halt.from)
     note = if was_due { "due out before the stoppage" } else { "" }
     lines.push("{@rack_cells(rack)},{times},{note}")
   }

@@ -31,6 +31,10 @@ pub data Supplier { name: Name, lead_ms: Int, calendar: Calendar, truck: TruckKi
 
 pub data TruckKind { places: Places, loading_minutes: LoadingMinutes = 0 }
 
+pub spec fn Supplier.loading_ms(self) -> Int {
+  if @truck is some(kind) { kind.loading_minutes * 60_000 } else { 0 }
+}
+
 // `supplier` is an index into the plan's suppliers. `variants` is none if the part takes any.
 pub data Part {
   name: Name,

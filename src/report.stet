@@ -3,11 +3,10 @@
 import csv
 import io
 import ./build_order { BuildOrder }
-import ./dispatch { Call, Change, Truck }
+import ./dispatch { Change, Truck }
 import ./german_time
-import ./loading { Load }
+import ./loading { Call, Load }
 import ./plan { Plan }
-import ./racks { Rack }
 import ./spans { Instant }
 import ./timetable { Timetable }
 
@@ -22,12 +21,34 @@ pub fn arrivals(plan: Plan, order: BuildOrder, times: Timetable, add: fn([u8]) f
 }
 
 // Lists the racks in the order in which they leave.
-pub fn racks(plan: Plan, order: BuildOrder, calls: [Call], add: fn([u8]) fails io.Error) {
+pub fn racks(
+  plan: Plan,
+  order: BuildOrder,
+  by_supplier: [List<Truck>],
+  add: fn([u8]) fails io.Error,
+) {
+  var aboard = List<Aboard>()
+  for sent in by_supplier {
+    for truck in sent { add_racks(edit aboard, truck, truck.dispatch) }
+  }
+
+  aboard.sort_by(rack => rack.sort_key)
   add(row(["supplier"] + rack_headings + ["needed", "dispatch"]))
-  for call in calls.sorted_by(call => call.dispatch) {
-    times: List<Text> = [german_time.format(call.needed), german_time.format(call.dispatch)]
-    sender = supplier_name(plan, plan.parts[call.part].supplier)
-    add(row([sender] + rack_cells(plan, order, call.part, call.rack) + times))
+  for Aboard { truck, slot, .. } in aboard {
+    call = truck.load.calls[slot]
+    sender = supplier_name(plan, truck.load.supplier)
+    add(row([sender] + rack_cells(plan, order, call) + time_cells(truck, slot)))
+  }
+}
+
+// The rack in this slot of a truck. Racks are listed by a time, then by part, then by first car.
+data Aboard { truck: read Truck, slot: Int, sort_key: (Instant, Int, Int) }
+
+fn add_racks(edit aboard: List<Aboard>, truck: Truck, listed_at: Instant) {
+  from truck
+
+  for slot, call in truck.load.calls {
+    aboard.push(Aboard { truck, slot, sort_key: (listed_at, call.part, call.rack.cars[0]) })
   }
 }
 
@@ -50,7 +71,7 @@ pub fn loads(
   for truck in as_they_leave(by_supplier) {
     for slot, call in truck.load.calls {
       sender: List<Text> = [supplier_name(plan, truck.load.supplier), "{truck.load.number}"]
-      add(row(sender + rack_cells(plan, order, call.part, call.rack) + time_cells(truck, slot)))
+      add(row(sender + rack_cells(plan, order, call) + time_cells(truck, slot)))
     }
   }
 }
@@ -66,8 +87,8 @@ fn as_they_leave(by_supplier: [List<Truck>]) -> List<read Truck> {
   found
 }
 
-// Lists the changes in the order in which the racks were to leave. `stopped_at` is none if no
-// stoppage halted the line.
+// Lists the racks on the trucks that changed, in the order in which they were to leave.
+// `stopped_at` is none if no stoppage halted the line.
 pub fn changes(
   plan: Plan,
   order: BuildOrder,
@@ -75,29 +96,38 @@ pub fn changes(
   stopped_at: Instant?,
   add: fn([u8]) fails io.Error,
 ) {
+  var aboard = List<Aboard>()
+  for change in changed { add_racks(edit aboard, change.truck, change.old_dispatch) }
+
+  aboard.sort_by(rack => rack.sort_key)
   add(row(["supplier"] + rack_headings + ["old_dispatch", "new_dispatch", "note"]))
-  for change in changed.sorted_by(change => change.old_dispatch) {
-    was_due = change.old_dispatch < (stopped_at else panic("only a halt changes a dispatch"))
-    cells: List<Text> = [
-      german_time.format(change.old_dispatch),
-      german_time.format(change.call.dispatch),
-      if was_due { "due out before the stoppage" } else { "" },
-    ]
-    sender = supplier_name(plan, plan.parts[change.call.part].supplier)
-    add(row([sender] + rack_cells(plan, order, change.call.part, change.call.rack) + cells))
+  for Aboard { truck, slot, sort_key: (old_dispatch, _, _) } in aboard {
+    sender = supplier_name(plan, truck.load.supplier)
+    times = change_cells(old_dispatch, truck.dispatch, stopped_at)
+    add(row([sender] + rack_cells(plan, order, truck.load.calls[slot]) + times))
   }
+}
+
+fn change_cells(old_dispatch: Instant, new_dispatch: Instant, stopped_at: Instant?) -> List<Text> {
+  was_due = old_dispatch < (stopped_at else panic("only a halt changes a dispatch"))
+  [
+    german_time.format(old_dispatch),
+    german_time.format(new_dispatch),
+    if was_due { "due out before the stoppage" } else { "" },
+  ]
 }
 
 const rack_headings: List<Text> = ["part", "variant", "rack", "quantity", "first_car", "station"]
 
-fn rack_cells(plan: Plan, order: BuildOrder, part: Int, rack: Rack) -> List<Text> {
+fn rack_cells(plan: Plan, order: BuildOrder, call: Call) -> List<Text> {
+  part = plan.parts[call.part]
   [
-    plan.parts[part].name.text(),
-    rack.variant,
-    "{rack.number}",
-    "{rack.cars.size}",
-    order.cars[rack.cars[0]].text(),
-    plan.parts[part].station.name.text(),
+    part.name.text(),
+    call.rack.variant,
+    "{call.rack.number}",
+    "{call.rack.cars.size}",
+    order.cars[call.rack.cars[0]].text(),
+    part.station.name.text(),
   ]
 }
 
