@@ -13,16 +13,20 @@ import ./timetable { Timetable, TooLong, max_days }
 
 // Works out when cars reach each station of the line, and when suppliers have to dispatch parts.
 type Command =
-  | arrivals(Inputs)  // list when every car reaches every station
-  | racks(Inputs)     // list when each rack has to leave its supplier
-  | trucks(Inputs)    // list when each truck has to leave its supplier
-  | loads(Inputs)     // list the racks on each truck
-  | changes(Inputs)   // list the dispatch times that --stop changes
+  | arrivals(Inputs)          // list when every car reaches every station
+  | racks(Inputs)             // list when each rack has to leave its supplier
+  | trucks(Inputs)            // list when each truck has to leave its supplier
+  | loads(Inputs)             // list the racks on each truck
+  | changes(Inputs, Listing)  // list the dispatch times that --stop changes
 
 data Inputs {
   plan: cli.File,             // JSON with the line, its stations, the suppliers and their parts
   cars: cli.File,             // CSV with the build order
   stops: List<(Text, Text)>,  // the line stood still between these times, such as 2027-01-11T09:30
+}
+
+data Listing {
+  trucks: Bool,  // list trucks, and not racks
 }
 
 Command is cli.Cli
@@ -39,7 +43,7 @@ fn load<T: Owned>(file: cli.File, parse: fn(Str) -> T fails Mistake) -> T {
 
 fn Command.inputs(self) -> Inputs {
   match self {
-    :arrivals(inputs) | :racks(inputs) | :trucks(inputs) | :loads(inputs) | :changes(inputs) =>
+    :arrivals(inputs) | :racks(inputs) | :trucks(inputs) | :loads(inputs) | :changes(inputs, _) =>
       inputs
   }
 }
@@ -47,7 +51,7 @@ fn Command.inputs(self) -> Inputs {
 // Each report works out all that can fail before it prints anything.
 fn run(command: Command) -> u8 {
   inputs = command.inputs()
-  if command is :changes(_) and inputs.stops.is_empty() {
+  if command is :changes(_, _) and inputs.stops.is_empty() {
     return cli.report(cli.invalid("calltimes", "changes needs --stop FROM TO"))
   }
 
@@ -61,10 +65,14 @@ fn run(command: Command) -> u8 {
     :racks(_) => report.racks(the_plan, order, dispatch.trucks(the_plan, order, stoppages), add)
     :trucks(_) => report.trucks(the_plan, dispatch.trucks(the_plan, order, stoppages), add)
     :loads(_) => report.loads(the_plan, order, dispatch.trucks(the_plan, order, stoppages), add)
-    :changes(_) => {
+    :changes(_, listing) => {
       changed = dispatch.changes(the_plan, order, stoppages)
       stopped_at = Timetable.new(the_plan, order.cars.size, []).first_halt(stoppages)
-      report.changes(the_plan, order, changed, stopped_at, add)
+      if listing.trucks {
+        report.truck_changes(the_plan, changed, stopped_at, add)
+      } else {
+        report.changes(the_plan, order, changed, stopped_at, add)
+      }
     }
   }) catch io.Error(e) {
     return io.report(3, "calltimes: the output is incomplete: {e}")

@@ -214,6 +214,7 @@ const commands: List<Text> = [
   "trucks",
   "loads",
   "changes --stop 2027-01-11T14:01 2027-01-11T14:21",
+  "changes --trucks --stop 2027-01-11T14:01 2027-01-11T14:21",
 ]
 
 test "two build orders that were joined with both headers are refused" with scenarios {
@@ -520,6 +521,29 @@ test "a stoppage lists the racks whose truck it moves" with scenarios {
   })
 }
 
+test "a stoppage lists the trucks that it moves, as they were to leave" with scenarios {
+  with_trucks(short_times, () => {
+    expect run_command("changes plan cars --trucks {two_hour_stop}") == printed([
+      "supplier,truck,racks,places,old_dispatch,new_dispatch,note",
+      "Sitzwerk,1,2,4,2027-01-11 09:25:00.000+01:00,2027-01-11 09:45:00.000+01:00,due out before the stoppage",
+      "Achsen,1,1,5,2027-01-11 09:30:00.000+01:00,2027-01-11 11:30:00.000+01:00,due out before the stoppage",
+      "Achsen,2,1,5,2027-01-11 09:40:00.000+01:00,2027-01-11 11:40:00.000+01:00,due out before the stoppage",
+      "Sitzwerk,2,2,4,2027-01-11 09:50:00.000+01:00,2027-01-11 10:10:00.000+01:00,due out before the stoppage",
+      "Sitzwerk,3,2,2,2027-01-11 10:15:00.000+01:00,2027-01-11 12:15:00.000+01:00,due out before the stoppage",
+      "Sitzwerk,4,2,4,2027-01-11 10:40:00.000+01:00,2027-01-11 12:40:00.000+01:00,",
+    ])
+  })
+}
+
+test "--trucks needs a stoppage, and goes with no other command" with scenarios {
+  with_trucks([], () => {
+    other = each("arrivals", "racks", "trucks", "loads")
+    wrong =
+      run_command(each("changes plan cars --trucks", "{other} plan cars --trucks {two_hour_stop}"))
+    expect wrong.exit_code == 2 and wrong.stdout == ""
+  })
+}
+
 const busy_dock_plan = """
   \{
     "line": \{
@@ -595,6 +619,8 @@ test "every command prints what the model does" (drawn: Drawn) with scenarios {
     expect run_command("trucks plan cars {stops}") == printed(stopped.trucks_report())
     expect run_command("loads plan cars {stops}") == printed(stopped.loads_report())
     expect run_command("changes plan cars {stops}") == printed(plant.changes_report(stoppages))
+    expect run_command("changes plan cars --trucks {stops}")
+      == printed(plant.truck_changes_report(stoppages))
   })
 }
 
@@ -607,7 +633,7 @@ test "a stoppage before the start or in a shutdown changes nothing that's printe
   with_example(() => {
     write_file("plan", plants.plan_json(plant))
     write_file("cars", plants.cars_csv(plant))
-    for command in ["arrivals", "racks", "changes"] {
+    for command in ["arrivals", "racks", "trucks", "loads", "changes", "changes --trucks"] {
       expect run_command("{command} plan cars {idle} {stops}")
         == run_command("{command} plan cars {stops}")
     }

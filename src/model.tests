@@ -317,7 +317,6 @@ pub fn Plant.loads_report(self) -> List<Text> {
 
 pub fn Plant.changes_report(self, stoppages: [Period]) -> List<Text> {
   after = @stopped(stoppages).racks_as_they_leave()
-  halts = stoppages.filter(stoppage => @works_in(stoppage))
   var lines: List<Text> = ["{rack_headings},old_dispatch,new_dispatch,note"]
   for (rack, dispatch) in @racks_as_they_leave() {
     (_, moved) = after.first_where(
@@ -325,11 +324,29 @@ pub fn Plant.changes_report(self, stoppages: [Period]) -> List<Text> {
     ) else panic("a stoppage doesn't change the packing")
     if moved == dispatch { continue }
 
-    times = "{@season.printed(dispatch)},{@season.printed(moved)}"
-    was_due = halts.all(halt => dispatch < halt.from)
-    note = if was_due { "due out before the stoppage" } else { "" }
-    lines.push("{@rack_cells(rack)},{times},{note}")
+    lines.push("{@rack_cells(rack)},{@change_cells(dispatch, moved, stoppages)}")
   }
 
   lines
+}
+
+pub fn Plant.truck_changes_report(self, stoppages: [Period]) -> List<Text> {
+  after = @stopped(stoppages).all_trucks()
+  var lines: List<Text> = ["supplier,truck,racks,places,old_dispatch,new_dispatch,note"]
+  for truck in @trucks_as_they_leave() {
+    moved = after.first_where(other => other.cells() == truck.cells())
+      else panic("a stoppage doesn't change the loading")
+    if moved.dispatch == truck.dispatch { continue }
+
+    lines.push("{truck.cells()},{@change_cells(truck.dispatch, moved.dispatch, stoppages)}")
+  }
+
+  lines
+}
+
+fn Plant.change_cells(self, dispatch: Int, moved: Int, stoppages: [Period]) -> Text {
+  halts = stoppages.filter(stoppage => @works_in(stoppage))
+  was_due = halts.all(halt => dispatch < halt.from)
+  note = if was_due { "due out before the stoppage" } else { "" }
+  "{@season.printed(dispatch)},{@season.printed(moved)},{note}"
 }

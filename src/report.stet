@@ -108,6 +108,20 @@ pub fn changes(
   }
 }
 
+// Lists the trucks that changed, in the order in which they were to leave.
+pub fn truck_changes(
+  plan: Plan,
+  changed: [Change],
+  stopped_at: Instant?,
+  add: fn([u8]) fails io.Error,
+) {
+  add(row(truck_headings + ["old_dispatch", "new_dispatch", "note"]))
+  for change in changed.sorted_by(change => change.old_dispatch) {
+    times = change_cells(change.old_dispatch, change.truck.dispatch, stopped_at)
+    add(row(truck_cells(plan, change.truck.load) + times))
+  }
+}
+
 fn change_cells(old_dispatch: Instant, new_dispatch: Instant, stopped_at: Instant?) -> List<Text> {
   was_due = old_dispatch < (stopped_at else panic("only a halt changes a dispatch"))
   [
