@@ -154,7 +154,7 @@ pub fn changes(plan: Plan, order: BuildOrder, stoppages: [Span]) -> List<Change>
   before = trucks(plan, order, [])
 
   var found = List<Change>()
-  for supplier, sent in after {
+  for supplier, sent in take after {
     proof stoppages_only_delay(
       plan,
       plan.suppliers[supplier],
@@ -197,7 +197,7 @@ spec fn differences(before: [Truck], after: [Truck], count: Int) -> [Change] {
 
 // Compares two lists of one supplier's trucks, for the same plan and cars. A truck that's needed
 // later but still has to leave at the same time hasn't changed.
-fn compare(before: [Truck], after: [Truck]) -> List<Change> {
+fn compare(before: [Truck], take after: List<Truck>) -> List<Change> {
   require before.size == after.size
   claim result == differences(before, after, after.size)
   claim every index, truck in after {
@@ -214,8 +214,8 @@ fn compare(before: [Truck], after: [Truck]) -> List<Change> {
   }
 
   var found = List<Change>()
-  for index, truck in after {
-    invariant found == differences(before, after, index)
+  for index, truck in take after {
+    invariant found == differences(before, old after, index)
 
     old_dispatch = before[index].dispatch
     if truck.dispatch != old_dispatch { found.push(Change { truck, old_dispatch }) }

@@ -33,11 +33,9 @@ pub fn racks(
   }
 
   aboard.sort_by(rack => rack.sort_key)
-  add(row(["supplier"] + rack_headings + ["needed", "dispatch"]))
+  add(row(rack_headings + ["needed", "dispatch"]))
   for Aboard { truck, slot, .. } in aboard {
-    call = truck.load.calls[slot]
-    sender = supplier_name(plan, truck.load.supplier)
-    add(row([sender] + rack_cells(plan, order, call) + time_cells(truck, slot)))
+    add(row(rack_cells(plan, order, truck.load.calls[slot]) + time_cells(truck, slot)))
   }
 }
 
@@ -67,11 +65,12 @@ pub fn loads(
   by_supplier: [List<Truck>],
   add: fn([u8]) fails io.Error,
 ) {
-  add(row(["supplier", "truck"] + rack_headings + ["needed", "dispatch"]))
+  add(row(["supplier", "truck"] + rack_headings[1..] + ["needed", "dispatch"]))
   for truck in as_they_leave(by_supplier) {
     for slot, call in truck.load.calls {
-      sender: List<Text> = [supplier_name(plan, truck.load.supplier), "{truck.load.number}"]
-      add(row(sender + rack_cells(plan, order, call) + time_cells(truck, slot)))
+      var cells = rack_cells(plan, order, call) + time_cells(truck, slot)
+      cells.insert(1, "{truck.load.number}")
+      add(row(cells))
     }
   }
 }
@@ -100,11 +99,10 @@ pub fn changes(
   for change in changed { add_racks(edit aboard, change.truck, change.old_dispatch) }
 
   aboard.sort_by(rack => rack.sort_key)
-  add(row(["supplier"] + rack_headings + ["old_dispatch", "new_dispatch", "note"]))
+  add(row(rack_headings + ["old_dispatch", "new_dispatch", "note"]))
   for Aboard { truck, slot, sort_key: (old_dispatch, _, _) } in aboard {
-    sender = supplier_name(plan, truck.load.supplier)
     times = change_cells(old_dispatch, truck.dispatch, stopped_at)
-    add(row([sender] + rack_cells(plan, order, truck.load.calls[slot]) + times))
+    add(row(rack_cells(plan, order, truck.load.calls[slot]) + times))
   }
 }
 
@@ -131,11 +129,14 @@ fn change_cells(old_dispatch: Instant, new_dispatch: Instant, stopped_at: Instan
   ]
 }
 
-const rack_headings: List<Text> = ["part", "variant", "rack", "quantity", "first_car", "station"]
+const rack_headings: List<Text> = [
+  "supplier", "part", "variant", "rack", "quantity", "first_car", "station",
+]
 
 fn rack_cells(plan: Plan, order: BuildOrder, call: Call) -> List<Text> {
   part = plan.parts[call.part]
   [
+    plan.suppliers[part.supplier].name.text(),
     part.name.text(),
     call.rack.variant,
     "{call.rack.number}",
@@ -148,10 +149,8 @@ fn rack_cells(plan: Plan, order: BuildOrder, call: Call) -> List<Text> {
 const truck_headings: List<Text> = ["supplier", "truck", "racks", "places"]
 
 fn truck_cells(plan: Plan, load: Load) -> List<Text> {
-  [supplier_name(plan, load.supplier), "{load.number}", "{load.calls.size}", "{load.places}"]
+  [plan.suppliers[load.supplier].name.text(), "{load.number}", "{load.calls.size}", "{load.places}"]
 }
-
-fn supplier_name(plan: Plan, supplier: Int) -> Text { plan.suppliers[supplier].name.text() }
 
 // When the rack in this slot of the truck is needed, and when it leaves.
 fn time_cells(truck: Truck, slot: Int) -> List<Text> {
