@@ -3,7 +3,6 @@
 part proofs/dispatch
 
 import ./build_order { BuildOrder }
-import ./calendar { Calendar }
 import ./german_time { OutOfDates }
 import ./hours { Hours }
 import ./loading { Call, Load }
@@ -46,19 +45,21 @@ spec fn is_schedule(sent: [Truck], plan: Plan, supplier: Supplier, stoppages: [S
   }
 }
 
-// The truck is in time for every car in each of its racks, and not just for the first.
-spec fn Truck.keeps_no_car_waiting(self, plan: Plan, stoppages: [Span]) -> Bool {
-  every call in @load.calls {
-    plan.parts.get(call.part) is some(part)
-      and plan.suppliers.get(part.supplier) is some(supplier)
-      and every car in call.rack.cars {
-        every at: Int {
-          if timetable.is_due(plan, stoppages, car + part.station.position, at) {
-            hours.is_in_time(supplier.calendar, supplier.lead_ms, at, @dispatch)
-          }
-        }
+// A rack that leaves at `dispatch` is in time for each of its cars, and not just for the first.
+spec fn keeps_no_car_waiting(call: Call, dispatch: Int, plan: Plan, stoppages: [Span]) -> Bool {
+  part = plan.parts.get(call.part) else return false
+  supplier = plan.suppliers.get(part.supplier) else return false
+  every car in call.rack.cars {
+    every at: Int {
+      if timetable.is_due(plan, stoppages, car + part.station.position, at) {
+        hours.is_in_time(supplier.calendar, supplier.lead_ms, at, dispatch)
       }
+    }
   }
+}
+
+spec fn Truck.has_no_late_rack(self, plan: Plan, stoppages: [Span]) -> Bool {
+  every call in @load.calls { keeps_no_car_waiting(call, @dispatch, plan, stoppages) }
 }
 
 // Returns a list for each supplier, with its trucks by number.
@@ -77,14 +78,26 @@ pub fn trucks(plan: Plan, order: BuildOrder, stoppages: [Span]) -> List<List<Tru
 
   claim if succeeds {
     every sent in result {
-      every truck in sent { truck.keeps_no_car_waiting(plan, stoppages) }
+      every truck in sent { truck.has_no_late_rack(plan, stoppages) }
     }
   }
 
   times = Timetable.new(plan, order.cars.size, stoppages)
   var found = List<List<Truck>>()
   for index, supplier in plan.suppliers {
-    found.push(time_trucks(plan, supplier, loading.loads(plan, order, index), times))
+    invariant found.size == index
+    invariant every done, sent in found {
+      sent.map(truck => truck.load) == loading.loads(plan, order, done)
+    }
+
+    invariant every done, sent in found { is_schedule(sent, plan, plan.suppliers[done], stoppages) }
+    invariant every sent in found {
+      every truck in sent { truck.has_no_late_rack(plan, stoppages) }
+    }
+
+    sent = time_trucks(plan, supplier, loading.loads(plan, order, index), times)
+    proof schedule_is_in_time(sent, plan, order, index, stoppages)
+    found.push(sent)
   }
 
   found
@@ -96,38 +109,121 @@ fn time_trucks(
   take loads: List<Load>,
   times: Timetable,
 ) -> List<Truck> {
+  proved require loading.are_led_by_first_racks(loads, plan)
+  claim if succeeds { result.map(truck => truck.load) == loads }
+  claim if succeeds {
+    every stoppages: List<Span> {
+      if times.follows(plan, stoppages) { is_schedule(result, plan, supplier, stoppages) }
+    }
+  }
+
   if loads.is_empty() { return [] }
 
   first = time_needed(plan, loads[0].calls[0], times)
+  spec last_call = loads[loads.size - 1].calls[0]
   last = time_needed(plan, loads[loads.size - 1].calls[0], times)
   open = Hours.covering(supplier.calendar, first, last, supplier.lead_ms)
 
   var found = List<Truck>()
-  for load in take loads {
-    needed = load.calls.map(call => time_needed(plan, call, times))
-    dispatch =
-      open.latest_dispatch(needed[0], supplier.lead_ms) else panic("the hours cover every rack")
-    found.push(Truck { load, needed, dispatch })
+  for done, load in take loads {
+    invariant found.map(truck => truck.load) == (old loads)[..done]
+    invariant every truck in found {
+      truck.is_needed_by(plan, times)
+        and truck.leaves_last(supplier, none)
+        and truck.dispatch <= last
+    }
+
+    prove load.calls[0].beats(plan) <= last_call.beats(plan)
+    found.push(time_alone(plan, supplier, load, times, open, last))
   }
 
-  if supplier.truck is some(kind) {
-    share_dock(edit found, supplier.calendar, open, kind.loading_minutes)
-  }
-
+  share_dock(edit found, supplier, open, last)
+  prove every truck in found { truck.is_needed_by(plan, times) }
+  proof timetable_gives_schedule(found, plan, supplier, times)
   found
 }
 
+// Times a truck as if it had the dock to itself. `open` has the supplier's hours until `last`.
+fn time_alone(
+  plan: Plan,
+  supplier: Supplier,
+  take load: Load,
+  times: Timetable,
+  open: Hours,
+  last: Instant,
+) -> Truck {
+  proved require open.follows(supplier.calendar, last), load.calls.size > 0
+  proved require every call in load.calls { load.calls[0].beats(plan) <= call.beats(plan) }
+  proved require every at: Int {
+    not times.completes(load.calls[0].beats(plan), at) or at <= last
+  }
+
+  claim result.load == load and result.is_needed_by(plan, times) and result.dispatch <= last
+  claim result.leaves_last(supplier, none)
+
+  needed = load.calls.map(call => time_needed(plan, call, times))
+  dispatch =
+    open.latest_dispatch(needed[0], supplier.lead_ms) else panic("the hours cover every rack")
+
+  prove every slot, call in load.calls { times.completes(call.beats(plan), needed[slot]) }
+  prove needed[0] <= last
+  proof open.finds_last_in_time(supplier.calendar, last, supplier.lead_ms, needed[0], dispatch)
+  prove every later in needed {
+    hours.is_in_time(supplier.calendar, supplier.lead_ms, later, dispatch)
+  } by {
+    hours.later_need_is_met(supplier.calendar, supplier.lead_ms, needed[0], later, dispatch)
+  }
+
+  Truck { load, needed, dispatch }
+}
+
 fn time_needed(plan: Plan, call: Call, times: Timetable) -> Instant {
+  claim times.completes(call.beats(plan), result)
+
   times.arrival(call.rack.cars[0], plan.parts[call.part].station)
 }
 
 // Working back from the last truck, has each one leave in time for the next to be loaded.
-fn share_dock(edit trucks: List<Truck>, week: Calendar, take open: Hours, loading_minutes: Int) {
-  for next in reverse 1..trucks.size {
+fn share_dock(edit sent: List<Truck>, supplier: Supplier, take open: Hours, last: Instant) {
+  proved require open.follows(supplier.calendar, last)
+  proved require every truck in sent {
+    truck.needed.size > 0 and truck.leaves_last(supplier, none) and truck.dispatch <= last
+  }
+
+  claim sent.size == (old sent).size
+  claim every index, truck in sent {
+    truck.load == (old sent)[index].load and truck.needed == (old sent)[index].needed
+  }
+
+  claim if succeeds {
+    every index, truck in sent { truck.leaves_last(supplier, sent.get(index + 1)?.dispatch) }
+  }
+
+  for next in reverse 1..sent.size {
+    invariant sent.size == (old sent).size
+    invariant every index, truck in sent {
+      truck.load == (old sent)[index].load and truck.needed == (old sent)[index].needed
+    }
+
+    invariant every index in 0..next - 1 { sent[index] == (old sent)[index] }
+    invariant sent.size == 0 or open.follows(supplier.calendar, sent[next - 1].dispatch)
+    invariant every index, truck in sent {
+      index < next - 1 or truck.leaves_last(supplier, sent.get(index + 1)?.dispatch)
+    }
+
     // A time that's too long to count is far more than 10,000 years.
-    loading_ms = loading_minutes.checked_mul(60_000) else fail OutOfDates {}
-    dock_needed = open.count_back(week, trucks[next].dispatch, loading_ms)
-    trucks[next - 1].dispatch = min(trucks[next - 1].dispatch, dock_needed)
+    loading_ms = (supplier.truck?.loading_minutes else 0).checked_mul(60_000)
+      else fail OutOfDates {}
+    dock_needed = open.count_back(supplier.calendar, sent[next].dispatch, loading_ms)
+    spec alone = sent[next - 1]
+    sent[next - 1].dispatch = min(sent[next - 1].dispatch, dock_needed)
+    proof sooner_time_keeps_both_rules(
+      alone,
+      sent[next - 1],
+      supplier,
+      sent[next].dispatch,
+      dock_needed,
+    )
   }
 }
 

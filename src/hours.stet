@@ -146,10 +146,19 @@ pub fn Hours.latest_dispatch(self, needed: Instant, lead_ms: Int) -> Instant? {
 // end at `until`, so a later call can't have a later `until`.
 pub fn Hours.count_back(edit self, week: Calendar, until: Instant, work_ms: Int) -> Instant {
   require work_ms >= 0
+  proved require @follows(week, until)
+  claim if succeeds {
+    @follows(week, until) and is_last_in_time(week, work_ms, until, result)
+  }
 
-  if @latest_dispatch(until, work_ms) is some(at) { return at }
+  if @latest_dispatch(until, work_ms) is some(at) {
+    proof @finds_last_in_time(week, until, work_ms, until, at)
+    return at
+  }
 
   // `covering` finds more work than it's asked for, and there may be no more than `work_ms`.
   self = Hours.covering(week, until, until, max(work_ms - 1, 0))
-  @latest_dispatch(until, work_ms) else panic("the hours cover the work")
+  at = @latest_dispatch(until, work_ms) else panic("the hours cover the work")
+  proof @finds_last_in_time(week, until, work_ms, until, at)
+  at
 }

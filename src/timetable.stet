@@ -24,6 +24,11 @@ pub spec fn Timetable.arrives(self, car: Int, station: Station, at: Int) -> Bool
   @line.completes(car + station.position, at)
 }
 
+pub spec fn Timetable.completes(self, beats: Int, at: Int) -> Bool {
+  opaque
+  0 <= beats <= Int.max_value() and @line.completes(beats, at)
+}
+
 // The takt in the millisecond that begins at `at`, or none if the line stands still then.
 spec fn takt_at(plan: Plan, stoppages: [Span], at: Int) -> Takt? {
   if at < plan.start or spans.covers(stoppages, at) { return none }
@@ -67,7 +72,7 @@ pub spec fn is_due(plan: Plan, stoppages: [Span], beats: Int, at: Int) -> Bool {
 pub spec fn Timetable.follows(self, plan: Plan, stoppages: [Span]) -> Bool {
   every beats: Int {
     every at: Int {
-      if @line.completes(beats, at) { is_due(plan, stoppages, beats, at) }
+      if @completes(beats, at) { is_due(plan, stoppages, beats, at) }
     }
   }
 }
@@ -191,4 +196,24 @@ pub proof fn cars_keep_their_order(
 
   (fewer, more) = (ahead + near.position, behind + far.position)
   line.later_beats_are_never_earlier(timetable.line, fewer, more, first, second)
+}
+
+// The same goes for any two cars and stations, by the beats that each car has to go.
+pub proof fn fewer_beats_arrive_first(
+  timetable: Timetable,
+  fewer: Int,
+  more: Int,
+  first: Int,
+  second: Int,
+) {
+  about timetable.completes(fewer, first), timetable.completes(more, second)
+  claim if fewer <= more
+      and timetable.completes(fewer, first)
+      and timetable.completes(more, second) {
+    first <= second
+  }
+
+  if 0 <= fewer <= more {
+    line.later_beats_are_never_earlier(timetable.line, fewer, more, first, second)
+  }
 }
