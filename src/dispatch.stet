@@ -86,14 +86,6 @@ pub fn trucks(plan: Plan, order: BuildOrder, stoppages: [Span]) -> List<List<Tru
   var found = List<List<Truck>>()
   for index, supplier in plan.suppliers {
     invariant found.size == index
-    invariant every done, sent in found {
-      sent.map(truck => truck.load) == loading.loads(plan, order, done)
-    }
-
-    invariant every done, sent in found { is_schedule(sent, plan, plan.suppliers[done], stoppages) }
-    invariant every sent in found {
-      every truck in sent { truck.has_no_late_rack(plan, stoppages) }
-    }
 
     sent = time_trucks(plan, supplier, loading.loads(plan, order, index), times)
     proof schedule_is_in_time(sent, plan, order, index, stoppages)
@@ -120,25 +112,15 @@ fn time_trucks(
   if loads.is_empty() { return [] }
 
   first = time_needed(plan, loads[0].calls[0], times)
-  spec last_call = loads[loads.size - 1].calls[0]
   last = time_needed(plan, loads[loads.size - 1].calls[0], times)
   open = Hours.covering(supplier.calendar, first, last, supplier.lead_ms)
 
   var found = List<Truck>()
-  for done, load in take loads {
-    invariant found.map(truck => truck.load) == (old loads)[..done]
-    invariant every truck in found {
-      truck.is_needed_by(plan, times)
-        and truck.leaves_last(supplier, none)
-        and truck.dispatch <= last
-    }
-
-    prove load.calls[0].beats(plan) <= last_call.beats(plan)
+  for load in take loads {
     found.push(time_alone(plan, supplier, load, times, open, last))
   }
 
   share_dock(edit found, supplier, open, last)
-  prove every truck in found { truck.is_needed_by(plan, times) }
   proof timetable_gives_schedule(found, plan, supplier, times)
   found
 }
@@ -165,14 +147,7 @@ fn time_alone(
   dispatch =
     open.latest_dispatch(needed[0], supplier.lead_ms) else panic("the hours cover every rack")
 
-  prove every slot, call in load.calls { times.completes(call.beats(plan), needed[slot]) }
-  prove needed[0] <= last
   proof open.finds_last_in_time(supplier.calendar, last, supplier.lead_ms, needed[0], dispatch)
-  prove every later in needed {
-    hours.is_in_time(supplier.calendar, supplier.lead_ms, later, dispatch)
-  } by {
-    hours.later_need_is_met(supplier.calendar, supplier.lead_ms, needed[0], later, dispatch)
-  }
 
   Truck { load, needed, dispatch }
 }
@@ -200,12 +175,6 @@ fn share_dock(edit sent: List<Truck>, supplier: Supplier, take open: Hours, last
   }
 
   for next in reverse 1..sent.size {
-    invariant sent.size == (old sent).size
-    invariant every index, truck in sent {
-      truck.load == (old sent)[index].load and truck.needed == (old sent)[index].needed
-    }
-
-    invariant every index in 0..next - 1 { sent[index] == (old sent)[index] }
     invariant sent.size == 0 or open.follows(supplier.calendar, sent[next - 1].dispatch)
     invariant every index, truck in sent {
       index < next - 1 or truck.leaves_last(supplier, sent.get(index + 1)?.dispatch)

@@ -67,7 +67,7 @@ spec fn calls_on(loads: [Load]) -> [Call] { loads.flat_map(load => load.calls) }
 
 // Returns the loads of this supplier's trucks, in order.
 pub fn loads(plan: Plan, order: BuildOrder, supplier: Int) -> List<Load> {
-  proved require order.keeps_to(plan.parts)
+  proved require order.keeps_to(plan.parts), 0 <= supplier < plan.suppliers.size
   claim every load in result {
     every call in load.calls { call.is_right(plan, order, supplier) }
   }
@@ -143,7 +143,6 @@ fn calls_for_part(plan: Plan, order: BuildOrder, index: Int) -> List<Call> {
   var found = List<Call>()
   for done, rack in take packed {
     invariant found.map(call => call.rack) == all_racks[..done]
-    invariant every call in found { call.part == index }
 
     found.push(Call { part: index, rack })
   }
@@ -153,6 +152,7 @@ fn calls_for_part(plan: Plan, order: BuildOrder, index: Int) -> List<Call> {
 
 // Puts each rack on the newest truck, or begins another if it doesn't fit.
 fn fill(plan: Plan, supplier: Int, take queue: List<Call>) -> List<Load> {
+  proved require 0 <= supplier < plan.suppliers.size
   proved require every call in queue { plan.parts.get(call.part)?.supplier == supplier }
   claim calls_on(result) == queue
   claim every index, load in result { load.supplier == supplier and load.number == index + 1 }

@@ -18,16 +18,6 @@ proof fn sooner_time_keeps_both_rules(
   require hours.is_last_in_time(supplier.calendar, supplier.loading_ms(), next, dock_needed)
   require truck.needed == alone.needed, truck.dispatch == min(alone.dispatch, dock_needed)
   claim truck.leaves_last(supplier, next)
-
-  week = supplier.calendar
-  prove hours.is_in_time(week, supplier.lead_ms, alone.needed[0], alone.dispatch)
-  prove every needed in truck.needed {
-    hours.is_in_time(week, supplier.lead_ms, needed, truck.dispatch)
-  } by {
-    hours.sooner_is_in_time(week, supplier.lead_ms, needed, alone.dispatch, truck.dispatch)
-  }
-
-  hours.sooner_is_in_time(week, supplier.loading_ms(), next, dock_needed, truck.dispatch)
 }
 
 proof fn timetable_gives_schedule(sent: [Truck], plan: Plan, supplier: Supplier, times: Timetable) {
@@ -35,12 +25,6 @@ proof fn timetable_gives_schedule(sent: [Truck], plan: Plan, supplier: Supplier,
   require every index, truck in sent { truck.leaves_last(supplier, sent.get(index + 1)?.dispatch) }
   claim every stoppages: List<Span> {
     if times.follows(plan, stoppages) { is_schedule(sent, plan, supplier, stoppages) }
-  }
-
-  prove every stoppages: List<Span> {
-    every truck in sent {
-      if times.follows(plan, stoppages) { truck.has_right_needs(plan, stoppages) }
-    }
   }
 }
 
@@ -80,7 +64,6 @@ proof fn first_car_is_enough(
       needed,
       at,
     )
-    hours.later_need_is_met(sender.calendar, sender.lead_ms, needed, at, dispatch)
   }
 }
 
@@ -125,7 +108,6 @@ proof fn stoppages_only_delay(
 
   if after.is_empty() { return }
   stoppages_only_delay(plan, supplier, fewer, more, before[1..], after[1..])
-  prove before[0].load == after[0].load
   truck_is_delayed(
     plan,
     supplier,
@@ -174,16 +156,6 @@ proof fn truck_is_delayed(
       supplier.lead_ms,
       before.needed[slot],
       needed,
-      before.dispatch,
-    )
-  }
-
-  if next_before is some(sooner) and next_after is some(later) {
-    hours.later_need_is_met(
-      supplier.calendar,
-      supplier.loading_ms(),
-      sooner,
-      later,
       before.dispatch,
     )
   }

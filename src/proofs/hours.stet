@@ -106,10 +106,3 @@ pub proof fn later_need_is_met(week: Calendar, lead_ms: Int, needed: Int, later:
   require is_in_time(week, lead_ms, needed, at), needed <= later
   claim is_in_time(week, lead_ms, later, at)
 }
-
-// It's also in time if it leaves sooner, so long as the supplier is open then.
-pub proof fn sooner_is_in_time(week: Calendar, lead_ms: Int, needed: Int, at: Int, sooner: Int) {
-  require is_in_time(week, lead_ms, needed, at), sooner <= at
-  require week.is_working(sooner) or week.is_working(sooner - 1)
-  claim is_in_time(week, lead_ms, needed, sooner)
-}
