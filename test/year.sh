@@ -42,6 +42,21 @@ expect_output 250001 "$rack,2028-05-25 08:56:38.400+02:00,2028-05-25 07:26:38.40
 expect_output 250001 "$rack,2028-05-25 07:26:38.400+02:00,2028-05-25 07:46:38.400+02:00," \
   changes plan.json cars.csv --stop 2027-01-11T06:00 2027-01-11T06:20
 
+# Ten racks fill a truck. The last truck's first rack is needed 69 beats before the work ends.
+sed 's/"lead_minutes": 90/&, "truck": {"places": 10, "loading_minutes": 30}/' plan.json > trucks.json
+leaves='2028-05-25 06:14:38.400+02:00'
+expect_output 25001 "u,25000,10,10,2028-05-25 07:44:38.400+02:00,$leaves" trucks trucks.json cars.csv
+expect_output 250001 "u,25000,${rack#u,},2028-05-25 08:56:38.400+02:00,$leaves" \
+  loads trucks.json cars.csv
+expect_output 25001 "u,25000,10,10,$leaves,2028-05-25 06:34:38.400+02:00," \
+  changes trucks.json cars.csv --trucks --stop 2027-01-11T06:00 2027-01-11T06:20
+
+# The line uses up a truck in less than its 30 minutes at the dock, so the first truck leaves 24,999
+# half hours before the last.
+first=$("$PROGRAM" trucks trucks.json cars.csv | sed -n 2p)
+[ "$first" = 'u,1,10,10,2027-01-11 06:15:50.400+01:00,2026-12-21 09:44:38.400+01:00' ] ||
+  { echo "the first truck is wrong: $first"; exit 1; }
+
 # The furthest position that a plan can have is refused after ten years, and not at the year 9999.
 sed 's/"position": 101/"position": 1000000000000000000/' plan.json > far.json
 expect_output 1 'exit code 1' racks far.json cars.csv 2> errors
