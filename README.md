@@ -1,7 +1,8 @@
 # calltimes
 
 Works out when each car reaches each station of an assembly line, and when each supplier has to
-dispatch each rack of parts. After a stoppage, it lists the dispatch times that have changed.
+dispatch each rack of parts, and on which truck. After a stoppage, it lists the dispatch times that
+have changed.
 
 ## Running it
 Build it with `stet release -o out/calltimes`. Each command reads a plan and a build order, and
@@ -10,12 +11,18 @@ prints CSV. That has no byte-order mark, so import it into a spreadsheet as UTF-
     out/calltimes arrivals example/plan.json example/cars.csv
     out/calltimes racks example/plan.json example/cars.csv
     out/calltimes changes example/plan.json example/cars.csv --stop 2027-01-11T14:01 2027-01-11T14:21
+    out/calltimes trucks example/trucks/plan.json example/trucks/cars.csv
+    out/calltimes loads example/trucks/plan.json example/trucks/cars.csv
 
 - `arrivals` lists when every car reaches every station.
 - `racks` lists when each rack is needed and has to be dispatched, in the order that they leave.
+- `trucks` lists when each truck is needed and has to leave, with its number of racks and the places
+  that they take, in the order that they leave.
+- `loads` lists the racks on each of those trucks, in loading order.
 - `changes` lists the racks whose dispatch time the stoppage moves, with the old and the new time.
+  With `--trucks`, it lists the trucks instead.
 
-`--stop FROM TO` may be repeated, and `arrivals` and `racks` take it too. Once suppliers know of a
+`--stop FROM TO` may be repeated, and the other commands take it too. Once suppliers know of a
 stoppage, add it to the line's `shutdowns`, so that the next list has only what's new.
 
 The last car has to reach the furthest station within 3650 days of 24 hours after `line.start`,
@@ -27,7 +34,8 @@ command line or a file that can't be read, and 3 if output was lost. 500,000 car
 a few seconds.
 
 ## The plan
-[example/plan.json](example/plan.json) shows every field.
+[example/plan.json](example/plan.json) shows every field but those for trucks, which are in
+[example/trucks/plan.json](example/trucks/plan.json).
 
 | Field | What it holds |
 |-|-|
@@ -35,8 +43,8 @@ a few seconds.
 | `line.shifts` | Each has the `days` on which it starts (`mon` to `sun`), `from`, `to`, `takt_seconds` (up to 6 decimal places) and any `breaks`. It ends on the next day unless `to` is later than `from`, so write midnight as `00:00`. |
 | `line.shutdowns` | Any holidays and past stoppages, each with `from` and `to`. |
 | `stations` | Each has a `name` and a `position`, a whole number of beats from position 0. |
-| `suppliers` | Each has a `name`, `lead_minutes`, `hours` (shifts without a takt) and any `shutdowns`. The lead time counts only the supplier's working time. |
-| `parts` | Each has a `name`, a `station`, a `supplier` and a `rack_size`. It may have `variants`, a list of the names that its column may hold, such as `["cloth", "leather"]`. |
+| `suppliers` | Each has a `name`, `lead_minutes`, `hours` (shifts without a takt) and any `shutdowns`. The lead time counts only the supplier's working time. It may have a `truck`, with `places`, a whole number from 1, and `loading_minutes`, a whole number that's 0 if left out. |
+| `parts` | Each has a `name`, a `station`, a `supplier` and a `rack_size`. It may have `variants`, a list of the names that its column may hold, such as `["cloth", "leather"]`, and `rack_places`, the places that one rack takes on a truck, full or not. That's 1 if left out, and can't be more than its supplier's truck has. |
 
 Times are German, and need an offset only in the hour that's repeated in October, as in
 `2027-10-31 02:30+01:00`. An offset with a minus sign is refused, here and after `--stop`. A shutdown
@@ -52,10 +60,20 @@ build order. For mixed racks, write the same word for every car.
 If you join two build orders, leave out the second header. A later row whose first cell is `car` is
 refused.
 
+## Trucks
+A supplier's racks, of all its parts, are loaded in the order in which the line needs them. A rack
+that doesn't fit begins the next truck. A supplier without a `truck` sends each rack alone, and each
+then counts as a truck. In every list, a rack's dispatch time is its truck's.
+
+A truck leaves as late as it can, with the whole lead time left for every rack on it. A supplier has
+one dock, so the truck also has to leave `loading_minutes` of working time before the next one does.
+If trucks are needed faster than they can be loaded, the earlier ones leave sooner, maybe by days or
+weeks. So a stoppage can also move a truck that's needed before it.
+
 ## What's proved, and what's tested
 The proofs begin with the plan, the build order and the stoppages once they've been read, and end
-with the times and racks before they're sorted and printed. They take the clocks' offsets from the
-time zone library. For every calculation that gives an answer, these are **proved**:
+with the times, racks and trucks before they're sorted and printed. They take the clocks' offsets from
+the time zone library. For every calculation that gives an answer, these are **proved**:
 - Working time is exactly the shifts on their days, less breaks, shutdowns and, for the line,
   stoppages. That holds across clock changes too. No accepted calendar has shifts that overlap.
 - A car arrives in the first millisecond by which the line has done its beats, counting just the
@@ -68,31 +86,37 @@ time zone library. For every calculation that gives an answer, these are **prove
   racks are filled and numbered in build order, none is overfilled, and only the last has room left.
 - No rack is called for a variant that its part's list leaves out. This proof includes the reader of
   the build order. Reading the list from the plan is only tested, and so is accepting a listed variant.
-- A rack is needed when its first car reaches the part's station. It's dispatched at the last moment
-  at which its supplier is open and has the whole lead time left, which is in time for every car in
-  it. The rule is `is_last_in_time` in [src/hours.stet](src/hours.stet).
-- Stoppages change no rack's cars, and make no arrival or dispatch earlier. The changes are exactly
-  the racks whose dispatch time moved, each once, with its old and its new time.
+- Every rack is on exactly one truck of its own supplier, and no truck is empty or overloaded. Racks
+  are loaded in the order in which the line needs them, and a truck is only begun for a rack that
+  doesn't fit on the one before. Without a `truck`, each goes alone. Trucks are numbered from 1.
+- A rack is needed when its first car reaches the part's station. Its truck leaves at the last moment
+  at which the supplier is open, every rack on it has the whole lead time left, and the loading time
+  is left before the supplier's next truck leaves. That's in time for every car in every rack. The
+  rule is `leaves_last` in [src/dispatch.stet](src/dispatch.stet).
+- Stoppages change no rack's cars and no truck's load or number, and make no arrival or dispatch
+  earlier. The changes are exactly the trucks whose dispatch time moved, each once, with its old and
+  its new time. Listing those trucks' racks is only tested.
 
 It isn't proved that valid input gets an answer. These are **checked at run time**, and a failure
 would stop the program: that the last station in line order is the furthest, that stretches of work
 come in order, that every takt is counted without rounding, that the line was run far enough for
-every car, and that a supplier's hours go back far enough for every rack. The date that's found for
-a time is checked on every call too, and a wrong one is refused as beyond the years 0 to 9999.
+every car, that no rack is too big for its supplier's truck once the plan has been read, and that a
+supplier's hours go back far enough for every truck. The date that's found for a time is checked on
+every call too, and a wrong one is refused as beyond the years 0 to 9999.
 
 The rest is **only tested**:
 - that valid input gets an answer, and that other bad input is refused, such as a break outside its
-  shift, a second header or an offset with a minus sign;
+  shift, a second header, an offset with a minus sign or a rack that's too big for its truck;
 - what each refusal says, and that work which is too long is refused quickly;
 - reading the files and the command line, which includes giving each name one spelling, pairing each
   shift with its takt and each part with its station, supplier and column, and handing all that to
   the calculation;
 - that the time zone is Germany's;
-- the reports: their rows, their order, the note "due out before the stoppage", and how times and
-  names are printed.
+- the reports: their rows, their order, giving each rack its truck's dispatch time and each truck its
+  first rack's need, the note "due out before the stoppage", and how times and names are printed.
 
 Two tests compare the program with a separate, plain model on thousands of generated plants. One
-checks the calculation, and the other all that the three commands print. Each plant has three
-stations, two suppliers, three parts and up to three stoppages. Its shifts, breaks and stoppages may
-begin at any millisecond, and may meet a clock change. A third test starts such plants ten years
-early, so that their work ends just inside or outside the 3650 days.
+checks the calculation, and the other all that the commands print. Each plant has three stations,
+two suppliers with or without trucks, three parts and up to three stoppages. Its shifts, breaks and
+stoppages may begin at any millisecond, and may meet a clock change. A third test starts such plants
+ten years early, so that their work ends just inside or outside the 3650 days.
