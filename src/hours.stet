@@ -64,7 +64,9 @@ pub fn Hours.covering(week: Calendar, first: Instant, last: Instant, lead_ms: In
 
   var latest_first = List<Span>(), date = german_time.date_of(last), worked_before_first = 0
   spec last_day = time.epoch_day(date)
-  while worked_before_first <= lead_ms {
+  while worked_before_first < lead_ms
+      or latest_first.last() is not some(earliest)
+      or earliest.from > first {
     // The list has all the work of the days after `date`, up to the day of `last`.
     invariant has_days(latest_first, week, time.epoch_day(date) + 1, last_day)
 
@@ -156,8 +158,7 @@ pub fn Hours.count_back(edit self, week: Calendar, until: Instant, work_ms: Int)
     return at
   }
 
-  // `covering` finds more work than it's asked for, and there may be no more than `work_ms`.
-  self = Hours.covering(week, until, until, max(work_ms - 1, 0))
+  self = Hours.covering(week, until, until, work_ms)
   at = @latest_dispatch(until, work_ms) else panic("the hours cover the work")
   proof @finds_last_in_time(week, until, work_ms, until, at)
   at

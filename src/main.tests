@@ -599,6 +599,18 @@ test "a busy dock may reach back to the year 0, and no further" with scenarios {
   })
 }
 
+// No work before that opening is needed, and there's none to be found.
+test "a truck may leave just as its supplier first ever opens" with scenarios {
+  with_example(() => {
+    (start, lead_minutes) = each(("08:00", "60"), ("07:00", "0"))
+    early = busy_dock_plan.replace("2027-01-11 08:00", "0000-01-03 {start}")
+    write_file("plan", early.replace(`"lead_minutes": 30`, "\"lead_minutes\": {lead_minutes}"))
+    write_file("cars", "car,axle\nB1,plain\n")
+    expect columns("trucks plan cars", [5]).map(time => time.first_bytes(16))
+      == ["0000-01-03 07:00"]
+  })
+}
+
 test "a supplier's only truck needs no loading time" with scenarios {
   with_example(() => {
     write_busy_dock("2027-01-11", Int.max_value(), 2)
