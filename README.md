@@ -72,8 +72,8 @@ weeks. So a stoppage can also move a truck that's needed before it.
 
 ## What's proved, and what's tested
 The proofs begin with the plan, the build order and the stoppages once they've been read, and end
-with the times, racks and trucks before they're sorted and printed. They take the clocks' offsets from
-the time zone library. For every calculation that gives an answer, these are **proved**:
+with the times, racks and trucks before they're sorted and printed. They take the clocks' offsets
+from the time zone library. For every calculation that gives an answer, these are **proved**:
 - Working time is exactly the shifts on their days, less breaks, shutdowns and, for the line,
   stoppages. That holds across clock changes too. No accepted calendar has shifts that overlap.
 - A car arrives in the first millisecond by which the line has done its beats, counting just the
@@ -112,8 +112,8 @@ The rest is **only tested**:
   shift with its takt and each part with its station, supplier and column, and handing all that to
   the calculation;
 - that the time zone is Germany's;
-- the reports: their rows, their order, giving each rack its truck's dispatch time and each truck its
-  first rack's need, the note "due out before the stoppage", and how times and names are printed.
+- the reports: their rows, their order, giving each rack its truck's dispatch time and each truck
+  its first rack's need, the note "due out before the stoppage", and how times and names are printed.
 
 Two tests compare the program with a separate, plain model on thousands of generated plants. One
 checks the calculation, and the other all that the commands print. Each plant has three stations,
