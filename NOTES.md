@@ -1,5 +1,13 @@
 # Notes
 
+## Open questions
+- What should happen when a time rounds down to a mark at which the supplier is closed? If it opens
+  at 07:10, plain rounding turns 07:12 into 07:00, which breaks rule 5. That rule is kept, so the
+  truck takes the last earlier mark in the supplier's hours, which may be on the working day before.
+  Closing time and the start of a break or a shutdown count as in its hours.
+- What if a supplier's hours hold no mark at all, as with 07:10 to 07:50 and slots of 60? For now, a
+  command that has to time one of its trucks is refused.
+
 ## Rules that must always hold
 1. The line makes no progress in a break, a shutdown or a stoppage, or outside its shifts.
 2. An interrupted beat resumes where it stopped. No part of a beat is lost or counted twice, and
@@ -12,6 +20,8 @@
    has every dispatch time that changed and no other.
 7. No rack is ever called for a variant that its part's list leaves out.
 8. Every rack is on exactly one truck of its own supplier, and no truck is overloaded.
+9. Slots never make a truck leave later, and change no truck's load or number.
+10. The times of a supplier without `slot_minutes` aren't rounded, and no other's slots move them.
 
 ## Other rules that a user would notice
 - A lead time is the supplier's working time. Its clock runs only in the supplier's hours, so a rack
@@ -22,8 +32,8 @@
 - A beat that ends just as a pause begins is complete before the pause.
 - The first car reaches a station at position 0 at `line.start`, even if the line isn't working then.
 - Beats are counted exactly, and an arrival is then rounded up to a whole millisecond.
-- A truck may leave at opening time, or with no lead time at closing time. A rack's dispatch time is
-  its truck's.
+- A truck may leave at opening time, even its supplier's first ever. With no lead time, or to be on a
+  mark, it may leave at closing time. A rack's dispatch time is its truck's.
 - The last rack of a variant leaves even if it isn't full. Each variant's racks are numbered from 1.
 - A supplier's racks are loaded by the first car's place in the build order plus its station's
   position, and then in the plan's order of parts. A rack takes all its `rack_places`, full or not.
@@ -33,6 +43,12 @@
 - A truck is needed when its first rack is. It leaves at the last moment in its supplier's hours at
   which every rack on it has the whole lead time left, and `loading_minutes` of working time remain
   before the supplier's next truck leaves. So a busy dock only ever makes earlier trucks leave sooner.
+- A dock that's too slow for the line gets no warning, however early the first trucks leave.
+- `slot_minutes` is a whole number from 1 that divides 60, and needs no `truck`. Every command refuses
+  any other value, `null` included, even if the supplier has no parts.
+- With slots, a truck's last moment also has to be a mark, counted from each full hour of UTC, and the
+  loading time is kept before the next truck's mark. With no loading time, trucks may share a mark.
+- Every list's times, order, ties, changes and note go by the rounded dispatch. `needed` isn't rounded.
 - `loading_minutes` is only kept between two trucks, so a supplier's first truck needs none after
   opening time, and with just one truck any value will do.
 - A part whose rack is too big for its supplier's truck is refused by name, even if no car needs it.
