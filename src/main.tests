@@ -618,6 +618,22 @@ test "a supplier's only truck needs no loading time" with scenarios {
   })
 }
 
+test "every command refuses a wrong slot, even of a supplier with no parts" with scenarios {
+  slip = each("0", "45", "-15", "7.5", "null", `"15"`, "true", "[15]", "99999999999999999999")
+  wrong_slot = "\"lead_minutes\": 80, \"slot_minutes\": {slip}"
+  no_parts = (
+    `"supplier": "Achsen", "rack_size": 4, "rack_places": 5`,
+    `"supplier": "Sitzwerk", "rack_size": 4`,
+  )
+  with_trucks([(`"lead_minutes": 80`, wrong_slot), no_parts], () => {
+    for command in commands {
+      answer = run_command("{command} plan cars")
+      expect answer.exit_code == 1 and answer.stdout == ""
+      expect answer.stderr.starts_with(`calltimes: plan: "suppliers[1].slot_minutes": `)
+    }
+  })
+}
+
 test "every command prints what the model does" (drawn: Drawn) with scenarios {
   (plant, stoppages) = drawn.plant_and_stoppages()
   stopped = plant.stopped(stoppages)

@@ -26,8 +26,15 @@ pub data Plan {
 
 pub data Station { name: Name, position: Position }
 
-// `truck` is none if the supplier sends each rack alone.
-pub data Supplier { name: Name, lead_ms: Int, calendar: Calendar, truck: TruckKind? }
+// `truck` is none if the supplier sends each rack alone, and `slot_minutes` is none if its times
+// aren't rounded.
+pub data Supplier {
+  name: Name,
+  lead_ms: Int,
+  calendar: Calendar,
+  truck: TruckKind?,
+  slot_minutes: SlotMinutes?,
+}
 
 pub data TruckKind { places: Places, loading_minutes: LoadingMinutes = 0 }
 
@@ -51,6 +58,7 @@ pub spec fn Part.has_variant(self, variant: Text) -> Bool {
 
 pub type Places = Int where it >= 1
 type LoadingMinutes = Int where it >= 0
+pub type SlotMinutes = Int where 1 <= it <= 60 and 60 % it == 0, "must be 1 or more, and divide 60"
 
 // These upper limits only rule out overflow. Anything larger takes more than 10,000 years.
 type Position = Int where 0 <= it <= 1_000_000_000_000_000_000
@@ -86,6 +94,7 @@ data SupplierEntry {
   hours: List<Shift>,
   shutdowns: List<ShutdownEntry> = [],
   truck: TruckKind?,
+  slot_minutes: SlotMinutes?,
 }
 
 SupplierEntry is Json { null_is_none = false }
@@ -149,6 +158,7 @@ fn read_supplier(entry: SupplierEntry) -> Supplier {
     lead_ms: entry.lead_minutes * 60_000,
     calendar: read_calendar("{place}: hours", entry.hours, shutdowns),
     truck: entry.truck,
+    slot_minutes: entry.slot_minutes,
   }
 }
 

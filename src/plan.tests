@@ -171,3 +171,19 @@ test "a rack may fill its supplier's truck, but can't be bigger" {
   expect refusal(`"rack_places": 3`, `"rack_places": 5`, trucks_plan)
     == `part "seats": a rack takes 5 places, but a truck of supplier "Sitzwerk" has only 4`
 }
+
+test "slots are read with or without a truck, or left out" {
+  plan = read(trucks_plan.replace(`"hours"`, `"slot_minutes": 15, "hours"`))
+  expect plan.suppliers.map(supplier => supplier.slot_minutes) == [15, 15]
+  expect read(trucks_plan).suppliers.all(supplier => supplier.slot_minutes is none)
+}
+
+test "a slot's minutes have to divide an hour" {
+  minutes = each(-60..=120)
+  expect refusal(`"hours"`, "\"slot_minutes\": {minutes}, \"hours\"")
+    == if minutes is 1..=6 | 10 | 12 | 15 | 20 | 30 | 60 {
+      "accepted"
+    } else {
+      `"suppliers[0].slot_minutes": must be 1 or more, and divide 60`
+    }
+}
