@@ -158,7 +158,8 @@ fn time_needed(plan: Plan, call: Call, times: Timetable) -> Instant {
   times.arrival(call.rack.cars[0], plan.parts[call.part].station)
 }
 
-// Working back from the last truck, has each one leave in time for the next to be loaded.
+// Working back from the last truck, has each one leave on a mark, in time for the next to be
+// loaded.
 fn share_dock(edit sent: List<Truck>, supplier: Supplier, take open: Hours, last: Instant) {
   proved require open.follows(supplier.calendar, last)
   proved require every truck in sent {
@@ -174,25 +175,28 @@ fn share_dock(edit sent: List<Truck>, supplier: Supplier, take open: Hours, last
     every index, truck in sent { truck.leaves_last(supplier, sent.get(index + 1)?.dispatch) }
   }
 
-  for next in reverse 1..sent.size {
-    invariant sent.size == 0 or open.follows(supplier.calendar, sent[next - 1].dispatch)
-    invariant every index, truck in sent {
-      index < next - 1 or truck.leaves_last(supplier, sent.get(index + 1)?.dispatch)
+  for index in reverse 0..sent.size {
+    var latest = sent[index].dispatch
+    if sent.get(index + 1) is some(next) {
+      // A time that's too long to count is far more than 10,000 years.
+      loading_ms = (supplier.truck?.loading_minutes else 0).checked_mul(60_000)
+        else fail OutOfDates {}
+      latest = min(latest, open.count_back(supplier.calendar, next.dispatch, loading_ms))
     }
 
-    // A time that's too long to count is far more than 10,000 years.
-    loading_ms = (supplier.truck?.loading_minutes else 0).checked_mul(60_000)
-      else fail OutOfDates {}
-    dock_needed = open.count_back(supplier.calendar, sent[next].dispatch, loading_ms)
-    spec alone = sent[next - 1]
-    sent[next - 1].dispatch = min(sent[next - 1].dispatch, dock_needed)
-    proof sooner_time_keeps_both_rules(
-      alone,
-      sent[next - 1],
-      supplier,
-      sent[next].dispatch,
-      dock_needed,
-    )
+    sent[index].dispatch = last_mark(supplier, edit open, latest)
+  }
+}
+
+// Rounds a time in the supplier's hours down to the last mark that's in them too.
+fn last_mark(supplier: Supplier, edit open: Hours, latest: Instant) -> Instant {
+  minutes = supplier.slot_minutes else return latest
+  slot_ms = minutes * 60_000
+  var at = latest
+  loop {
+    mark: Instant = at - at.floor_mod(slot_ms)
+    at = open.count_back(supplier.calendar, mark, 0)
+    if at == mark { return mark }
   }
 }
 
