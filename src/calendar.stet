@@ -7,6 +7,9 @@ import ./spans { Span }
 
 const week_ms = 7 * day_ms
 
+// The clocks don't change on this day or the next.
+const ordinary_day: Date = Date.parse("2027-01-11") else panic("that's a date")
+
 pub type Weekday = mon | tue | wed | thu | fri | sat | sun
 
 // The claims below go by this order, as the code does.
@@ -165,6 +168,14 @@ pub fn Calendar.work_on(self, date: Date) -> List<Work> {
   }
 
   found
+}
+
+// Whether any shift's work, closing time included, meets a multiple of `slot_ms` on a day with no
+// closure or clock change.
+pub fn Calendar.usually_has_mark(self, slot_ms: Int) -> Bool {
+  @shifts.any(shift => {
+    shift.work_on(ordinary_day, []).any(span => span.from.round_up(slot_ms) <= span.to)
+  })
 }
 
 pub fn days_after(date: Date, days: Int) -> Date {

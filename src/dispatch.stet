@@ -6,12 +6,16 @@ import ./build_order { BuildOrder }
 import ./german_time { OutOfDates }
 import ./hours { Hours }
 import ./loading { Call, Load }
+import ./name { Name }
 import ./plan { Plan, Supplier }
 import ./spans { Instant, Span }
 import ./timetable { Timetable }
 
 // `needed` has a time for each of the load's racks. The truck is needed when the first of them is.
 pub data Truck { load: Load, needed: List<Instant>, dispatch: Instant }
+
+// This supplier has a truck to send, but its hours miss every mark of its slots.
+pub data NoMark { supplier: Name }
 
 // Each rack is needed when its first car is due at its part's station.
 spec fn Truck.has_right_needs(self, plan: Plan, stoppages: [Span]) -> Bool {
@@ -197,6 +201,9 @@ fn last_mark(supplier: Supplier, edit open: Hours, latest: Instant) -> Instant {
     mark: Instant = at - at.floor_mod(slot_ms)
     at = open.count_back(supplier.calendar, mark, 0)
     if at == mark { return mark }
+
+    // Such hours would otherwise be searched for centuries.
+    if not supplier.calendar.usually_has_mark(slot_ms) { fail NoMark { supplier: supplier.name } }
   }
 }
 

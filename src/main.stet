@@ -92,6 +92,10 @@ fn main() -> u8 {
         problem = "the last car doesn't reach station \"{work.station}\" within {max_days} days"
         io.report(1, "calltimes: {system.unquoted_line(problem)} of line.start")
       }
+      dispatch.NoMark(hours) => {
+        problem = "supplier \"{hours.supplier}\": none of the marks of its slot_minutes"
+        io.report(1, "calltimes: {system.unquoted_line(problem)} is in its hours")
+      }
       io.Error(cause) => io.report(2, "calltimes: {cause}")
     }
   }

@@ -817,6 +817,39 @@ test "the loading time is kept before a truck that had to take an earlier mark" 
   })
 }
 
+fn no_mark(supplier: Str) -> CommandResult {
+  refused("supplier \"{supplier}\": none of the marks of its slot_minutes is in its hours")
+}
+
+test "hours that miss every mark are refused, but only if a truck is timed" with scenarios {
+  with_example(() => {
+    write_early_needs(
+      quarter_hours,
+      each(
+        `"from": "07:00:00.001", "to": "07:14:59.999"`,
+        `"from": "07:05", "to": "07:25", "breaks": [{"from": "07:14", "to": "07:16"}]`,
+      ),
+    )
+    for command in commands[1..] {
+      expect run_command("{command} plan cars") == no_mark("Sitzwerk")
+    }
+
+    expect run_command("arrivals plan cars").exit_code == 0
+
+    write_file("cars", "car,seats\nA1,\n")
+    expect run_command("trucks plan cars") == printed([trucks_header])
+  })
+}
+
+test "one mark a day is enough, at opening or at closing time" with scenarios {
+  with_example(() => {
+    hours = each(`"from": "07:00", "to": "07:14"`, `"from": "06:46", "to": "07:00"`)
+    fields = `"lead_minutes": 0, "slot_minutes": 15, "truck": {"places": 1, "loading_minutes": 1}`
+    write_early_needs(fields, hours)
+    expect dispatch_minutes() == ["2027-01-07 07:00", "2027-01-08 07:00", "2027-01-11 07:00"]
+  })
+}
+
 // Berlin's clocks were 53:28 minutes ahead of UTC then, so 07:08:28 is a mark.
 test "a mark may be just as the supplier first ever opens, and no sooner" with scenarios {
   with_example(() => {
