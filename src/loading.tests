@@ -53,7 +53,7 @@ test "every load agrees with the model" (drawn: Drawn) {
   (plant, _) = drawn.plant_and_stoppages()
   for supplier, _ in plant.suppliers {
     found = loaded(plants.plan_json(plant), plants.cars_csv(plant), supplier)
-    expect found == plant.trucks(supplier).map(
+    expect found == plant.loaded_trucks(supplier).map(
       truck => (truck.number, truck.places, truck.racks.map(rack => (rack.part, rack.cars[0])))
     )
   }

@@ -865,6 +865,10 @@ test "a mark may be just as the supplier first ever opens, and no sooner" with s
   })
 }
 
+fn modeled(lines: fn() -> List<Text> fails model.NoMark) -> CommandResult {
+  printed(lines()) catch e { no_mark("supplier{e.supplier}") }
+}
+
 test "every command prints what the model does" (drawn: Drawn) with scenarios {
   (plant, stoppages) = drawn.plant_and_stoppages()
   stopped = plant.stopped(stoppages)
@@ -873,13 +877,14 @@ test "every command prints what the model does" (drawn: Drawn) with scenarios {
     write_file("plan", plants.plan_json(plant))
     write_file("cars", plants.cars_csv(plant))
     expect run_command("arrivals plan cars {stops}") == printed(stopped.arrivals_report())
-    expect run_command("racks plan cars") == printed(plant.racks_report())
-    expect run_command("racks plan cars {stops}") == printed(stopped.racks_report())
-    expect run_command("trucks plan cars {stops}") == printed(stopped.trucks_report())
-    expect run_command("loads plan cars {stops}") == printed(stopped.loads_report())
-    expect run_command("changes plan cars {stops}") == printed(plant.changes_report(stoppages))
+    expect run_command("racks plan cars") == modeled(() => plant.racks_report())
+    expect run_command("racks plan cars {stops}") == modeled(() => stopped.racks_report())
+    expect run_command("trucks plan cars {stops}") == modeled(() => stopped.trucks_report())
+    expect run_command("loads plan cars {stops}") == modeled(() => stopped.loads_report())
+    expect run_command("changes plan cars {stops}")
+      == modeled(() => plant.changes_report(stoppages))
     expect run_command("changes plan cars --trucks {stops}")
-      == printed(plant.truck_changes_report(stoppages))
+      == modeled(() => plant.truck_changes_report(stoppages))
   })
 }
 

@@ -40,7 +40,10 @@ pub data Rota { turns: List<Turn>, shutdowns: List<Period> }
 
 pub data TruckKind { places: Int, loading_minutes: Int }
 
-pub data Supplier { rota: Rota, lead_minutes: Int, truck: TruckKind? }
+pub data Supplier { rota: Rota, lead_minutes: Int, truck: TruckKind?, slot_minutes: Int? }
+
+// The hours of the supplier with this index miss every mark.
+pub data NoMark { supplier: Int }
 
 // `station` and `supplier` are indexes into the plant's lists, and `needs` has an item for each
 // car. A list of variants has all that the cars need, so it changes no answer.
@@ -179,6 +182,28 @@ fn Supplier.last_with(self, minutes: Int, season: Season, until: Int) -> Int {
   }
 }
 
+fn Rota.is_open(self, season: Season, at: Int) -> Bool {
+  @working(season, at) is not none or @working(season, at - 1) is not none
+}
+
+// Steps back a mark at a time until the supplier is open. Days 14 to 20 are an ordinary week.
+fn Supplier.rounded(self, season: Season, at: Int) -> Int? {
+  minutes = @slot_minutes else return at
+  step = minutes * 60_000
+  var mark = at.floor_div(hour_ms) * hour_ms
+  while mark + step <= at { mark += step }
+  if @rota.is_open(season, mark) { return mark }
+
+  var usual = 14 * day_ms
+  while not @rota.is_open(season, usual) {
+    usual += step
+    if usual == 21 * day_ms { return none }
+  }
+
+  while not @rota.is_open(season, mark) { mark -= step }
+  mark
+}
+
 // Every rack, by part and then by first car.
 fn Plant.racks(self) -> List<Rack> {
   var found = List<Rack>()
@@ -199,8 +224,9 @@ fn Plant.racks(self) -> List<Rack> {
 
 fn Plant.places(self, racks: [Rack]) -> Int { racks.sum(rack => @parts[rack.part].rack_places) }
 
-// Each of the supplier's trucks takes as many of the waiting racks as it can, from the front.
-pub fn Plant.trucks(self, supplier: Int) -> List<Truck> {
+// Each of the supplier's trucks takes as many of the waiting racks as it can, from the front. It's
+// timed for those racks alone.
+pub fn Plant.loaded_trucks(self, supplier: Int) -> List<Truck> {
   var waiting = @racks()
     .filter(rack => @parts[rack.part].supplier == supplier)
     .sorted_by(rack => (rack.cars[0] + @positions[@parts[rack.part].station], rack.part))
@@ -220,14 +246,23 @@ pub fn Plant.trucks(self, supplier: Int) -> List<Truck> {
     waiting.remove_range(0, count)
   }
 
+  found
+}
+
+fn Plant.trucks(self, supplier: Int) -> List<Truck> {
+  sender = @suppliers[supplier]
+  var found = @loaded_trucks(supplier)
+
   // A truck has to leave time to load each later one, and all those between them.
-  kind = sender.truck else return found
-  for index in 0..found.size {
+  for index in reverse 0..found.size {
     for later in index + 1..found.size {
-      minutes = (later - index) * kind.loading_minutes
+      minutes = (later - index) * (sender.truck?.loading_minutes else 0)
       in_time = sender.last_with(minutes, @season, found[later].dispatch)
       found[index].dispatch = min(found[index].dispatch, in_time)
     }
+
+    found[index].dispatch = sender.rounded(@season, found[index].dispatch)
+      else fail NoMark { supplier }
   }
 
   found

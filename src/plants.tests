@@ -30,7 +30,11 @@ data DrawnRota { first_tick: TickOfDay, turns: [DrawnTurn; 3], shutdowns: DrawnP
 
 // A truck has room for the largest rack, which takes 4 places.
 data DrawnTruck { places: Int where 4 <= it <= 12, loading_ticks: UpTo26 }
-data DrawnSupplier { rota: DrawnRota, lead_ticks: UpTo26, truck: DrawnTruck? }
+data DrawnSupplier { rota: DrawnRota, lead_ticks: UpTo26, truck: DrawnTruck?, slot: SlotIndex? }
+
+const slot_lengths: List<Int> = [1, 2, 3, 4, 5, 6, 10, 12, 15, 20, 30, 60]
+
+type SlotIndex = Int where 0 <= it < 12
 
 data DrawnPart {
   station: Int where 0 <= it < 3,
@@ -103,6 +107,7 @@ pub fn Drawn.plant_and_stoppages(self) -> (Plant, List<Period>) {
         places: truck.places,
         loading_minutes: ruler.ms(truck.loading_ticks) / 60_000,
       }),
+      slot_minutes: drawn.slot.map(index => slot_lengths[index]),
     }),
     parts: @parts.map(drawn => Part {
       station: drawn.station,
@@ -169,8 +174,9 @@ fn truck_json(truck: TruckKind?) -> Text {
 }
 
 fn supplier_json(season: Season, supplier: Supplier) -> Text {
+  slots = supplier.slot_minutes.map(minutes => ", \"slot_minutes\": {minutes}") else ""
   """
-    "lead_minutes": {supplier.lead_minutes},
+    "lead_minutes": {supplier.lead_minutes}{slots},
     "hours": {shifts_json(supplier.rota, false)},
     "shutdowns": {shutdowns_json(season, supplier.rota)}{truck_json(supplier.truck)}
     """
