@@ -299,3 +299,25 @@ fn compare(before: [Truck], take after: List<Truck>) -> List<Change> {
 
   found
 }
+
+pub data RackChange { call: Call, old_dispatch: Instant, new_dispatch: Instant }
+
+// Returns the racks whose dispatch time the stoppages move, by supplier and then in loading order.
+pub fn rack_changes(plan: Plan, order: BuildOrder, stoppages: [Span]) -> List<RackChange> {
+  proved require order.keeps_to(plan.parts)
+
+  unload(changes(plan, order, stoppages))
+}
+
+// Gives each rack on these trucks its truck's old and new time.
+fn unload(take changed: List<Change>) -> List<RackChange> {
+  var found = List<RackChange>()
+  for change in take changed {
+    (old_dispatch, new_dispatch) = (change.old_dispatch, change.truck.dispatch)
+    for call in take change.truck.load.calls {
+      found.push(RackChange { call, old_dispatch, new_dispatch })
+    }
+  }
+
+  found
+}

@@ -3,12 +3,13 @@
 import cli
 import io
 import system
-import ./build_order
+import ./build_order { BuildOrder }
 import ./dispatch
 import ./german_time
 import ./mistake { Mistake, mistake }
-import ./plan
+import ./plan { Plan }
 import ./report
+import ./spans { Instant, Span }
 import ./timetable { Timetable, TooLong, max_days }
 
 // Works out when cars reach each station of the line, and when suppliers have to dispatch parts.
@@ -48,6 +49,10 @@ fn Command.inputs(self) -> Inputs {
   }
 }
 
+fn first_halt(the_plan: Plan, order: BuildOrder, stoppages: [Span]) -> Instant? {
+  Timetable.new(the_plan, order.cars.size, []).first_halt(stoppages)
+}
+
 // Each report works out all that can fail before it prints anything.
 fn run(command: Command) -> u8 {
   inputs = command.inputs()
@@ -65,14 +70,13 @@ fn run(command: Command) -> u8 {
     :racks(_) => report.racks(the_plan, order, dispatch.trucks(the_plan, order, stoppages), add)
     :trucks(_) => report.trucks(the_plan, dispatch.trucks(the_plan, order, stoppages), add)
     :loads(_) => report.loads(the_plan, order, dispatch.trucks(the_plan, order, stoppages), add)
-    :changes(_, listing) => {
+    :changes(_, listing) if listing.trucks => {
       changed = dispatch.changes(the_plan, order, stoppages)
-      stopped_at = Timetable.new(the_plan, order.cars.size, []).first_halt(stoppages)
-      if listing.trucks {
-        report.truck_changes(the_plan, changed, stopped_at, add)
-      } else {
-        report.changes(the_plan, order, changed, stopped_at, add)
-      }
+      report.truck_changes(the_plan, changed, first_halt(the_plan, order, stoppages), add)
+    }
+    :changes(_, _) => {
+      changed = dispatch.rack_changes(the_plan, order, stoppages)
+      report.changes(the_plan, order, changed, first_halt(the_plan, order, stoppages), add)
     }
   }) catch io.Error(e) {
     return io.report(3, "calltimes: the output is incomplete: {e}")

@@ -3,7 +3,7 @@
 import csv
 import io
 import ./build_order { BuildOrder }
-import ./dispatch { Change, Truck }
+import ./dispatch { Change, RackChange, Truck }
 import ./german_time
 import ./loading { Call, Load }
 import ./plan { Plan }
@@ -29,7 +29,7 @@ pub fn racks(
 ) {
   var aboard = List<Aboard>()
   for sent in by_supplier {
-    for truck in sent { add_racks(edit aboard, truck, truck.dispatch) }
+    for truck in sent { add_racks(edit aboard, truck) }
   }
 
   aboard.sort_by(rack => rack.sort_key)
@@ -39,14 +39,14 @@ pub fn racks(
   }
 }
 
-// The rack in this slot of a truck. Racks are listed by a time, then by part, then by first car.
+// The rack in this slot of a truck. Racks are listed by dispatch, then by part, then by first car.
 data Aboard { truck: read Truck, slot: Int, sort_key: (Instant, Int, Int) }
 
-fn add_racks(edit aboard: List<Aboard>, truck: Truck, listed_at: Instant) {
+fn add_racks(edit aboard: List<Aboard>, truck: Truck) {
   from truck
 
   for slot, call in truck.load.calls {
-    aboard.push(Aboard { truck, slot, sort_key: (listed_at, call.part, call.rack.cars[0]) })
+    aboard.push(Aboard { truck, slot, sort_key: (truck.dispatch, call.part, call.rack.cars[0]) })
   }
 }
 
@@ -86,23 +86,20 @@ fn as_they_leave(by_supplier: [List<Truck>]) -> List<read Truck> {
   found
 }
 
-// Lists the racks on the trucks that changed, in the order in which they were to leave.
+// Lists the racks that changed, in the order in which they were to leave.
 // `stopped_at` is none if no stoppage halted the line.
 pub fn changes(
   plan: Plan,
   order: BuildOrder,
-  changed: [Change],
+  take changed: List<RackChange>,
   stopped_at: Instant?,
   add: fn([u8]) fails io.Error,
 ) {
-  var aboard = List<Aboard>()
-  for change in changed { add_racks(edit aboard, change.truck, change.old_dispatch) }
-
-  aboard.sort_by(rack => rack.sort_key)
+  changed.sort_by(change => (change.old_dispatch, change.call.part, change.call.rack.cars[0]))
   add(row(rack_headings + ["old_dispatch", "new_dispatch", "note"]))
-  for Aboard { truck, slot, sort_key: (old_dispatch, _, _) } in aboard {
-    times = change_cells(old_dispatch, truck.dispatch, stopped_at)
-    add(row(rack_cells(plan, order, truck.load.calls[slot]) + times))
+  for change in changed {
+    times = change_cells(change.old_dispatch, change.new_dispatch, stopped_at)
+    add(row(rack_cells(plan, order, change.call) + times))
   }
 }
 
