@@ -35,10 +35,11 @@ spec fn Truck.may_leave(self, supplier: Supplier, next: Instant?, at: Int) -> Bo
       or hours.is_in_time(supplier.calendar, supplier.loading_ms(), leaves, at))
 }
 
-// The rule for a truck's dispatch: it may leave then, and at no later time.
+// The rule for a truck's dispatch: it may leave on that mark, and on no later one.
 spec fn Truck.leaves_last(self, supplier: Supplier, next: Instant?) -> Bool {
-  @may_leave(supplier, next, @dispatch)
-    and every later: Int { later <= @dispatch or not @may_leave(supplier, next, later) }
+  supplier.is_mark(@dispatch) and @may_leave(supplier, next, @dispatch) and every later: Int {
+    if supplier.is_mark(later) and @may_leave(supplier, next, later) { later <= @dispatch }
+  }
 }
 
 // These trucks, which are one supplier's, all have the right times.
@@ -129,7 +130,8 @@ fn time_trucks(
   found
 }
 
-// Times a truck as if it had the dock to itself. `open` has the supplier's hours until `last`.
+// Times a truck as if it had the dock to itself, and no slots. `open` has the supplier's hours
+// until `last`.
 fn time_alone(
   plan: Plan,
   supplier: Supplier,
@@ -145,7 +147,7 @@ fn time_alone(
   }
 
   claim result.load == load and result.is_needed_by(plan, times) and result.dispatch <= last
-  claim result.leaves_last(supplier, none)
+  claim result.is_last_chance(supplier, none, result.dispatch)
 
   needed = load.calls.map(call => time_needed(plan, call, times))
   dispatch =
@@ -167,7 +169,9 @@ fn time_needed(plan: Plan, call: Call, times: Timetable) -> Instant {
 fn share_dock(edit sent: List<Truck>, supplier: Supplier, take open: Hours, last: Instant) {
   proved require open.follows(supplier.calendar, last)
   proved require every truck in sent {
-    truck.needed.size > 0 and truck.leaves_last(supplier, none) and truck.dispatch <= last
+    truck.needed.size > 0
+      and truck.is_last_chance(supplier, none, truck.dispatch)
+      and truck.dispatch <= last
   }
 
   claim sent.size == (old sent).size
@@ -180,25 +184,64 @@ fn share_dock(edit sent: List<Truck>, supplier: Supplier, take open: Hours, last
   }
 
   for index in reverse 0..sent.size {
+    invariant open.follows(supplier.calendar, sent.get(index)?.dispatch else last)
+    invariant every done, truck in sent {
+      done < index or truck.leaves_last(supplier, sent.get(done + 1)?.dispatch)
+    }
+
+    spec alone = sent[index]
     var latest = sent[index].dispatch
     if sent.get(index + 1) is some(next) {
       // A time that's too long to count is far more than 10,000 years.
       loading_ms = (supplier.truck?.loading_minutes else 0).checked_mul(60_000)
         else fail OutOfDates {}
-      latest = min(latest, open.count_back(supplier.calendar, next.dispatch, loading_ms))
+      dock_needed = open.count_back(supplier.calendar, next.dispatch, loading_ms)
+      latest = min(latest, dock_needed)
+      proof sooner_time_keeps_both_rules(alone, supplier, next.dispatch, dock_needed)
     }
 
     sent[index].dispatch = last_mark(supplier, edit open, latest)
+    proof earlier_mark_keeps_the_rules(
+      alone,
+      sent[index],
+      supplier,
+      sent.get(index + 1)?.dispatch,
+      latest,
+    )
+  }
+}
+
+// `mark` is the last of the supplier's marks, up to `latest`, that's in its hours.
+spec fn is_last_mark(supplier: Supplier, latest: Int, mark: Int) -> Bool {
+  supplier.is_mark(mark)
+    and hours.is_in_time(supplier.calendar, 0, latest, mark)
+    and has_no_mark_after(supplier, latest, mark)
+}
+
+spec fn has_no_mark_after(supplier: Supplier, latest: Int, at: Int) -> Bool {
+  every later: Int {
+    if supplier.is_mark(later) and hours.is_in_time(supplier.calendar, 0, latest, later) {
+      later <= at
+    }
   }
 }
 
 // Rounds a time in the supplier's hours down to the last mark that's in them too.
 fn last_mark(supplier: Supplier, edit open: Hours, latest: Instant) -> Instant {
+  proved require open.follows(supplier.calendar, latest)
+  proved require hours.is_in_time(supplier.calendar, 0, latest, latest)
+  claim if succeeds { open.follows(supplier.calendar, result) }
+  claim if succeeds { is_last_mark(supplier, latest, result) }
+
   minutes = supplier.slot_minutes else return latest
   slot_ms = minutes * 60_000
   var at = latest
   loop {
+    invariant at <= latest and open.follows(supplier.calendar, at)
+    invariant has_no_mark_after(supplier, latest, at)
+
     mark: Instant = at - at.floor_mod(slot_ms)
+    proof rounding_down_finds_last_mark(supplier, minutes, at, mark)
     at = open.count_back(supplier.calendar, mark, 0)
     if at == mark { return mark }
 

@@ -42,6 +42,11 @@ pub spec fn Supplier.loading_ms(self) -> Int {
   if @truck is some(kind) { kind.loading_minutes * 60_000 } else { 0 }
 }
 
+// Marks count from each full hour of UTC. Without slots, any time is one.
+pub spec fn Supplier.is_mark(self, at: Int) -> Bool {
+  @slot_minutes is not some(minutes) or at.floor_mod(1h.ms()) % (minutes * 1m.ms()) == 0
+}
+
 // `supplier` is an index into the plan's suppliers. `variants` is none if the part takes any.
 pub data Part {
   name: Name,

@@ -6,17 +6,51 @@ spec fn Truck.is_needed_by(self, plan: Plan, times: Timetable) -> Bool {
     and every slot, call in @load.calls { times.completes(call.beats(plan), @needed[slot]) }
 }
 
+// The truck may leave at `at`, and at no later time, on a mark or not.
+spec fn Truck.is_last_chance(self, supplier: Supplier, next: Instant?, at: Int) -> Bool {
+  @may_leave(supplier, next, at)
+    and every later: Int { later <= at or not @may_leave(supplier, next, later) }
+}
+
 // The last time that suits both the racks and the dock is the sooner of the last for each.
 proof fn sooner_time_keeps_both_rules(
   alone: Truck,
-  truck: Truck,
   supplier: Supplier,
   next: Instant,
   dock_needed: Int,
 ) {
-  require alone.needed.size > 0, alone.leaves_last(supplier, none)
+  require alone.needed.size > 0, alone.is_last_chance(supplier, none, alone.dispatch)
   require hours.is_last_in_time(supplier.calendar, supplier.loading_ms(), next, dock_needed)
-  require truck.needed == alone.needed, truck.dispatch == min(alone.dispatch, dock_needed)
+  claim alone.is_last_chance(supplier, next, min(alone.dispatch, dock_needed))
+}
+
+// A slot divides an hour, so counting slots from 1970 gives the same marks as counting from the
+// hour.
+proof fn rounding_down_finds_last_mark(
+  supplier: Supplier,
+  minutes: plan.SlotMinutes,
+  at: Int,
+  mark: Int,
+) {
+  require supplier.slot_minutes == minutes, mark == at - at.floor_mod(minutes * 60_000)
+  claim mark <= at and supplier.is_mark(mark) by { cases minutes }
+  claim every later: Int {
+    if later <= at and supplier.is_mark(later) { later <= mark }
+  } by {
+    cases minutes
+  }
+}
+
+// Any earlier time in the supplier's hours leaves at least as much lead time and loading time.
+proof fn earlier_mark_keeps_the_rules(
+  alone: Truck,
+  truck: Truck,
+  supplier: Supplier,
+  next: Instant?,
+  latest: Int,
+) {
+  require alone.needed.size > 0, alone.is_last_chance(supplier, next, latest)
+  require truck.needed == alone.needed, is_last_mark(supplier, latest, truck.dispatch)
   claim truck.leaves_last(supplier, next)
 }
 
