@@ -1,6 +1,6 @@
 // When each truck has to leave its supplier.
 
-part proofs/dispatch
+part proofs/dispatch, proofs/rack_changes
 
 import ./build_order { BuildOrder }
 import ./german_time { OutOfDates }
@@ -348,16 +348,68 @@ pub data RackChange { call: Call, old_dispatch: Instant, new_dispatch: Instant }
 // Returns the racks whose dispatch time the stoppages move, by supplier and then in loading order.
 pub fn rack_changes(plan: Plan, order: BuildOrder, stoppages: [Span]) -> List<RackChange> {
   proved require order.keeps_to(plan.parts)
+  claim if succeeds {
+    trucks(plan, order, []) returns before
+      and trucks(plan, order, stoppages) returns after
+      and lists_moved_racks(result, all_racks(before), all_racks(after))
+  } by {
+    if trucks(plan, order, []) returns before and trucks(plan, order, stoppages) returns after {
+      all_racks_move_with_trucks(before, after, after.size)
+    }
+  }
+
+  // No supplier is told to send a rack sooner.
+  claim if succeeds {
+    every change in result { change.old_dispatch < change.new_dispatch }
+  }
 
   unload(changes(plan, order, stoppages))
 }
 
+data TimedRack { call: Call, dispatch: Instant }
+
+spec fn Truck.racks(self) -> [TimedRack] {
+  @load.calls.map(call => TimedRack { call, dispatch: @dispatch })
+}
+
+spec fn racks_on(sent: [Truck]) -> [TimedRack] { sent.flat_map(truck => truck.racks()) }
+
+spec fn all_racks(by_supplier: [List<Truck>]) -> [TimedRack] {
+  by_supplier.flat_map(sent => racks_on(sent))
+}
+
+// `before` and `after` have the same racks, and `listed` has one change for each whose dispatch
+// time differs, and nothing else.
+spec fn lists_moved_racks(listed: [RackChange], before: [TimedRack], after: [TimedRack]) -> Bool {
+  before.map(rack => rack.call) == after.map(rack => rack.call)
+    and listed == rack_differences(before, after, after.size)
+}
+
+// One change for each of the first `count` racks whose dispatch time differs.
+spec fn rack_differences(before: [TimedRack], after: [TimedRack], count: Int) -> [RackChange] {
+  range_list(0, min(count, min(before.size, after.size)))
+    .filter(index => after[index].dispatch != before[index].dispatch)
+    .map(index => RackChange {
+      call: after[index].call,
+      old_dispatch: before[index].dispatch,
+      new_dispatch: after[index].dispatch,
+    })
+}
+
 // Gives each rack on these trucks its truck's old and new time.
 fn unload(take changed: List<Change>) -> List<RackChange> {
+  claim result == unloaded(changed)
+
   var found = List<RackChange>()
-  for change in take changed {
+  for done, change in take changed {
+    invariant found == unloaded((old changed)[..done])
+
+    spec earlier = found
+    spec aboard = change.racks()
     (old_dispatch, new_dispatch) = (change.old_dispatch, change.truck.dispatch)
-    for call in take change.truck.load.calls {
+    for slot, call in take change.truck.load.calls {
+      invariant found == earlier + aboard[..slot]
+
       found.push(RackChange { call, old_dispatch, new_dispatch })
     }
   }
