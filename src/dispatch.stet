@@ -1,6 +1,6 @@
 // When each truck has to leave its supplier.
 
-part proofs/dispatch, proofs/rack_changes
+part proofs/dispatch, proofs/rack_changes, proofs/slots
 
 import ./build_order { BuildOrder }
 import ./german_time { OutOfDates }
@@ -73,7 +73,8 @@ pub fn trucks(plan: Plan, order: BuildOrder, stoppages: [Span]) -> List<List<Tru
   claim if succeeds { result.size == plan.suppliers.size }
   claim if succeeds {
     every supplier, sent in result {
-      sent.map(truck => truck.load) == loading.loads(plan, order, supplier)
+      sent.map(truck => truck.load)
+        == loading.loads(plan, order, supplier, plan.suppliers[supplier].truck)
     }
   }
 
@@ -92,7 +93,7 @@ pub fn trucks(plan: Plan, order: BuildOrder, stoppages: [Span]) -> List<List<Tru
   for index, supplier in plan.suppliers {
     invariant found.size == index
 
-    sent = time_trucks(plan, supplier, loading.loads(plan, order, index), times)
+    sent = time_trucks(plan, supplier, loading.loads(plan, order, index, supplier.truck), times)
     proof schedule_is_in_time(sent, plan, order, index, stoppages)
     found.push(sent)
   }

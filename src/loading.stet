@@ -65,9 +65,11 @@ pub spec fn are_led_by_first_racks(loads: [Load], plan: Plan) -> Bool {
 
 spec fn calls_on(loads: [Load]) -> [Call] { loads.flat_map(load => load.calls) }
 
-// Returns the loads of this supplier's trucks, in order.
-pub fn loads(plan: Plan, order: BuildOrder, supplier: Int) -> List<Load> {
+// Returns the loads of this supplier's trucks, in order. Its `truck` is all that's read of the
+// supplier, which is why its slots can't change a load.
+pub fn loads(plan: Plan, order: BuildOrder, supplier: Int, truck: TruckKind?) -> List<Load> {
   proved require order.keeps_to(plan.parts), 0 <= supplier < plan.suppliers.size
+  proved require truck == plan.suppliers[supplier].truck
   claim every load in result {
     every call in load.calls { call.is_right(plan, order, supplier) }
   }
@@ -92,7 +94,7 @@ pub fn loads(plan: Plan, order: BuildOrder, supplier: Int) -> List<Load> {
 
   var queue = calls(plan, order, supplier)
   queue.sort_by(call => (call.rack.cars[0] + plan.parts[call.part].station.position, call.part))
-  found = fill(plan, supplier, queue)
+  found = fill(plan, supplier, truck, queue)
   proof first_racks_lead(found, plan)
   found
 }
@@ -151,15 +153,14 @@ fn calls_for_part(plan: Plan, order: BuildOrder, index: Int) -> List<Call> {
 }
 
 // Puts each rack on the newest truck, or begins another if it doesn't fit.
-fn fill(plan: Plan, supplier: Int, take queue: List<Call>) -> List<Load> {
-  proved require 0 <= supplier < plan.suppliers.size
+fn fill(plan: Plan, supplier: Int, truck: TruckKind?, take queue: List<Call>) -> List<Load> {
+  proved require 0 <= supplier < plan.suppliers.size, truck == plan.suppliers[supplier].truck
   proved require every call in queue { plan.parts.get(call.part)?.supplier == supplier }
   claim calls_on(result) == queue
   claim every index, load in result { load.supplier == supplier and load.number == index + 1 }
   claim every load in result { load.fits(plan, plan.suppliers[supplier].truck) }
   claim wastes_no_truck(result, plan, plan.suppliers[supplier].truck)
 
-  truck = plan.suppliers[supplier].truck
   var found = List<Load>()
   for done, call in take queue {
     invariant calls_on(found) == (old queue)[..done]

@@ -7,7 +7,12 @@ import ./plants { Drawn }
 // car.
 fn loaded(plan_text: Str, cars: Str, supplier: Int) -> List<(Int, Int, List<(Int, Int)>)> {
   the_plan = plan.read(plan_text)
-  found = loads(the_plan, build_order.read(cars, the_plan.parts), supplier)
+  found = loads(
+    the_plan,
+    build_order.read(cars, the_plan.parts),
+    supplier,
+    the_plan.suppliers[supplier].truck,
+  )
   expect found.all(load => load.supplier == supplier)
   found.map(
     load => (load.number, load.places, load.calls.map(call => (call.part, call.rack.cars[0])))

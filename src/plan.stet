@@ -24,6 +24,20 @@ pub data Plan {
       suppliers.get(part.supplier)?.truck is not some(truck) or part.rack_places <= truck.places
     }
 
+pub spec fn Plan.differs_only_in_slots(self, other: Plan) -> Bool {
+  identical(
+    (@start, @calendar, @takts, @stations, @parts),
+    (other.start, other.calendar, other.takts, other.stations, other.parts),
+  )
+    and @suppliers.size == other.suppliers.size
+    and every index, supplier in @suppliers {
+      identical(supplier, Supplier {
+        ..other.suppliers[index],
+        slot_minutes: supplier.slot_minutes,
+      })
+    }
+}
+
 pub data Station { name: Name, position: Position }
 
 // `truck` is none if the supplier sends each rack alone, and `slot_minutes` is none if its times

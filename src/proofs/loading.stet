@@ -19,3 +19,11 @@ proof fn first_racks_lead(loads: [Load], plan: Plan) {
     every other in ahead { other.beats(plan) <= call.beats(plan) }
   }
 }
+
+pub proof fn slots_change_no_load(plan: Plan, other: Plan, order: BuildOrder, supplier: Size) {
+  require plan.differs_only_in_slots(other),
+    order.keeps_to(plan.parts),
+    supplier < plan.suppliers.size
+  claim loads(plan, order, supplier, plan.suppliers[supplier].truck)
+    == loads(other, order, supplier, other.suppliers[supplier].truck)
+}

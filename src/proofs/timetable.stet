@@ -171,6 +171,29 @@ pub proof fn stoppages_never_hasten(
   }
 }
 
+// A car's arrival doesn't depend on any supplier's slots.
+pub proof fn slots_move_no_arrival(
+  plan: Plan,
+  other: Plan,
+  stoppages: [Span],
+  beats: Int,
+  at: Int,
+  other_at: Int,
+) {
+  require plan.differs_only_in_slots(other)
+  require is_due(plan, stoppages, beats, at), is_due(other, stoppages, beats, other_at)
+  claim at == other_at
+
+  prove every ms: Int {
+    speed_at(plan, stoppages, ms) == speed_at(other, stoppages, ms)
+  }
+
+  prove is_due(plan, stoppages, beats, other_at)
+
+  more_beats_are_due_later(plan, stoppages, beats, beats, at, other_at)
+  more_beats_are_due_later(plan, stoppages, beats, beats, other_at, at)
+}
+
 // The plan's own rule keeps the cars in order, and the stations.
 pub proof fn more_beats_are_due_later(
   plan: Plan,
