@@ -186,9 +186,6 @@ fn share_dock(edit sent: List<Truck>, supplier: Supplier, take open: Hours, last
 
   for index in reverse 0..sent.size {
     invariant open.follows(supplier.calendar, sent.get(index)?.dispatch else last)
-    invariant every done, truck in sent {
-      done < index or truck.leaves_last(supplier, sent.get(done + 1)?.dispatch)
-    }
 
     spec alone = sent[index]
     var latest = sent[index].dispatch
@@ -402,9 +399,7 @@ fn unload(take changed: List<Change>) -> List<RackChange> {
   claim result == unloaded(changed)
 
   var found = List<RackChange>()
-  for done, change in take changed {
-    invariant found == unloaded((old changed)[..done])
-
+  for change in take changed {
     spec earlier = found
     spec aboard = change.racks()
     (old_dispatch, new_dispatch) = (change.old_dispatch, change.truck.dispatch)

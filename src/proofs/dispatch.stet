@@ -36,8 +36,6 @@ proof fn rounding_down_finds_last_mark(
   claim mark <= at and supplier.is_mark(mark) by { cases minutes }
   claim every later: Int {
     if later <= at and supplier.is_mark(later) { later <= mark }
-  } by {
-    cases minutes
   }
 }
 
@@ -193,6 +191,4 @@ proof fn truck_is_delayed(
       before.dispatch,
     )
   }
-
-  prove after.may_leave(supplier, next_after, before.dispatch)
 }

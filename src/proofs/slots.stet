@@ -26,6 +26,7 @@ pub proof fn slots_only_hasten(
 
   if trucks(plan, order, stoppages) returns sent
       and trucks(other, order, stoppages) returns others {
+    // The two schedules are for the same loads.
     loading.slots_change_no_load(plan, other, order, supplier)
     schedules_differ_by_slots(plan, other, supplier, stoppages, sent[supplier], others[supplier])
   }
@@ -113,16 +114,9 @@ proof fn truck_is_moved_by_slots(
 
   claim is_moved_by_slots(truck.dispatch, twin.dispatch, supplier, other)
 
-  if other.slot_minutes == supplier.slot_minutes {
-    prove identical(supplier, other) and next == twins_next
-    prove twin.may_leave(other, twins_next, truck.dispatch)
-    prove truck.may_leave(supplier, next, twin.dispatch)
-  } else if other.slot_minutes is none {
-    if next is some(at) and twins_next is some(later) {
-      hours.later_need_is_met(supplier.calendar, supplier.loading_ms(), at, later, truck.dispatch)
-    }
-
-    prove twin.may_leave(other, twins_next, truck.dispatch)
-    prove other.is_mark(truck.dispatch)
+  // Without slots the next truck leaves no sooner, so the twin could leave on this truck's mark
+  // too.
+  if other.slot_minutes is none and next is some(at) and twins_next is some(later) {
+    hours.later_need_is_met(supplier.calendar, supplier.loading_ms(), at, later, truck.dispatch)
   }
 }

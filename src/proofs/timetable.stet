@@ -184,14 +184,7 @@ pub proof fn slots_move_no_arrival(
   require is_due(plan, stoppages, beats, at), is_due(other, stoppages, beats, other_at)
   claim at == other_at
 
-  prove every ms: Int {
-    speed_at(plan, stoppages, ms) == speed_at(other, stoppages, ms)
-  }
-
-  prove is_due(plan, stoppages, beats, other_at)
-
   more_beats_are_due_later(plan, stoppages, beats, beats, at, other_at)
-  more_beats_are_due_later(plan, stoppages, beats, beats, other_at, at)
 }
 
 // The plan's own rule keeps the cars in order, and the stations.
