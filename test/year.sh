@@ -57,6 +57,15 @@ first=$("$PROGRAM" trucks trucks.json cars.csv | sed -n 2p)
 [ "$first" = 'u,1,10,10,2027-01-11 06:15:50.400+01:00,2026-12-21 09:44:38.400+01:00' ] ||
   { echo "the first truck is wrong: $first"; exit 1; }
 
+# The same last times, in quarter hours. A stoppage that's longer than a slot still moves them all.
+for file in plan trucks; do
+  sed 's/"lead_minutes": 90/&, "slot_minutes": 15/' $file.json > $file-slots.json
+done
+expect_output 25001 'u,25000,10,10,2028-05-25 07:44:38.400+02:00,2028-05-25 06:00:00.000+02:00' \
+  trucks trucks-slots.json cars.csv
+expect_output 250001 "$rack,2028-05-25 07:15:00.000+02:00,2028-05-25 07:45:00.000+02:00," \
+  changes plan-slots.json cars.csv --stop 2027-01-11T06:00 2027-01-11T06:20
+
 # The furthest position that a plan can have is refused after ten years, and not at the year 9999.
 sed 's/"position": 101/"position": 1000000000000000000/' plan.json > far.json
 expect_output 1 'exit code 1' racks far.json cars.csv 2> errors
