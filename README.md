@@ -34,8 +34,8 @@ command line or a file that can't be read, and 3 if output was lost. 500,000 car
 a few seconds.
 
 ## The plan
-[example/plan.json](example/plan.json) shows every field but those for trucks, which are in
-[example/trucks/plan.json](example/trucks/plan.json).
+[example/plan.json](example/plan.json) shows every field but `slot_minutes` and those for trucks.
+Those are in [example/trucks/plan.json](example/trucks/plan.json).
 
 | Field | What it holds |
 |-|-|
@@ -43,7 +43,7 @@ a few seconds.
 | `line.shifts` | Each has the `days` on which it starts (`mon` to `sun`), `from`, `to`, `takt_seconds` (up to 6 decimal places) and any `breaks`. It ends on the next day unless `to` is later than `from`, so write midnight as `00:00`. |
 | `line.shutdowns` | Any holidays and past stoppages, each with `from` and `to`. |
 | `stations` | Each has a `name` and a `position`, a whole number of beats from position 0. |
-| `suppliers` | Each has a `name`, `lead_minutes`, `hours` (shifts without a takt) and any `shutdowns`. The lead time counts only the supplier's working time. It may have a `truck`, with `places`, a whole number from 1, and `loading_minutes`, a whole number that's 0 if left out. |
+| `suppliers` | Each has a `name`, `lead_minutes`, `hours` (shifts without a takt) and any `shutdowns`. The lead time counts only the supplier's working time. It may have a `truck`, with `places`, a whole number from 1, and `loading_minutes`, a whole number that's 0 if left out. With a truck or without, it may have `slot_minutes`, a whole number from 1 that divides 60. |
 | `parts` | Each has a `name`, a `station`, a `supplier` and a `rack_size`. It may have `variants`, a list of the names that its column may hold, such as `["cloth", "leather"]`, and `rack_places`, the places that one rack takes on a truck, full or not. That's 1 if left out, and can't be more than its supplier's truck has. |
 
 Times are German, and need an offset only in the hour that's repeated in October, as in
@@ -70,6 +70,17 @@ one dock, so the truck also has to leave `loading_minutes` of working time befor
 If trucks are needed faster than they can be loaded, the earlier ones leave sooner, maybe by days or
 weeks. So a stoppage can also move a truck that's needed before it.
 
+## Slots
+If a supplier has `"slot_minutes": 15`, its trucks leave at :00, :15, :30 and :45. Those marks count
+from each full hour of UTC. Each dispatch time is rounded down to one, and the loading time is kept
+before the next truck's rounded time. So 20 minutes of loading put trucks half an hour apart, and
+with no loading time they may share a mark. Every list goes by the rounded times, so a truck that
+keeps its mark after a stoppage isn't listed as a change. `needed` isn't rounded.
+
+A truck still leaves in its supplier's hours, closing time included. If the supplier works from 07:10
+to 16:00, Monday's 07:12 becomes Friday's 16:00, and not 07:00. If its hours miss every mark and it
+has a truck to send, every command but `arrivals` is refused.
+
 ## What's proved, and what's tested
 The proofs begin with the plan, the build order and the stoppages once they've been read, and end
 with the times, racks and trucks before they're sorted and printed. They take the clocks' offsets
@@ -91,11 +102,14 @@ from the time zone library. For every calculation that gives an answer, these ar
   doesn't fit on the one before. Without a `truck`, each goes alone. Trucks are numbered from 1.
 - A rack is needed when its first car reaches the part's station. Its truck leaves at the last moment
   at which the supplier is open, every rack on it has the whole lead time left, and the loading time
-  is left before the supplier's next truck leaves. That's in time for every car in every rack. The
-  rule is `leaves_last` in [src/dispatch.stet](src/dispatch.stet).
+  is left before the supplier's next truck leaves. With slots, it's the last such mark. That's in time
+  for every car in every rack. The rule is `leaves_last` in [src/dispatch.stet](src/dispatch.stet).
+- Slots make no truck leave later than it would without them, and change no truck's load, number or
+  need. One supplier's slots move no other's trucks. The rule is `slots_only_hasten` in
+  [src/proofs/slots.stet](src/proofs/slots.stet).
 - Stoppages change no rack's cars and no truck's load or number, and make no arrival or dispatch
-  earlier. The changes are exactly the trucks whose dispatch time moved, each once, with its old and
-  its new time. Listing those trucks' racks is only tested.
+  earlier. The changes are exactly the racks whose dispatch time moved, or with `--trucks` the trucks,
+  each once, with its old and its new time.
 
 It isn't proved that valid input gets an answer. These are **checked at run time**, and a failure
 would stop the program: that the last station in line order is the furthest, that stretches of work
@@ -106,17 +120,20 @@ every call too, and a wrong one is refused as beyond the years 0 to 9999.
 
 The rest is **only tested**:
 - that valid input gets an answer, and that other bad input is refused, such as a break outside its
-  shift, a second header, an offset with a minus sign or a rack that's too big for its truck;
+  shift, a second header, an offset with a minus sign, a rack that's too big for its truck, a wrong
+  `slot_minutes` or hours that miss every mark;
 - what each refusal says, and that work which is too long is refused quickly;
 - reading the files and the command line, which includes giving each name one spelling, pairing each
   shift with its takt and each part with its station, supplier and column, and handing all that to
   the calculation;
 - that the time zone is Germany's;
-- the reports: their rows, their order, giving each rack its truck's dispatch time and each truck
-  its first rack's need, the note "due out before the stoppage", and how times and names are printed.
+- the reports: their rows, their order, giving each rack its truck's dispatch time in `racks` and
+  `loads`, giving each truck its first rack's need, the note "due out before the stoppage", and how
+  times and names are printed.
 
 Two tests compare the program with a separate, plain model on thousands of generated plants. One
 checks the calculation, and the other all that the commands print. Each plant has three stations,
-two suppliers with or without trucks, three parts and up to three stoppages. Its shifts, breaks and
-stoppages may begin at any millisecond, and may meet a clock change. A third test starts such plants
-ten years early, so that their work ends just inside or outside the 3650 days.
+two suppliers with or without trucks and slots, three parts and up to three stoppages. Its shifts,
+breaks and stoppages may begin at any millisecond, and may meet a clock change. Other tests take such
+plants' slots away, give their suppliers hours with few marks or none, or start them ten years early,
+so that their work ends just inside or outside the 3650 days.
