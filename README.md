@@ -35,7 +35,7 @@ a few seconds.
 
 ## The plan
 [example/plan.json](example/plan.json) shows every field but `slot_minutes` and those for trucks.
-Those are in [example/trucks/plan.json](example/trucks/plan.json).
+The fields for trucks are in [example/trucks/plan.json](example/trucks/plan.json).
 
 | Field | What it holds |
 |-|-|
