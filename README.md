@@ -90,8 +90,8 @@ from the time zone library. For every calculation that gives an answer, these ar
 - A car arrives in the first millisecond by which the line has done its beats, counting just the
   working time since the start, at each shift's own takt. Nothing is lost at a pause or a change of
   takt. The rule is `is_due` in [src/timetable.stet](src/timetable.stet).
-- The last car reaches every station within 3650 days of the start, and work that does is never
-  refused as too long. The rule is `ends_in_time`, in the same file.
+- The last car reaches every station within 3650 days of the start. Work is refused as too long only
+  if it really takes longer. The rule is `ends_in_time`, in the same file.
 - No car reaches a station before the cars ahead of it, or before it reaches an earlier station.
 - Each car that needs a part is in exactly one rack of that part, of its own variant. A variant's
   racks are filled and numbered in build order, none is overfilled, and only the last has room left.
@@ -100,16 +100,19 @@ from the time zone library. For every calculation that gives an answer, these ar
 - Every rack is on exactly one truck of its own supplier, and no truck is empty or overloaded. Racks
   are loaded in the order in which the line needs them, and a truck is only begun for a rack that
   doesn't fit on the one before. Without a `truck`, each goes alone. Trucks are numbered from 1.
-- A rack is needed when its first car reaches the part's station. Its truck leaves at the last moment
-  at which the supplier is open, every rack on it has the whole lead time left, and the loading time
-  is left before the supplier's next truck leaves. With slots, it's the last such mark. That's in time
-  for every car in every rack. The rule is `leaves_last` in [src/dispatch.stet](src/dispatch.stet).
-- Slots make no truck leave later than it would without them, and change no truck's load, number or
-  need. One supplier's slots move no other's trucks. The rule is `slots_only_hasten` in
-  [src/proofs/slots.stet](src/proofs/slots.stet).
+- A rack is needed when its first car reaches the part's station. It leaves with the whole lead time
+  left for every one of its cars.
+- A truck leaves as late as it can: in its supplier's hours (closing time included), with the whole
+  lead time left for every rack on it, and with the loading time left before the supplier's next truck
+  leaves. With slots, it leaves on the last mark that meets all three. The rule is `leaves_last` in
+  [src/dispatch.stet](src/dispatch.stet).
+- Slots make no truck leave later than it would without them. They don't change its load, its number
+  or when its racks are needed. One supplier's slots move no other supplier's trucks. The rule is
+  `slots_only_hasten` in [src/proofs/slots.stet](src/proofs/slots.stet).
 - Stoppages change no rack's cars and no truck's load or number, and make no arrival or dispatch
-  earlier. The changes are exactly the racks whose dispatch time moved, or with `--trucks` the trucks,
-  each once, with its old and its new time.
+  earlier.
+- `changes` finds exactly the racks whose dispatch time moved, each once, with its old and its new
+  time. With `--trucks`, it does the same for trucks.
 
 It isn't proved that valid input gets an answer. These are **checked at run time**, and a failure
 would stop the program: that the last station in line order is the furthest, that stretches of work
@@ -128,8 +131,8 @@ The rest is **only tested**:
   the calculation;
 - that the time zone is Germany's;
 - the reports: their rows, their order, giving each rack its truck's dispatch time in `racks` and
-  `loads`, giving each truck its first rack's need, the note "due out before the stoppage", and how
-  times and names are printed.
+  `loads`, showing a truck as needed when its first rack is, the note "due out before the stoppage",
+  and how times and names are printed.
 
 Two tests compare the program with a separate, plain model on thousands of generated plants. One
 checks the calculation, and the other all that the commands print. Each plant has three stations,
