@@ -1,12 +1,7 @@
 # Notes
 
 ## Open questions
-- What should happen when a time rounds down to a mark at which the supplier is closed? If it opens
-  at 07:10, plain rounding turns 07:12 into 07:00, which breaks rule 5. That rule is kept, so the
-  truck takes the last earlier mark in the supplier's hours, which may be on the working day before.
-  Closing time and the start of a break or a shutdown count as in its hours.
-- What if a supplier's hours hold no mark at all, as with 07:10 to 07:50 and slots of 60? For now, a
-  command that has to time one of its trucks is refused.
+None.
 
 ## Rules that must always hold
 1. The line makes no progress in a break, a shutdown or a stoppage, or outside its shifts.
@@ -48,6 +43,11 @@
   any other value, `null` included, even if the supplier has no parts.
 - With slots, a truck's last moment also has to be a mark, counted from each full hour of UTC, and the
   loading time is kept before the next truck's mark. With no loading time, trucks may share a mark.
+- If a time rounds down to a mark at which the supplier is closed, the truck takes the last earlier
+  mark in its hours, which may be on the working day before. Closing time and the start of a break or
+  a shutdown count as in its hours.
+- If a supplier's hours hold no mark at all, as with 07:10 to 07:50 and slots of 60, a command that
+  has to time one of its trucks is refused.
 - Every list's times, order, ties, changes and note go by the rounded dispatch. `needed` isn't rounded.
 - `loading_minutes` is only kept between two trucks, so a supplier's first truck needs none after
   opening time, and with just one truck any value will do.
@@ -80,7 +80,8 @@
   comma, semicolon, tab or bar that follows `car`.
 - A row after the header whose first cell is `car` is refused as a second header, whatever its other
   cells hold. `Car` is a car's name.
-- A name that a spreadsheet would run as a formula is printed with a `'` before it.
+- A name that a spreadsheet would run as a formula is printed with a `'` before it. The `'` may also
+  fall inside a name, as in `A,'-B`.
 - The last car has to reach the furthest station within 3650 days of 24 hours after `line.start`,
   counting shutdowns and stoppages. Exactly 3650 days is allowed. The refusal takes no longer than
   timing ten years of work, and names that station, or the last in the plan if several are furthest.

@@ -6,7 +6,9 @@ have changed.
 
 ## Running it
 Build it with `stet release -o out/calltimes`. Each command reads a plan and a build order, and
-prints CSV. That has no byte-order mark, so import it into a spreadsheet as UTF-8.
+prints CSV. That has no byte-order mark, so import it into a spreadsheet as UTF-8. A `'` is put before
+text that a spreadsheet might run as a formula. It may fall inside a name, so `A,-B` is printed as
+`A,'-B`.
 
     out/calltimes arrivals example/plan.json example/cars.csv
     out/calltimes racks example/plan.json example/cars.csv
@@ -68,7 +70,10 @@ then counts as a truck. In every list, a rack's dispatch time is its truck's.
 A truck leaves as late as it can, with the whole lead time left for every rack on it. A supplier has
 one dock, so the truck also has to leave `loading_minutes` of working time before the next one does.
 If trucks are needed faster than they can be loaded, the earlier ones leave sooner, maybe by days or
-weeks. So a stoppage can also move a truck that's needed before it.
+weeks. So a stoppage can also move a truck that's needed before it. Adding cars to the end of the
+build order can make trucks leave earlier, and no list of changes shows that.
+
+A supplier's shutdown can move a dispatch back by weeks, without a warning.
 
 ## Slots
 If a supplier has `"slot_minutes": 15`, its trucks leave at :00, :15, :30 and :45. Those marks count
