@@ -406,14 +406,14 @@ test "work that starts in the year 9999 is still timed" with scenarios {
 
 // Runs the scene on the example that has trucks, with each pair's first text replaced by its
 // second.
-fn with_trucks(edits: [(Str, Str)], scene: fn()) {
+fn with_trucks(edits: [(Text, Text)], scene: fn()) {
   var plan_text: Text = trucks_plan
   for (before, after) in edits { plan_text = plan_text.replace(before, after) }
   files: [(Str, [u8])] = [("plan", plan_text), ("cars", trucks_cars)]
   scenarios.run(main, autostart: false, files: files, scene)
 }
 
-const no_loading_time: (Str, Str) = (`, "loading_minutes": 45`, "")
+const no_loading_time: (Text, Text) = (`, "loading_minutes": 45`, "")
 
 test "a rack that's too big for its truck is refused, even if no car needs it" with scenarios {
   with_trucks([(`"rack_places": 3`, `"rack_places": 5`)], () => {
@@ -462,7 +462,7 @@ test "loads lists each truck's racks in loading order, each with its own need" w
 
 test "with no lead or loading time, several trucks may leave at closing time" with scenarios {
   no_lead = `"lead_minutes": 0`
-  edits: [(Str, Str)] = [
+  edits: [(Text, Text)] = [
     no_loading_time,
     ("10:00", "15:00"),
     (`"lead_minutes": 60`, no_lead),
@@ -499,7 +499,7 @@ test "a rack leaves with its truck, and racks that tie are still listed by part"
   })
 }
 
-const short_times: [(Str, Str)] = [(`"lead_minutes": 60`, `"lead_minutes": 10`), ("45", "25")]
+const short_times: [(Text, Text)] = [(`"lead_minutes": 60`, `"lead_minutes": 10`), ("45", "25")]
 const two_hour_stop = "--stop 2027-01-11T10:25 2027-01-11T12:25"
 
 // The first two trucks are needed before the stoppage, but no longer have to make way at the dock.
@@ -532,6 +532,58 @@ test "a stoppage lists the trucks that it moves, as they were to leave" with sce
       "Sitzwerk,3,2,2,2027-01-11 10:15:00.000+01:00,2027-01-11 12:15:00.000+01:00,due out before the stoppage",
       "Sitzwerk,4,2,4,2027-01-11 10:40:00.000+01:00,2027-01-11 12:40:00.000+01:00,",
     ])
+  })
+}
+
+// An edit that gives the line these shutdowns, each from and to a time on its first day.
+fn shut_down(times: [(Str, Str)]) -> (Text, Text) {
+  entries =
+    times.map(((from, to)) => "\{\"from\": \"2027-01-11 {from}\", \"to\": \"2027-01-11 {to}\"}")
+  (`"shifts"`, "\"shutdowns\": [{entries.join(",")}], \"shifts\"")
+}
+
+test "a stoppage that's extended keeps the note" with scenarios {
+  with_trucks([shut_down([("10:05", "12:05")])], () => {
+    stop = "--stop 2027-01-11T{each("10:05", "12:05")} 2027-01-11T12:35"
+    expect run_command("changes plan cars --trucks {stop}") == printed([
+      "supplier,truck,racks,places,old_dispatch,new_dispatch,note",
+      "Sitzwerk,2,2,4,2027-01-11 10:20:00.000+01:00,2027-01-11 10:50:00.000+01:00,{due_out}",
+      "Sitzwerk,3,2,2,2027-01-11 11:05:00.000+01:00,2027-01-11 11:35:00.000+01:00,{due_out}",
+      "Achsen,1,1,5,2027-01-11 11:30:00.000+01:00,2027-01-11 12:00:00.000+01:00,{due_out}",
+      "Achsen,2,1,5,2027-01-11 11:40:00.000+01:00,2027-01-11 12:10:00.000+01:00,{due_out}",
+      "Sitzwerk,4,2,4,2027-01-11 11:50:00.000+01:00,2027-01-11 12:20:00.000+01:00,{due_out}",
+    ])
+  })
+}
+
+test "the note goes by the end of shutdowns that touch, in any order" with scenarios {
+  edits: [(Text, Text)] = [
+    shut_down([("10:25", "10:35"), ("10:05", "10:25")]),
+    (`"lead_minutes": 80`, `"lead_minutes": 55`),
+  ]
+  with_trucks(edits, () => {
+    expect run_command("changes plan cars --stop 2027-01-11T10:10 2027-01-11T10:55") == printed([
+      changes_header,
+      "Sitzwerk,seats,cloth,1,2,A1,Seats,2027-01-11 08:05:00.000+01:00,2027-01-11 08:25:00.000+01:00,{due_out}",
+      "Sitzwerk,mats,black,1,2,A1,Axle,2027-01-11 08:05:00.000+01:00,2027-01-11 08:25:00.000+01:00,{due_out}",
+      "Sitzwerk,seats,leather,1,1,A2,Seats,2027-01-11 08:50:00.000+01:00,2027-01-11 09:10:00.000+01:00,{due_out}",
+      "Sitzwerk,mats,grey,1,1,A3,Axle,2027-01-11 08:50:00.000+01:00,2027-01-11 09:10:00.000+01:00,{due_out}",
+      "Sitzwerk,mats,black,2,1,A4,Axle,2027-01-11 09:35:00.000+01:00,2027-01-11 09:55:00.000+01:00,{due_out}",
+      "Sitzwerk,mats,red,1,1,A5,Axle,2027-01-11 09:35:00.000+01:00,2027-01-11 09:55:00.000+01:00,{due_out}",
+      "Sitzwerk,seats,cloth,2,1,A4,Seats,2027-01-11 10:20:00.000+01:00,2027-01-11 10:40:00.000+01:00,{due_out}",
+      "Sitzwerk,mats,blue,1,1,A7,Axle,2027-01-11 10:20:00.000+01:00,2027-01-11 10:40:00.000+01:00,{due_out}",
+      "Achsen,axle,sport,1,1,A6,Axle,2027-01-11 10:25:00.000+01:00,2027-01-11 10:45:00.000+01:00,{due_out}",
+      "Achsen,axle,plain,1,1,A7,Axle,2027-01-11 10:35:00.000+01:00,2027-01-11 10:55:00.000+01:00,",
+    ])
+  })
+}
+
+// The first piece ends as the line starts. The last truck was to leave at 10:05.
+test "a piece of a stoppage in which the line wouldn't have worked takes no note away"
+    with scenarios {
+  with_trucks([shut_down([("10:00", "10:15")])], () => {
+    expect columns("changes plan cars --trucks --stop 2027-01-11T07:00 2027-01-11T10:20", [6])
+      == List.filled(6, "{due_out}")
   })
 }
 
