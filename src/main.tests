@@ -956,6 +956,34 @@ test "a stoppage before the start or in a shutdown changes nothing that's printe
   })
 }
 
+type UpToADay = Int where 1 <= it <= model.day_ms
+
+// Few trucks are due out in a drawn shutdown. So one more is added, which holds up the line's start
+// and covers the first trucks' lead times, and one more stoppage extends it.
+test "leaving the line's shutdowns out of a stoppage changes no list and no note" (
+  drawn: Drawn,
+  delay: UpToADay,
+  extension: UpToADay,
+) with scenarios {
+  (unmoved, others) = drawn.plant_and_stoppages()
+  past = model.Period { from: unmoved.start - model.day_ms, to: unmoved.start + delay }
+  plant = unmoved.stopped([past])
+  stoppages = others + [model.Period { ..past, to: past.to + extension }]
+  if plant.pieces(stoppages).is_empty() { return }
+
+  whole = plants.stop_options(plant.season, stoppages)
+  pieces = plants.stop_options(plant.season, plant.pieces(stoppages))
+  with_example(() => {
+    write_file("plan", plants.plan_json(plant))
+    write_file("cars", plants.cars_csv(plant))
+    for command in ["arrivals", "racks", "trucks", "loads", "changes", "changes --trucks"] {
+      answer = run_command("{command} plan cars {whole}")
+      expected = run_command("{command} plan cars {pieces}")
+      expect (answer.exit_code, answer.stdout) == (expected.exit_code, expected.stdout)
+    }
+  })
+}
+
 // How long before the limit the last car arrives, or if it's negative, how long after.
 type Margin = Int where -2 * model.day_ms <= it <= 2 * model.day_ms
 

@@ -131,6 +131,21 @@ pub fn Plant.stopped(self, stoppages: [Period]) -> Plant {
   Plant { ..self, line: Rota { ..@line, shutdowns: @line.shutdowns + stoppages } }
 }
 
+// What's left of the stoppages once the line's shutdowns are taken out, one after another.
+pub fn Plant.pieces(self, stoppages: [Period]) -> List<Period> {
+  var left = copy stoppages
+  for shutdown in @line.shutdowns {
+    left = left.flat_map(
+      piece => [
+        Period { from: piece.from, to: min(piece.to, shutdown.from) },
+        Period { from: max(piece.from, shutdown.to), to: piece.to },
+      ].filter(side => side.length() > 0)
+    )
+  }
+
+  left
+}
+
 // Whether the line would have worked at some time in this period.
 fn Plant.works_in(self, period: Period) -> Bool {
   edges = @line.edges()
@@ -380,7 +395,7 @@ pub fn Plant.truck_changes_report(self, stoppages: [Period]) -> List<Text> {
 }
 
 fn Plant.change_cells(self, dispatch: Int, moved: Int, stoppages: [Period]) -> Text {
-  halts = stoppages.filter(stoppage => @works_in(stoppage))
+  halts = @pieces(stoppages).filter(piece => @works_in(piece))
   was_due = halts.all(halt => dispatch < halt.from)
   note = if was_due { "due out before the stoppage" } else { "" }
   "{@season.printed(dispatch)},{@season.printed(moved)},{note}"
