@@ -17,6 +17,7 @@ None.
 8. Every rack is on exactly one truck of its own supplier, and no truck is overloaded.
 9. Slots never make a truck leave later, and change no truck's load or number.
 10. The times of a supplier without `slot_minutes` aren't rounded, and no other's slots move them.
+11. Leaving the line's shutdowns out of a `--stop` changes no list and no note.
 
 ## Other rules that a user would notice
 - A lead time is the supplier's working time. Its clock runs only in the supplier's hours, so a rack
@@ -58,8 +59,9 @@ None.
   trucks that tie are in the plan's order of suppliers, and then by number.
 - A rack or a truck that was due out before the stoppage is still listed if its time changes, with a
   note.
-- That note goes by the start of the earliest `--stop` in which the line would have worked. So one
-  that's due out just as that begins, or between it and a later one, has no note.
+- Time that's in the line's `shutdowns` isn't part of a `--stop`, and each piece that's left counts as
+  a stop of its own. The note goes by the start of the earliest in which the line would have worked.
+  So one that's due out just as that begins, or between it and a later one, has no note.
 - Suppliers' hours are German time too.
 - A shift or a break begins when the clocks first reach its time, and a shift ends in the same way.
   So a night shift is an hour shorter in March and an hour longer in October. A break keeps its

@@ -27,6 +27,12 @@ text that a spreadsheet might run as a formula. It may fall inside a name, so `A
 `--stop FROM TO` may be repeated, and the other commands take it too. Once suppliers know of a
 stoppage, add it to the line's `shutdowns`, so that the next list has only what's new.
 
+A row of `changes` has the note "due out before the stoppage" if its old time is before the start of
+the earliest stop in which the line would have worked. Time that's in the line's `shutdowns` isn't
+part of a `--stop`, and each piece that's left counts as a stop of its own. So to extend a stoppage
+that's already there, give either all of it or just the new time. The program can't know what has
+left, so a row without the note may have left too.
+
 The last car has to reach the furthest station within 3650 days of 24 hours after `line.start`,
 counting shutdowns and any `--stop`. Longer work is refused, since a year or a position is probably
 mistyped.

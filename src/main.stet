@@ -50,7 +50,7 @@ fn Command.inputs(self) -> Inputs {
 }
 
 fn first_halt(the_plan: Plan, order: BuildOrder, stoppages: [Span]) -> Instant? {
-  Timetable.new(the_plan, order.cars.size, []).first_halt(stoppages)
+  Timetable.new(the_plan, order.cars.size, []).first_halt(stoppages, the_plan.calendar.closures)
 }
 
 // Each report works out all that can fail before it prints anything.

@@ -171,9 +171,15 @@ pub fn Timetable.arrival(self, car: Size, station: Station) -> Instant {
   @line.time_after(beats_to_reach(car, station)) else panic("the line was run for every car")
 }
 
-// Returns the start of the earliest stoppage that would take working time from this timetable.
-pub fn Timetable.first_halt(self, stoppages: [Span]) -> Instant? {
-  stoppages.filter(stoppage => @line.moves_during(stoppage)).map(stoppage => stoppage.from).min()
+// The line's shutdowns cut the stoppages into pieces. Returns the start of the earliest piece that
+// would take working time from this timetable.
+pub fn Timetable.first_halt(self, stoppages: [Span], shutdowns: [Span]) -> Instant? {
+  halts = stoppages.filter(stoppage => @line.moves_during(stoppage))
+
+  // No other stoppage can have an earlier piece in which the line moves.
+  first = try halts.min_by(stoppage => stoppage.from)
+  spans.without(first.from, first.to, shutdowns)
+    .first_where(piece => @line.moves_during(piece))?.from
 }
 
 // The first car is at position 0 at the start, and each other car is one position behind the last.
