@@ -424,6 +424,21 @@ test "a rack that's too big for its truck is refused, even if no car needs it" w
   })
 }
 
+test "two ditto marks don't swallow a car" with scenarios {
+  with_trucks([], () => {
+    write_file("cars", trucks_cars.replace("sport", `"`).replace("plain", `"`))
+    expect run_command("{each(commands)} plan cars")
+      == refused("cars: line 7: a cell has a line break, perhaps from a stray quote")
+
+    write_file(
+      "cars",
+      "car;seats;mats;axle\r\nA1;cloth;black;plain\r\n\";cloth;grey;plain\r\n\";leather;red;sport\r\nA4;cloth;black;plain\r\n",
+    )
+    expect run_command("{each(commands)} plan cars")
+      == refused("cars: line 3: a cell has a line break, perhaps from a stray quote")
+  })
+}
+
 const trucks_header = "supplier,truck,racks,places,needed,dispatch"
 
 test "trucks are listed as they leave, and by supplier where they tie" with scenarios {
