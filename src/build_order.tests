@@ -197,6 +197,72 @@ test "a car can't be listed twice in different spellings" (first: Spelling, seco
     == `line 3: car "Prüf 1" is listed twice`
 }
 
+fn line_break_on(line: Int) -> Text {
+  "line {line}: a cell has a line break, perhaps from a stray quote"
+}
+
+// The rows are a header and two cars, with an empty row above, between and below them.
+test "a line break in any place of any cell is refused, with the line on which its row begins" {
+  rows: [[Str; 3]] = [
+    ["", "", ""],
+    ["car", "seats", "harness"],
+    ["A", "cloth", ""],
+    ["", " ", ""],
+    ["B", "", "towbar"],
+    ["", "", ""],
+  ]
+  (row, column) = (each(0..rows.size), each(0..3))
+  cell = rows[row][column]
+  for at in 0..=cell.size {
+    for line_break in ["\n", "\r\n", "\r", "\n\n"] {
+      for mark in Mark.all {
+        var writer = csv.Writer.for_programs(mark.character)
+        for index, cells in rows {
+          var written = cells[..].map(text => "{text}")
+          if index == row { written[column].insert(at, line_break) }
+          writer.write_row(written)
+        }
+
+        expect refusal(writer.take_text()) == line_break_on(row + 1)
+      }
+    }
+  }
+}
+
+test "a line break is refused before anything else that's wrong with its row" {
+  rest = each("", ",,,", `x,`, `,"`, `,b"`)
+  expect refusal("car,seats,harness\n\n{each("A", "car", "")},\"\n\"{rest}\nB,,\n")
+    == line_break_on(3)
+}
+
+table Typed | text: Str {
+  nothing   | ""
+  word      | "cloth"
+  ditto     | `"`
+  opening   | `"cloth`
+  closing   | `cloth"`
+  quoted    | `"cloth"`
+}
+
+// A line that's none is blank.
+test "each line after the header of an accepted build order is empty or one car" (
+  lines: [[Typed; 2]?; 3],
+) {
+  ending = each("\n", "\r\n")
+  var text = "car,seats,harness{ending}", cars = List<Name>()
+  for index, line in lines {
+    if line is some(cells) {
+      text.add("A{index},{cells[0].text},{cells[1].text}")
+      cars.push(Name("A{index}"))
+    }
+
+    text.add(ending)
+  }
+
+  order = read(text, parts) catch _ { return }
+  expect order.cars == cars
+}
+
 test "no text makes the reader panic" (text: Text) {
   _ = refusal(text)
   _ = refusal("car,seats,harness\n{text}")
