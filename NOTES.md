@@ -18,6 +18,7 @@ None.
 9. Slots never make a truck leave later, and change no truck's load or number.
 10. The times of a supplier without `slot_minutes` aren't rounded, and no other's slots move them.
 11. Leaving the line's shutdowns out of a `--stop` changes no list and no note.
+12. In an accepted build order, each line after the header is empty or exactly one car.
 
 ## Other rules that a user would notice
 - A lead time is the supplier's working time. Its clock runs only in the supplier's hours, so a rack
@@ -80,6 +81,8 @@ None.
   needs. The first cell that isn't in it is refused, with its line, its part and its text.
 - Rows of the build order that are empty are ignored, even above the header. Its separator is the
   comma, semicolon, tab or bar that follows `car`.
+- A line break in a cell is an LF or a CR. It's refused before anything else that's wrong with its row,
+  even in the header or an otherwise empty row, with the line on which the row begins.
 - A row after the header whose first cell is `car` is refused as a second header, whatever its other
   cells hold. `Car` is a car's name.
 - A name that a spreadsheet would run as a formula is printed with a `'` before it. The `'` may also

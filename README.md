@@ -65,6 +65,10 @@ empty if the car doesn't need that part. If the part has `variants`, any other t
 hasn't, any text is a variant, even `-` or a typing mistake. Each variant fills its own racks, in
 build order. For mixed racks, write the same word for every car.
 
+A cell can't have a line break, even at its start or end, so each car is one line. That refuses two
+ditto marks (`"`), which CSV would read as one cell. The message gives the line on which the row
+begins.
+
 If you join two build orders, leave out the second header. A later row whose first cell is `car` is
 refused.
 

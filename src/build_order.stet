@@ -1,7 +1,7 @@
 // Reads the build order: a CSV file with a row for each car, and a column for each part.
 
 import csv
-import ./mistake { mistake }
+import ./mistake { Mistake, mistake }
 import ./name { Name, tidy }
 import ./plan { Part }
 
@@ -60,7 +60,7 @@ fn separator_of(text: Str) -> csv.Separator {
   separators: [csv.Separator] = [',', ';', '\t', '|']
   for separator in separators {
     var reader = csv.reader(text, separator)
-    header = read_header(edit reader) catch _ { continue }
+    header = read_header(edit reader) catch csv.ParseError(_) { continue }
     if header.first() == "car" { return separator }
   }
 
@@ -73,11 +73,29 @@ fn read_header(edit reader: csv.Reader) -> List<Text> {
 
 // Moves to the next row that isn't empty, or returns false if there's none.
 fn next_filled_row(edit reader: csv.Reader) -> Bool {
-  while reader.next() {
+  while next_row(edit reader) {
     if reader.row.any(cell => not tidy(cell).is_empty()) { return true }
   }
 
   false
+}
+
+// A row has to be one line, or two stray quotes would make one cell of the cars between them.
+fn next_row(edit reader: csv.Reader) -> Bool {
+  has_row = reader.next() catch e {
+    if e.line > reader.line { fail line_break(reader.line) }
+    fail e
+  }
+
+  if has_row and reader.row.any(cell => cell.has('\n') or cell.has('\r')) {
+    fail line_break(reader.line)
+  }
+
+  has_row
+}
+
+fn line_break(line: Int) -> Mistake {
+  mistake("line {line}: a cell has a line break, perhaps from a stray quote")
 }
 
 // Returns each part's column. One that's not a part is refused, since it may be a part that the

@@ -1,5 +1,4 @@
 import ./helpers { example_cars }
-import ./mistake { Mistake }
 import ./plan { Station }
 import ./spellings { Spelling }
 
@@ -57,7 +56,9 @@ test "the header has to match the plan" {
 test "a bad row is refused, with its line" {
   expect refusal("car,seats,harness\nA,,\nA,,\n") == `line 3: car "A" is listed twice`
   expect refusal("car,seats,harness\n,cloth,\n") == "line 2: the car has no name"
-  expect refusal("car,seats,harness\nA,\"a\nb\",\n") == "line 2: a cell has a control character"
+  expect refusal("car,seats,harness\nA,\"a\nb\",\n") == line_break_on(2)
+  expect refusal("car,seats,harness\nA,\"a\tb\",\n") == "line 2: a cell has a control character"
+  expect refusal("car,seats,harness\nA,\",\nB,,\n") == "a quote isn't closed, on line 2"
   expect refusal("car,seats,harness\nA,,\nB,cloth\n")
     == "a row has a different number of cells than the header, on line 3"
   expect refusal("car,seats,harness\nA,cloth,,towbar\n")

@@ -237,9 +237,9 @@ test "the first variant that its part doesn't list is refused" with scenarios {
 
 test "a control character in an unlisted variant is shown as an escape" with scenarios {
   with_example(() => {
-    write_file("cars", "car,harness,seats\nA,standard,\"cloth\nleather\"\n")
+    write_file("cars", "car,harness,seats\nA,standard,\"cloth\u{1b}leather\"\n")
     expect run_command("racks plan cars")
-      == refused(`cars: line 2: part "seats" has no variant "cloth\x0aleather" in the plan`)
+      == refused(`cars: line 2: part "seats" has no variant "cloth\x1bleather" in the plan`)
   })
 }
 
