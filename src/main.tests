@@ -439,6 +439,27 @@ test "two ditto marks don't swallow a car" with scenarios {
   })
 }
 
+fn cut_short(file: Str) -> CommandResult {
+  refused(
+    "{file}: may be cut short, since it has no final line ending. If it's whole, end the last line"
+  )
+}
+
+test "a build order that's cut short calls no wrong part" with scenarios {
+  with_trucks([], () => {
+    write_file("cars", trucks_cars.first_bytes(trucks_cars.size - each(1, 3, 6)))
+    expect run_command("{each(commands)} plan cars") == cut_short("cars")
+  })
+}
+
+test "the plan needs no line ending" with scenarios {
+  with_trucks([], () => {
+    expected = run_command("racks plan cars").stdout
+    write_file("plan", trucks_plan.trim_end())
+    expect run_command("racks plan cars") == CommandResult { stdout: expected }
+  })
+}
+
 const trucks_header = "supplier,truck,racks,places,needed,dispatch"
 
 test "trucks are listed as they leave, and by supplier where they tie" with scenarios {
