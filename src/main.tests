@@ -452,6 +452,27 @@ test "a build order that's cut short calls no wrong part" with scenarios {
   })
 }
 
+// Cuts fall in the mark at the start, in umlauts, in quotes, in listed variants and inside CR LF.
+test "a build order that's cut at any byte is refused, unless that leaves whole lines"
+    with scenarios {
+  ending = each("\n", "\r\n")
+  lines: [Str] = ["\u{feff}car;harness;seats", `Prüf 1;"grün; hell";cloth`, "", ";;", "Ü;€;leather"]
+  whole = lines.join(ending) + ending
+  with_example(() => {
+    for size in 0..=whole.size {
+      left = whole.bytes[..size]
+      write_file("cars", left)
+      if left.ends_with("\n") {
+        cars = ["Prüf 1", "Ü"].filter(car => left.contains("\n{car};"))
+        expect run_command("arrivals plan cars").exit_code == 0
+        expect columns("arrivals plan cars", [0]) == cars.flat_map(car => ["{car}", "{car}"])
+      } else {
+        expect run_command("arrivals plan cars") == cut_short("cars")
+      }
+    }
+  })
+}
+
 test "the plan needs no line ending" with scenarios {
   with_trucks([], () => {
     expected = run_command("racks plan cars").stdout
