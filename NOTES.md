@@ -81,6 +81,9 @@ None.
   needs. The first cell that isn't in it is refused, with its line, its part and its text.
 - Rows of the build order that are empty are ignored, even above the header. Its separator is the
   comma, semicolon, tab or bar that follows `car`.
+- A build order that doesn't end with LF or CRLF is refused as maybe cut short, whatever else is wrong
+  with it, and even if it's empty or ends in half a character. Only a file that isn't UTF-8 before
+  that point is refused for its encoding instead.
 - A line break in a cell is an LF or a CR. It's refused before anything else that's wrong with its row,
   even in the header or an otherwise empty row, with the line on which the row begins.
 - A row after the header whose first cell is `car` is refused as a second header, whatever its other

@@ -69,6 +69,10 @@ A cell can't have a line break, even at its start or end, so each car is one lin
 ditto marks (`"`), which CSV would read as one cell. The message gives the line on which the row
 begins.
 
+The file has to end with a line ending, LF or CRLF, or it's refused, since it may be cut short. If
+it's whole, end its last line. A cut just after a line ending can't be noticed. The plan needs no line
+ending.
+
 If you join two build orders, leave out the second header. A later row whose first cell is `car` is
 refused.
 

@@ -1,7 +1,7 @@
 // Reads the build order: a CSV file with a row for each car, and a column for each part.
 
 import csv
-import ./mistake { Mistake, mistake }
+import ./mistake { Mistake, as_utf8, mistake }
 import ./name { Name, tidy }
 import ./plan { Part }
 
@@ -16,10 +16,18 @@ pub spec fn BuildOrder.keeps_to(self, parts: [Part]) -> Bool {
 }
 
 // The first column names the car. The others are `parts`, in any order.
-pub fn read(text: Str, parts: [Part]) -> BuildOrder {
+pub fn read(file: [u8], parts: [Part]) -> BuildOrder {
   claim if succeeds { result.keeps_to(parts) }
 
-  read_rows(text, parts) catch csv.ParseError(e) { fail mistake("{e}") }
+  // This comes first, since a cut can cause almost any other mistake, even half a character. But a
+  // file in UTF-16 ends in a 0 even if it's whole, so it has to be told about its encoding.
+  if not file.ends_with("\n") and file.trim_partial_char().utf8() is not none {
+    fail mistake(
+      "may be cut short, since it has no final line ending. If it's whole, end the last line"
+    )
+  }
+
+  read_rows(as_utf8(file), parts) catch csv.ParseError(e) { fail mistake("{e}") }
 }
 
 fn read_rows(text: Str, parts: [Part]) -> BuildOrder {

@@ -46,7 +46,7 @@ fn refusal(text: Str, of_parts: [Part] = parts) -> Text {
 }
 
 test "the header has to match the plan" {
-  expect refusal(each("", "A101,standard,cloth\n")) == `the first column has to be headed "car"`
+  expect refusal(each("\n", "A101,standard,cloth\n")) == `the first column has to be headed "car"`
   expect refusal("car,seats\n") == `part "harness" has no column`
   expect refusal("car,seats,harness,roof\n") == `column "roof" isn't a part in the plan`
   expect refusal("car,seats,harness,\n") == `column "" isn't a part in the plan`
@@ -265,6 +265,7 @@ test "each line after the header of an accepted build order is empty or one car"
 }
 
 test "no text makes the reader panic" (text: Text) {
-  _ = refusal(text)
-  _ = refusal("car,seats,harness\n{text}")
+  ending = each("", "\n")
+  _ = refusal("{text}{ending}")
+  _ = refusal("car,seats,harness\n{text}{ending}")
 }

@@ -6,7 +6,7 @@ import system
 import ./build_order { BuildOrder }
 import ./dispatch
 import ./german_time
-import ./mistake { Mistake, mistake }
+import ./mistake { Mistake, as_utf8, mistake }
 import ./plan { Plan }
 import ./report
 import ./spans { Instant, Span }
@@ -34,12 +34,9 @@ Command is cli.Cli
 Inputs is cli.Cli { plan as "PLAN", cars as "CARS", stops as "--stop FROM TO" }
 
 // Reads a file with `parse`, and adds the file's name to any mistake.
-fn load<T: Owned>(file: cli.File, parse: fn(Str) -> T fails Mistake) -> T {
-  text = io.read_text(file.path()) catch io.Error { reason: :not_utf8, .. } {
-    fail mistake("{file.text()}: has to be saved as UTF-8")
-  }
-
-  parse(text) catch e { fail mistake("{file.text()}: {e.message}") }
+fn load<T: Owned>(file: cli.File, parse: fn([u8]) -> T fails Mistake) -> T {
+  bytes = io.read(file.path())
+  parse(bytes) catch e { fail mistake("{file.text()}: {e.message}") }
 }
 
 fn Command.inputs(self) -> Inputs {
@@ -61,8 +58,8 @@ fn run(command: Command) -> u8 {
   }
 
   stoppages = inputs.stops.map(((from, to)) => plan.read_span("--stop", from, to))
-  the_plan = load(inputs.plan, text => plan.read(text))
-  order = load(inputs.cars, text => build_order.read(text, the_plan.parts))
+  the_plan = load(inputs.plan, bytes => plan.read(as_utf8(bytes)))
+  order = load(inputs.cars, bytes => build_order.read(bytes, the_plan.parts))
 
   io.with_stdout(add => match command {
     :arrivals(_) =>

@@ -280,6 +280,11 @@ test "bad input prints a message and no results" with scenarios {
     latin_1: List<u8> = [0x53, 0xfc, 0x64]
     write_file("latin", latin_1)
     expect run_command("arrivals plan latin") == refused("latin: has to be saved as UTF-8")
+    expect run_command("arrivals latin cars") == refused("latin: has to be saved as UTF-8")
+
+    utf_16: List<u8> = [0xff, 0xfe, 'c', 0, 'a', 0, 'r', 0, '\n', 0]
+    write_file("wide", utf_16)
+    expect run_command("arrivals plan wide") == refused("wide: has to be saved as UTF-8")
 
     write_file("late", example_plan.replace("2027-01-11 13:50", "9999-12-31 21:00"))
     expect run_command("arrivals late cars")
