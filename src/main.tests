@@ -16,6 +16,12 @@ fn refused(message: Str) -> CommandResult {
   CommandResult { exit_code: 1, stderr: "calltimes: {message}\n" }
 }
 
+// The same answer, with a warning for each of these stops, which are written as "FROM TO".
+fn warned(answer: CommandResult, stops: [Text]) -> CommandResult {
+  warnings = stops.map(stop => "calltimes: warning: --stop {stop} halts no work\n")
+  CommandResult { ..answer, stderr: warnings.join("") }
+}
+
 // The early shift does 10 5/12 beats, so the 11th takes 7/12 of the late shift's 72 s.
 test "arrivals follow the takt of each shift, and wait for a break" with scenarios {
   with_example(() => {
@@ -149,7 +155,8 @@ test "a stoppage in a break, before the start or after the last car changes noth
       "2027-01-11T06:00 2027-01-11T13:50",
       "2027-01-11T18:42:42 2027-01-12T12:00",
     )
-    expect run_command("changes plan cars --stop {stop}") == printed([changes_header])
+    expect run_command("changes plan cars --stop {stop}")
+      == warned(printed([changes_header]), [stop])
   })
 }
 
@@ -216,6 +223,36 @@ const commands: List<Text> = [
   "changes --stop 2027-01-11T14:01 2027-01-11T14:21",
   "changes --trucks --stop 2027-01-11T14:01 2027-01-11T14:21",
 ]
+
+test "every command warns of a stoppage on the wrong date, with its times as typed" with scenarios {
+  with_example(() => {
+    stop = each("2026-01-11T14:01 2026-01-11T14:21", "2027-11-01T13:01Z 2027-11-01T14:21:00+01:00")
+    expect run_command("changes plan cars --stop {stop}")
+      == warned(printed([changes_header]), [stop])
+    for command in commands {
+      expect run_command("{command} plan cars --stop {stop} --stop {stop}")
+        == warned(run_command("{command} plan cars"), [stop, stop])
+    }
+  })
+}
+
+test "a stoppage that's repeated, or inside another, gets no warning" with scenarios {
+  with_example(() => {
+    stop = "--stop 2027-01-11T14:01 2027-01-11T14:21"
+    other = each("{stop}", "--stop 2027-01-11T14:05 2027-01-11T14:06")
+    expect run_command("racks plan cars {stop} {other}")
+      == CommandResult { stdout: run_command("racks plan cars {stop}").stdout }
+  })
+}
+
+test "every stoppage gets a warning if there are no cars, or the line needn't move" with scenarios {
+  with_example(() => {
+    write_file("plan", example_plan.replace(`"position": 9`, `"position": 0`).replace("217", "0"))
+    write_file("cars", "car,harness,seats\n{each("", "A101,,\n")}")
+    stop = "2027-01-11T06:00 2027-01-11T22:00"
+    expect run_command("racks plan cars --stop {stop}") == warned(printed([racks_header]), [stop])
+  })
+}
 
 test "two build orders that were joined with both headers are refused" with scenarios {
   with_example(() => {
@@ -385,15 +422,19 @@ test "the limit is neither on dispatch times, nor on stoppages that aren't reach
   with_example(() => {
     stops =
       "--stop 2027-01-11T13:01Z 2027-01-11T14:03+01:00 --stop 2027-01-11T17:30 2027-01-11T17:50"
-    expect run_command("changes plan cars {stops} --stop 2072-01-11T14:01 2072-01-11T14:21")
-      == printed([
-        changes_header,
-        "Kabel Nord,harness,standard,2,1,A104,Cockpit,2027-01-11 07:01:54.000+01:00,2027-01-11 07:03:54.000+01:00,due out before the stoppage",
-        "Kabel Nord,harness,towbar,1,1,A105,Cockpit,2027-01-11 07:03:06.000+01:00,2027-01-11 07:05:06.000+01:00,due out before the stoppage",
-        "Sitzwerk Süd,seats,cloth,1,2,A101,Seats,2027-01-11 17:07:54.000+01:00,2027-01-11 17:29:54.000+01:00,",
-        "Sitzwerk Süd,seats,leather,1,1,A102,Seats,2027-01-11 17:09:06.000+01:00,2027-01-11 17:31:06.000+01:00,",
-        "Sitzwerk Süd,seats,cloth,2,1,A105,Seats,2027-01-11 17:12:42.000+01:00,2027-01-11 17:34:42.000+01:00,",
-      ])
+    unreached = "2072-01-11T14:01 2072-01-11T14:21"
+    expect run_command("changes plan cars {stops} --stop {unreached}")
+      == warned(
+        printed([
+          changes_header,
+          "Kabel Nord,harness,standard,2,1,A104,Cockpit,2027-01-11 07:01:54.000+01:00,2027-01-11 07:03:54.000+01:00,due out before the stoppage",
+          "Kabel Nord,harness,towbar,1,1,A105,Cockpit,2027-01-11 07:03:06.000+01:00,2027-01-11 07:05:06.000+01:00,due out before the stoppage",
+          "Sitzwerk Süd,seats,cloth,1,2,A101,Seats,2027-01-11 17:07:54.000+01:00,2027-01-11 17:29:54.000+01:00,",
+          "Sitzwerk Süd,seats,leather,1,1,A102,Seats,2027-01-11 17:09:06.000+01:00,2027-01-11 17:31:06.000+01:00,",
+          "Sitzwerk Süd,seats,cloth,2,1,A105,Seats,2027-01-11 17:12:42.000+01:00,2027-01-11 17:34:42.000+01:00,",
+        ]),
+        [unreached],
+      )
 
     // That's 600 weeks of the supplier's 85 hours, less the 17 of its shutdown.
     write_file("plan", example_plan.replace(`"lead_minutes": 90`, `"lead_minutes": 3058980`))
@@ -406,6 +447,24 @@ test "work that starts in the year 9999 is still timed" with scenarios {
   with_example(() => {
     write_file("plan", example_plan.replace("2027-01-11 13:50", "9999-01-11 13:50"))
     expect columns("arrivals plan cars", [3]).last() == "9999-01-11 18:42:42.000+01:00"
+  })
+}
+
+// The shift that begins on the last day would end in the year 10000, and isn't needed.
+test "a stoppage is judged even if the work ends on the last day that can be written"
+    with scenarios {
+  with_example(() => {
+    write_file(
+      "plan",
+      slow_plan.replace("2027-01-11 06:00", "9999-12-30 05:00").replace("3649", "1"),
+    )
+    write_file("cars", "car\nA1\n")
+    late = "9999-12-31T05:30 9999-12-31T05:40"
+    expect run_command("arrivals plan cars --stop 9999-12-30T12:00 9999-12-30T12:30 --stop {late}")
+      == warned(
+        printed(["car,station,position,arrival", "A1,Gate,1,9999-12-31 05:30:00.000+01:00"]),
+        [late],
+      )
   })
 }
 
@@ -499,6 +558,25 @@ test "trucks are listed as they leave, and by supplier where they tie" with scen
       "Achsen,2,1,5,2027-01-11 11:00:00.000+01:00,2027-01-11 09:40:00.000+01:00",
       "Sitzwerk,4,2,4,2027-01-11 10:50:00.000+01:00,2027-01-11 09:50:00.000+01:00",
     ])
+  })
+}
+
+// The first stoppage puts the last arrival off from 11:20 to 11:40.
+test "a stoppage gets a warning from the last arrival on, counting the others" with scenarios {
+  with_trucks([], () => {
+    first = "trucks plan cars --stop 2027-01-11T10:25 2027-01-11T10:45"
+    lines = printed([
+      trucks_header,
+      "Sitzwerk,1,2,4,2027-01-11 10:00:00.000+01:00,2027-01-11 07:55:00.000+01:00",
+      "Sitzwerk,2,2,4,2027-01-11 10:20:00.000+01:00,2027-01-11 08:40:00.000+01:00",
+      "Sitzwerk,3,2,2,2027-01-11 10:50:00.000+01:00,2027-01-11 09:25:00.000+01:00",
+      "Achsen,1,1,5,2027-01-11 11:10:00.000+01:00,2027-01-11 09:50:00.000+01:00",
+      "Achsen,2,1,5,2027-01-11 11:20:00.000+01:00,2027-01-11 10:00:00.000+01:00",
+      "Sitzwerk,4,2,4,2027-01-11 11:10:00.000+01:00,2027-01-11 10:10:00.000+01:00",
+    ])
+    late = "2027-01-11T11:40 2027-01-11T12:00"
+    expect run_command("{first} --stop {late}") == warned(lines, [late])
+    expect run_command("{first} --stop 2027-01-11T11:39:59.999 2027-01-11T12:00") == lines
   })
 }
 
@@ -946,6 +1024,8 @@ test "hours that miss every mark are refused, but only if a truck is timed" with
     )
     for command in commands[1..] {
       expect run_command("{command} plan cars") == no_mark("Sitzwerk")
+      expect run_command("{command} plan cars --stop 2026-01-11T14:01 2026-01-11T14:21")
+        == no_mark("Sitzwerk")
     }
 
     expect run_command("arrivals plan cars").exit_code == 0
