@@ -1059,41 +1059,46 @@ test "a mark may be just as the supplier first ever opens, and no sooner" with s
   })
 }
 
-fn modeled(lines: fn() -> List<Text> fails model.NoMark) -> CommandResult {
-  printed(lines()) catch e { no_mark("supplier{e.supplier}") }
+fn modeled(idle: [Text], lines: fn() -> List<Text> fails model.NoMark) -> CommandResult {
+  warned(printed(lines()), idle) catch e { no_mark("supplier{e.supplier}") }
 }
 
 test "every command prints what the model does" (drawn: Drawn) with scenarios {
   (plant, stoppages) = drawn.plant_and_stoppages()
   stopped = plant.stopped(stoppages)
   stops = plants.stop_options(plant.season, stoppages)
+  idle = plants.stop_times(plant.season, plant.idle(stoppages))
   with_example(() => {
     write_file("plan", plants.plan_json(plant))
     write_file("cars", plants.cars_csv(plant))
-    expect run_command("arrivals plan cars {stops}") == printed(stopped.arrivals_report())
-    expect run_command("racks plan cars") == modeled(() => plant.racks_report())
-    expect run_command("racks plan cars {stops}") == modeled(() => stopped.racks_report())
-    expect run_command("trucks plan cars {stops}") == modeled(() => stopped.trucks_report())
-    expect run_command("loads plan cars {stops}") == modeled(() => stopped.loads_report())
+    expect run_command("arrivals plan cars {stops}")
+      == warned(printed(stopped.arrivals_report()), idle)
+    expect run_command("racks plan cars") == modeled([], () => plant.racks_report())
+    expect run_command("racks plan cars {stops}") == modeled(idle, () => stopped.racks_report())
+    expect run_command("trucks plan cars {stops}") == modeled(idle, () => stopped.trucks_report())
+    expect run_command("loads plan cars {stops}") == modeled(idle, () => stopped.loads_report())
     expect run_command("changes plan cars {stops}")
-      == modeled(() => plant.changes_report(stoppages))
+      == modeled(idle, () => plant.changes_report(stoppages))
     expect run_command("changes plan cars --trucks {stops}")
-      == modeled(() => plant.truck_changes_report(stoppages))
+      == modeled(idle, () => plant.truck_changes_report(stoppages))
   })
 }
 
-test "a stoppage before the start or in a shutdown changes nothing that's printed" (drawn: Drawn)
+test "a stoppage before the start or in a shutdown only adds its warning" (drawn: Drawn)
     with scenarios {
   (plant, stoppages) = drawn.plant_and_stoppages()
   before_start = model.Period { from: plant.start - model.day_ms, to: plant.start }
   stops = plants.stop_options(plant.season, stoppages)
-  idle = plants.stop_options(plant.season, plant.line.shutdowns + [before_start])
+  idle = plant.line.shutdowns + [before_start]
+  idle_stops = plants.stop_options(plant.season, idle)
+  warnings = plants.stop_times(plant.season, idle + plant.idle(stoppages))
   with_example(() => {
     write_file("plan", plants.plan_json(plant))
     write_file("cars", plants.cars_csv(plant))
     for command in ["arrivals", "racks", "trucks", "loads", "changes", "changes --trucks"] {
-      expect run_command("{command} plan cars {idle} {stops}")
-        == run_command("{command} plan cars {stops}")
+      without = run_command("{command} plan cars {stops}")
+      expect run_command("{command} plan cars {idle_stops} {stops}")
+        == if without.exit_code == 0 { warned(without, warnings) } else { without }
     }
   })
 }
@@ -1126,6 +1131,27 @@ test "leaving the line's shutdowns out of a stoppage changes no list and no note
   })
 }
 
+// One more stoppage is added, for the millisecond before the last arrival or the one after it.
+test "a stoppage that gets a warning can be left out, and the last millisecond of work gets none" (
+  drawn: Drawn,
+) with scenarios {
+  (plant, others) = drawn.plant_and_stoppages()
+  end = plant.stopped(others).arrival(model.car_count - 1, plant.furthest_station())
+  edges = [model.Period { from: end - 1, to: end }, model.Period { from: end, to: end + 1 }]
+  with_example(() => {
+    write_file("plan", plants.plan_json(plant))
+    write_file("cars", plants.cars_csv(plant))
+    for edge in edges {
+      stops = plants.stop_times(plant.season, others + [edge])
+      answer = run_command("arrivals plan cars --stop {stops.join(" --stop ")}")
+      kept = stops.filter(stop => not answer.stderr.contains(stop))
+      expect kept.has(stops[others.size]) == (edge.from < end)
+      expect run_command("arrivals plan cars{kept.map(stop => " --stop {stop}").join("")}")
+        == CommandResult { stdout: answer.stdout }
+    }
+  })
+}
+
 // How long before the limit the last car arrives, or if it's negative, how long after.
 type Margin = Int where -2 * model.day_ms <= it <= 2 * model.day_ms
 
@@ -1141,18 +1167,19 @@ test "work is refused just if it ends more than 3650 days after the start" (
   furthest = plant.furthest_station()
   end = stopped.arrival(model.car_count - 1, furthest)
   stops = plants.stop_options(plant.season, stoppages)
+  idle = plants.stop_times(plant.season, plant.idle(stoppages))
   with_example(() => {
     write_file("cars", plants.cars_csv(plant))
     for to_spare in [margin, 0, -1] {
-      idle = model.Period { from: end + to_spare - 3650 * model.day_ms, to: plant.start }
+      closed = model.Period { from: end + to_spare - 3650 * model.day_ms, to: plant.start }
       write_file("plan", plants.plan_json(model.Plant {
-        ..plant.stopped([idle]),
-        start: idle.from,
+        ..plant.stopped([closed]),
+        start: closed.from,
       }))
 
       expect run_command("arrivals plan cars {stops}")
         == if to_spare >= 0 {
-          printed(stopped.arrivals_report())
+          warned(printed(stopped.arrivals_report()), idle)
         } else {
           too_long("station{furthest}")
         }

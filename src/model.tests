@@ -180,6 +180,12 @@ pub fn Plant.arrival(self, car: Int, station: Int) -> Int {
   }
 }
 
+// The stoppages that get a warning.
+pub fn Plant.idle(self, stoppages: [Period]) -> List<Period> {
+  end = @stopped(stoppages).arrival(car_count - 1, @furthest_station())
+  stoppages.filter(stoppage => not @works_in(Period { ..stoppage, to: min(stoppage.to, end) }))
+}
+
 // The last moment in the supplier's hours that has this much working time left before `until`.
 fn Supplier.last_with(self, minutes: Int, season: Season, until: Int) -> Int {
   var left = minutes * 60_000, at = until

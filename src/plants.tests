@@ -218,8 +218,10 @@ pub fn cars_csv(plant: Plant) -> Text {
   text
 }
 
+pub fn stop_times(season: Season, stoppages: [Period]) -> List<Text> {
+  stoppages.map(stop => "{time_text(season, stop.from)} {time_text(season, stop.to)}")
+}
+
 pub fn stop_options(season: Season, stoppages: [Period]) -> Text {
-  stoppages
-    .map(stop => "--stop {time_text(season, stop.from)} {time_text(season, stop.to)}")
-    .join(" ")
+  stop_times(season, stoppages).map(times => "--stop {times}").join(" ")
 }
