@@ -63,6 +63,9 @@ None.
 - Time that's in the line's `shutdowns` isn't part of a `--stop`, and each piece that's left counts as
   a stop of its own. The note goes by the start of the earliest in which the line would have worked.
   So one that's due out just as that begins, or between it and a later one, has no note.
+- A `--stop` that halts no work gets one warning each time that it's given, in the order of the command
+  line and before the results. It's judged whole, and not by its pieces. One that begins just as the
+  last car arrives halts no work, and neither does any if the line needn't move.
 - Suppliers' hours are German time too.
 - A shift or a break begins when the clocks first reach its time, and a shift ends in the same way.
   So a night shift is an hour shorter in March and an hour longer in October. A break keeps its

@@ -33,6 +33,14 @@ part of a `--stop`, and each piece that's left counts as a stop of its own. So t
 that's already there, give either all of it or just the new time. The program can't know what has
 left, so a row without the note may have left too.
 
+Every command warns of each `--stop` that holds none of the line's working time between `line.start`
+and the last car's arrival at the furthest station, since its date may be mistyped. That arrival counts
+all the stops, but working time counts only shifts, breaks and shutdowns, so a repeated stop gets no
+warning. With no cars, every stop gets one. The warning goes to standard error, and changes neither
+the results nor the exit code. Refused input gets none.
+
+    calltimes: warning: --stop 2026-01-11T14:01 2026-01-11T14:21 halts no work
+
 The last car has to reach the furthest station within 3650 days of 24 hours after `line.start`,
 counting shutdowns and any `--stop`. Longer work is refused, since a year or a position is probably
 mistyped.

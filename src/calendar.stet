@@ -3,7 +3,7 @@
 
 import time { Date, TimeOfDay }
 import ./german_time { OutOfDates, day_ms, has_reached }
-import ./spans { Span }
+import ./spans { Instant, Span }
 
 const week_ms = 7 * day_ms
 
@@ -168,6 +168,26 @@ pub fn Calendar.work_on(self, date: Date) -> List<Work> {
   }
 
   found
+}
+
+// Returns the working time from `from` to `to`. It searches until some work reaches `to`, so `to`
+// should be a time at which there's work, or has just been.
+pub fn Calendar.work_between(self, from: Instant, to: Instant) -> List<Span> {
+  var found = List<Span>()
+  if from >= to { return found }
+
+  // A night shift may have begun the day before.
+  var date = days_after(german_time.date_of(from), -1)
+  loop {
+    day = @work_on(date)
+    for work in day {
+      (begins, ends) = (max(work.span.from, from), min(work.span.to, to))
+      if begins < ends { found.push(Span { from: begins, to: ends }) }
+    }
+
+    if day.any(work => work.span.to >= to) { return found }
+    date = days_after(date, 1)
+  }
 }
 
 // Whether any shift's work, closing time included, meets a multiple of `slot_ms` on a day with no

@@ -51,17 +51,16 @@ fn first_halt(the_plan: Plan, order: BuildOrder, stoppages: [Span]) -> Instant? 
 }
 
 // Each report works out all that can fail before it prints anything.
-fn run(command: Command) -> u8 {
-  inputs = command.inputs()
-  if command is :changes(_, _) and inputs.stops.is_empty() {
-    return cli.report(cli.invalid("calltimes", "changes needs --stop FROM TO"))
-  }
+fn print_report(
+  command: Command,
+  the_plan: Plan,
+  order: BuildOrder,
+  stoppages: [Span],
+  add: fn([u8]) fails io.Error,
+) {
+  proved require order.keeps_to(the_plan.parts)
 
-  stoppages = inputs.stops.map(((from, to)) => plan.read_span("--stop", from, to))
-  the_plan = load(inputs.plan, bytes => plan.read(as_utf8(bytes)))
-  order = load(inputs.cars, bytes => build_order.read(bytes, the_plan.parts))
-
-  io.with_stdout(add => match command {
+  match command {
     :arrivals(_) =>
       report.arrivals(the_plan, order, Timetable.new(the_plan, order.cars.size, stoppages), add)
     :racks(_) => report.racks(the_plan, order, dispatch.trucks(the_plan, order, stoppages), add)
@@ -75,7 +74,36 @@ fn run(command: Command) -> u8 {
       changed = dispatch.rack_changes(the_plan, order, stoppages)
       report.changes(the_plan, order, changed, first_halt(the_plan, order, stoppages), add)
     }
-  }) catch io.Error(e) {
+  }
+}
+
+fn warn_of_idle_stops(stops: [(Text, Text)], halts_work: [Bool]) {
+  for index, (from, to) in stops {
+    if not halts_work[index] {
+      Log.line("calltimes: warning: --stop {system.unquoted_line("{from} {to}")} halts no work")
+    }
+  }
+}
+
+fn run(command: Command) -> u8 {
+  inputs = command.inputs()
+  if command is :changes(_, _) and inputs.stops.is_empty() {
+    return cli.report(cli.invalid("calltimes", "changes needs --stop FROM TO"))
+  }
+
+  stoppages = inputs.stops.map(((from, to)) => plan.read_span("--stop", from, to))
+  the_plan = load(inputs.plan, bytes => plan.read(as_utf8(bytes)))
+  order = load(inputs.cars, bytes => build_order.read(bytes, the_plan.parts))
+  halts_work = timetable.which_halt_work(the_plan, order.cars.size, stoppages)
+
+  // The warnings go just before the first row. By then nothing can be refused, and a reader such as
+  // `head` hasn't yet had the chance to end the program.
+  var has_warned = false
+  io.with_stdout(add => print_report(command, the_plan, order, stoppages, row => {
+    if not has_warned { warn_of_idle_stops(inputs.stops, halts_work) }
+    has_warned = true
+    add(row)
+  })) catch io.Error(e) {
     return io.report(3, "calltimes: the output is incomplete: {e}")
   }
 

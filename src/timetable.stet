@@ -182,6 +182,17 @@ pub fn Timetable.first_halt(self, stoppages: [Span], shutdowns: [Span]) -> Insta
     .first_where(piece => @line.moves_during(piece))?.from
 }
 
+// Returns whether each stoppage holds any of the line's working time between its start and the last
+// arrival. The stoppages put that arrival off, but don't count against each other's working time.
+pub fn which_halt_work(plan: Plan, car_count: Size, stoppages: [Span]) -> List<Bool> {
+  if car_count == 0 or stoppages.is_empty() { return stoppages.map(_ => false) }
+
+  last_station = plan.stations.last() else panic("a plan has a station")
+  end = Timetable.new(plan, car_count, stoppages).arrival(car_count - 1, last_station)
+  work = plan.calendar.work_between(plan.start, end)
+  stoppages.map(stoppage => work.any(span => span.from < stoppage.to and stoppage.from < span.to))
+}
+
 // The first car is at position 0 at the start, and each other car is one position behind the last.
 fn beats_to_reach(car: Size, station: Station) -> Int { car + station.position }
 

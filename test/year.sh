@@ -66,6 +66,13 @@ expect_output 25001 'u,25000,10,10,2028-05-25 07:44:38.400+02:00,2028-05-25 06:0
 expect_output 250001 "$rack,2028-05-25 07:15:00.000+02:00,2028-05-25 07:45:00.000+02:00," \
   changes plan-slots.json cars.csv --stop 2027-01-11T06:00 2027-01-11T06:20
 
+# A stop in the wrong year gets its warning, even if the reader doesn't wait for the whole list. One in
+# the last minute of the work gets none.
+"$PROGRAM" arrivals plan.json cars.csv --stop 2026-01-11T06:00 2026-01-11T06:20 \
+  --stop 2028-05-25T09:23 2028-05-25T09:30 2> errors | head -n 1 > /dev/null
+[ "$(cat errors)" = 'calltimes: warning: --stop 2026-01-11T06:00 2026-01-11T06:20 halts no work' ] ||
+  { echo "expected one warning, but got $(cat errors)"; exit 1; }
+
 # The furthest position that a plan can have is refused after ten years, and not at the year 9999.
 sed 's/"position": 101/"position": 1000000000000000000/' plan.json > far.json
 expect_output 1 'exit code 1' racks far.json cars.csv 2> errors
