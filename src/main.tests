@@ -215,6 +215,39 @@ test "a cell that looks empty orders no rack, and cells that look alike share on
   })
 }
 
+test "a pasted name's marks of direction are dropped, in both files" with scenarios {
+  with_example(() => {
+    expected = CommandResult { stdout: run_command("racks plan cars").stdout }
+    write_file("cars", example_cars.replace("leather", "leather\u{200e}"))
+    expect run_command("racks plan cars") == expected
+
+    write_file(
+      "plan",
+      example_plan
+        .replace(`"name": "Kabel Nord"`, "\"name\": \"\u{202a}Kabel Nord\u{202c}\"")
+        .replace("cloth", "\u{200f}cloth"),
+    )
+    write_file(
+      "cars",
+      example_cars
+        .replace("standard,leather", "\u{2066}standard\u{2069},leather\u{200e}")
+        .replace("towbar", "\u{202d}towbar\u{202c}"),
+    )
+    expect run_command("racks plan cars") == expected
+  })
+}
+
+test "the mark that reverses letters is refused, in both files" with scenarios {
+  with_example(() => {
+    write_file("cars", example_cars.replace("towbar", "\u{202e}towbar"))
+    expect run_command("racks plan cars") == refused("cars: line 6: a cell has a control character")
+
+    write_file("plan", example_plan.replace("harness", "harness\u{202e}"))
+    expect run_command("racks plan cars")
+      == refused(`plan: "parts[0].name": can't be blank or hold a control character`)
+  })
+}
+
 const commands: List<Text> = [
   "arrivals",
   "racks",
