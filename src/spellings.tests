@@ -12,6 +12,10 @@ table Invisible | character: Str {
   soft_hyphen   | "\u{ad}"
   word_joiner   | "\u{2060}"
   byte_order    | "\u{feff}"
+  left_to_right | "\u{200e}"
+  arabic_letter | "\u{61c}"
+  embedding     | "\u{202b}"
+  isolate       | "\u{2068}"
 }
 
 data Padding { outer: Space?, mark: Invisible?, inner: Space? }
