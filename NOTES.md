@@ -79,6 +79,8 @@ None.
 - In both files, a name or a variant is read and printed as it looks. Spaces around it and invisible
   characters are dropped, any kind of space counts as an ordinary one, and an umlaut is the same in
   one character or two. In a quoted cell, the spaces have to be inside the quotes.
+- The marks of direction U+200E, U+200F, U+061C, U+202A to U+202D and U+2066 to U+2069 are dropped as
+  invisible too. U+202E reverses the letters, so it's refused as a control character.
 - Capitals matter, so `Cloth` and `cloth` are different variants, with a list or without one.
 - A part's `variants` can't be empty or `null`, or have a name twice. It may have one that no car
   needs. The first cell that isn't in it is refused, with its line, its part and its text.

@@ -14,6 +14,9 @@ pub Name is Shown, FromText {
   fn text(self) -> Text { Text(self) }
 }
 
+// This is invisible itself, but changes how a name looks. So it stays, as a control character.
+const reverses_letters: Char = '\u{202e}'
+
 // Returns the plainest text that looks like this one: with nothing invisible, only ordinary spaces
 // and none at either end, and each umlaut as one character. Control characters inside it stay.
 pub fn tidy(text: Str) -> Text {
@@ -21,11 +24,8 @@ pub fn tidy(text: Str) -> Text {
 
   var visible = ""
   for c in text.chars {
-    if c.is_unsafe_to_print() {
-      visible.push_char(c)
-    } else if not unicode.is_default_ignorable(c) {
-      visible.push_char(if c.is_space() { ' ' } else { c })
-    }
+    if unicode.is_default_ignorable(c) and c != reverses_letters { continue }
+    visible.push_char(if c.is_space() and not c.is_unsafe_to_print() { ' ' } else { c })
   }
 
   unicode.nfc(unicode.trim(visible))
