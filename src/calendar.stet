@@ -97,6 +97,14 @@ pub spec fn Calendar.is_working(self, at: Int) -> Bool {
   any shift in 0..@shifts.size { @works(shift, at) }
 }
 
+// Whether any shift that starts before `day` does.
+spec fn Calendar.works_before(self, day: Int, at: Int) -> Bool {
+  opaque
+  any earlier: Int {
+    earlier < day and any shift: Int { @works_from(earlier, shift, at) }
+  }
+}
+
 pub spec fn lists(found: [Work], shift: Int, at: Int) -> Bool {
   any work in found { work.shift == shift and work.span.has(at) }
 }
@@ -173,16 +181,38 @@ pub fn Calendar.work_on(self, date: Date) -> List<Work> {
 // Returns the working time from `from` to `to`. It searches until some work reaches `to`, so `to`
 // should be a time at which there's work, or has just been.
 pub fn Calendar.work_between(self, from: Instant, to: Instant) -> List<Span> {
+  claim if succeeds {
+    every at: Int {
+      spans.covers(result, at) == (from <= at < to and @is_working(at))
+    }
+  }
+
   var found = List<Span>()
   if from >= to { return found }
 
   // A night shift may have begun the day before.
   var date = days_after(german_time.date_of(from), -1)
   loop {
+    invariant every at: Int {
+      spans.covers(found, at) == (from <= at < to and @works_before(time.epoch_day(date), at))
+    }
+
     day = @work_on(date)
-    for work in day {
+    spec earlier = found
+    for index, work in day {
+      invariant every at: Int {
+        spans.covers(found, at)
+          == (spans.covers(earlier, at)
+            or (from <= at < to and any done in day[..index] { done.span.has(at) }))
+      }
+
       (begins, ends) = (max(work.span.from, from), min(work.span.to, to))
       if begins < ends { found.push(Span { from: begins, to: ends }) }
+    }
+
+    proof one_more_day(self, time.epoch_day(date), day)
+    prove every work in day {
+      @works_from(time.epoch_day(date), work.shift, work.span.to - 1)
     }
 
     if day.any(work => work.span.to >= to) { return found }
@@ -311,5 +341,34 @@ pub proof fn work_is_near_its_day(week: Calendar, day: Int, shift: Int, at: Int)
   about week.works_from(day, shift, at)
   claim if week.works_from(day, shift, at) {
     has_reached(day * day_ms, at) and not has_reached((day + 2) * day_ms, at)
+  }
+}
+
+proof fn one_more_day(week: Calendar, day: time.DayNumber, found: [Work]) {
+  require every shift: Int {
+    every at: Int { lists(found, shift, at) == week.works_from(day, shift, at) }
+  }
+
+  claim every at: Int {
+    week.works_before(day + 1, at)
+      == (week.works_before(day, at) or any work in found { work.span.has(at) })
+  }
+
+  prove every work in found {
+    every at: Int {
+      if work.span.has(at) {
+        lists(found, work.shift, at) and week.works_from(day, work.shift, at)
+      }
+    }
+  }
+
+  prove every other: Int {
+    every shift: Int {
+      every at: Int {
+        if other <= day and week.works_from(other, shift, at) {
+          week.works_before(day, at) or lists(found, shift, at)
+        }
+      }
+    }
   }
 }

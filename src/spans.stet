@@ -25,6 +25,19 @@ pub spec fn are_in_order(spans: [Span]) -> Bool {
   }
 }
 
+// Whether any of `spans` shares some time with this one.
+pub fn Span.meets(self, spans: [Span]) -> Bool {
+  claim result == any at: Int { @has(at) and covers(spans, at) }
+
+  prove every span in spans {
+    if span.from < @to and @from < span.to {
+      @has(max(@from, span.from)) and covers(spans, max(@from, span.from))
+    }
+  }
+
+  spans.any(span => span.from < @to and @from < span.to)
+}
+
 // Returns what's left of the time from `from` to `to` once the pauses are taken out of it. The
 // pauses may overlap, and be in any order.
 pub fn without(from: Instant, to: Instant, pauses: [Span]) -> List<Span> {
