@@ -89,8 +89,8 @@ None.
 - A build order that doesn't end with LF or CRLF is refused as maybe cut short, whatever else is wrong
   with it, and even if it's empty or ends in half a character. Only a file that isn't UTF-8 before
   that point is refused for its encoding instead.
-- A line break in a cell is an LF or a CR. It's refused before anything else that's wrong with its row,
-  even in the header or an otherwise empty row, with the line on which the row begins.
+- A line break in a cell is an LF or a CR. It's refused even in the header or an otherwise empty
+  row, with the line on which the row begins.
 - A row after the header whose first cell is `car` is refused as a second header, whatever its other
   cells hold. `Car` is a car's name.
 - A name that a spreadsheet would run as a formula is printed with a `'` before it. The `'` may also

@@ -91,6 +91,7 @@ fn next_filled_row(edit reader: csv.Reader) -> Bool {
 // A row has to be one line, or two stray quotes would make one cell of the cars between them.
 fn next_row(edit reader: csv.Reader) -> Bool {
   has_row = reader.next() catch e {
+    // `reader.line` is where the row begins, and only a cell's line break takes it further.
     if e.line > reader.line { fail line_break(reader.line) }
     fail e
   }

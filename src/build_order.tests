@@ -230,7 +230,7 @@ test "a line break in any place of any cell is refused, with the line on which i
   }
 }
 
-test "a line break is refused before anything else that's wrong with its row" {
+test "a line break is refused as one, even if the rest of its row is wrong too" {
   rest = each("", ",,,", `x,`, `,"`, `,b"`)
   expect refusal("car,seats,harness\n\n{each("A", "car", "")},\"\n\"{rest}\nB,,\n")
     == line_break_on(3)
