@@ -140,6 +140,9 @@ from the time zone library. For every calculation that gives an answer, these ar
   earlier.
 - `changes` finds exactly the racks whose dispatch time moved, each once, with its old and its new
   time. With `--trucks`, it does the same for trucks.
+- A stop is found to halt no work just if it holds none of the line's working time between the start
+  and the last car's arrival at the furthest station. The rule is `halts_work` in
+  [src/timetable.stet](src/timetable.stet). Printing its warning is only tested.
 
 It isn't proved that valid input gets an answer. These are **checked at run time**, and a failure
 would stop the program: that the last station in line order is the furthest, that stretches of work
@@ -150,9 +153,13 @@ every call too, and a wrong one is refused as beyond the years 0 to 9999.
 
 The rest is **only tested**:
 - that valid input gets an answer, and that other bad input is refused, such as a break outside its
-  shift, a second header, an offset with a minus sign, a rack that's too big for its truck, a wrong
-  `slot_minutes` or hours that miss every mark;
-- what each refusal says, and that work which is too long is refused quickly;
+  shift, a second header, a line break in a cell, a build order that's cut short, an offset with a
+  minus sign, a rack that's too big for its truck, a wrong `slot_minutes` or hours that miss every
+  mark;
+- that each line after the header of an accepted build order is empty or one car;
+- that leaving the line's shutdowns out of a `--stop` changes no list and no note;
+- what each refusal and warning says, that refused input gets no warning, and that work which is too
+  long is refused quickly;
 - reading the files and the command line, which includes giving each name one spelling, pairing each
   shift with its takt and each part with its station, supplier and column, and handing all that to
   the calculation;
@@ -165,5 +172,6 @@ Two tests compare the program with a separate, plain model on thousands of gener
 checks the calculation, and the other all that the commands print. Each plant has three stations,
 two suppliers with or without trucks and slots, three parts and up to three stoppages. Its shifts,
 breaks and stoppages may begin at any millisecond, and may meet a clock change. Other tests take such
-plants' slots away, give their suppliers hours with few marks or none, or start them ten years early,
-so that their work ends just inside or outside the 3650 days.
+plants' slots away, give their suppliers hours with few marks or none, extend a shutdown with a stop,
+stop them on either side of the last arrival, or start them ten years early, so that their work ends
+just inside or outside the 3650 days.
