@@ -1,62 +1,24 @@
 // These tests run the real main on a simulated machine.
 import csv
 import server/scenarios { CommandResult, run_command, write_file }
+import ./end_to_end/answers {
+  changes_header, due_out, loads_header, no_mark, printed, racks_header, refused, too_long,
+  trucks_header, warned,
+}
 import ./helpers { example_cars, example_plan, trucks_cars, trucks_plan }
 import ./model
 import ./plants { Drawn }
 
-fn with_example(scene: fn()) {
-  files: [(Str, [u8])] = [("plan", example_plan), ("cars", example_cars)]
+// Runs the scene on a machine that has the files "plan" and "cars". Call this just once in a test,
+// since `stet test --thorough` only damages the input of a test's first scene.
+pub fn with_files(plan_file: [u8], cars_file: [u8], scene: fn()) {
+  files: [(Str, [u8])] = [("plan", plan_file), ("cars", cars_file)]
   scenarios.run(main, autostart: false, files: files, scene)
 }
 
-fn printed(lines: [Text]) -> CommandResult { CommandResult { stdout: lines.join("\n") + "\n" } }
-
-fn refused(message: Str) -> CommandResult {
-  CommandResult { exit_code: 1, stderr: "calltimes: {message}\n" }
-}
-
-// The same answer, with a warning for each of these stops, which are written as "FROM TO".
-fn warned(answer: CommandResult, stops: [Text]) -> CommandResult {
-  warnings = stops.map(stop => "calltimes: warning: --stop {stop} halts no work\n")
-  CommandResult { ..answer, stderr: warnings.join("") }
-}
-
-// The early shift does 10 5/12 beats, so the 11th takes 7/12 of the late shift's 72 s.
-test "arrivals follow the takt of each shift, and wait for a break" with scenarios {
-  with_example(() => {
-    expect run_command("arrivals plan cars") == printed([
-      "car,station,position,arrival",
-      "A101,Cockpit,9,2027-01-11 13:58:38.400+01:00",
-      "A101,Seats,217,2027-01-11 18:37:54.000+01:00",
-      "A102,Cockpit,9,2027-01-11 13:59:36.000+01:00",
-      "A102,Seats,217,2027-01-11 18:39:06.000+01:00",
-      "A103,Cockpit,9,2027-01-11 14:00:42.000+01:00",
-      "A103,Seats,217,2027-01-11 18:40:18.000+01:00",
-      "A104,Cockpit,9,2027-01-11 14:01:54.000+01:00",
-      "A104,Seats,217,2027-01-11 18:41:30.000+01:00",
-      "A105,Cockpit,9,2027-01-11 14:03:06.000+01:00",
-      "A105,Seats,217,2027-01-11 18:42:42.000+01:00",
-    ])
-  })
-}
-
-const racks_header = "supplier,part,variant,rack,quantity,first_car,station,needed,dispatch"
-
-// Kabel Nord has worked 6:58:38.4 of its 7 hours by Monday's first need, so that rack leaves on
-// Friday.
-test "each rack is timed for its first car, in its supplier's hours" with scenarios {
-  with_example(() => {
-    expect run_command("racks plan cars") == printed([
-      racks_header,
-      "Kabel Nord,harness,standard,1,3,A101,Cockpit,2027-01-11 13:58:38.400+01:00,2027-01-08 15:58:38.400+01:00",
-      "Kabel Nord,harness,standard,2,1,A104,Cockpit,2027-01-11 14:01:54.000+01:00,2027-01-11 07:01:54.000+01:00",
-      "Kabel Nord,harness,towbar,1,1,A105,Cockpit,2027-01-11 14:03:06.000+01:00,2027-01-11 07:03:06.000+01:00",
-      "Sitzwerk Süd,seats,cloth,1,2,A101,Seats,2027-01-11 18:37:54.000+01:00,2027-01-11 17:07:54.000+01:00",
-      "Sitzwerk Süd,seats,leather,1,1,A102,Seats,2027-01-11 18:39:06.000+01:00,2027-01-11 17:09:06.000+01:00",
-      "Sitzwerk Süd,seats,cloth,2,1,A105,Seats,2027-01-11 18:42:42.000+01:00,2027-01-11 17:12:42.000+01:00",
-    ])
-  })
+fn with_example(scene: fn()) {
+  files: [(Str, [u8])] = [("plan", example_plan), ("cars", example_cars)]
+  scenarios.run(main, autostart: false, files: files, scene)
 }
 
 // With this lead time the seats leave among the harnesses, and twice at the same moment as one.
@@ -69,23 +31,6 @@ fn columns(command: Str, wanted: [Int]) -> List<Text> {
   rows = csv.rows(run_command(command).stdout, ',')
   rows[1..].map(row => wanted.map(column => row[column]).join(" | "))
 }
-
-test "racks are listed as they leave, and by part where they tie" with scenarios {
-  with_example(() => {
-    interleave_suppliers()
-    expect columns("racks plan cars", [1, 5, 8]) == [
-      "harness | A101 | 2027-01-08 15:58:38.400+01:00",
-      "harness | A104 | 2027-01-11 07:01:54.000+01:00",
-      "seats | A101 | 2027-01-11 07:01:54.000+01:00",
-      "harness | A105 | 2027-01-11 07:03:06.000+01:00",
-      "seats | A102 | 2027-01-11 07:03:06.000+01:00",
-      "seats | A105 | 2027-01-11 07:06:42.000+01:00",
-    ]
-  })
-}
-
-const changes_header =
-  "supplier,part,variant,rack,quantity,first_car,station,old_dispatch,new_dispatch,note"
 
 // A101 has passed the cockpit station by 14:01, so its harness rack isn't listed.
 test "a stoppage lists just the dispatch times that it moves" with scenarios {
@@ -117,8 +62,6 @@ test "changes are listed as the racks were to leave" with scenarios {
 }
 
 // The three racks of seats were to leave at 17:07:54, 17:09:06 and 17:12:42.
-const due_out = "due out before the stoppage"
-
 test "the note goes by the earliest stoppage, wherever that's listed" with scenarios {
   with_example(() => {
     early = "--stop 2027-01-11T17:08 2027-01-11T17:10"
@@ -168,15 +111,6 @@ test "a rack that's needed later isn't listed if its supplier has closed by then
   })
 }
 
-test "stoppages apply to every report, and count once where they overlap" with scenarios {
-  with_example(() => {
-    stops = "--stop 2027-01-11T14:10 2027-01-11T14:21 --stop 2027-01-11T14:01 2027-01-11T14:15"
-    expect run_command("arrivals plan cars {stops}").stdout
-      .ends_with("A105,Seats,217,2027-01-11 19:02:42.000+01:00\n")
-    expect run_command("racks plan cars {stops}").stdout.ends_with("17:32:42.000+01:00\n")
-  })
-}
-
 test "changes needs a stoppage that makes sense" with scenarios {
   with_example(() => {
     expect run_command("changes plan cars").exit_code == 2
@@ -184,16 +118,6 @@ test "changes needs a stoppage that makes sense" with scenarios {
       == refused("--stop: has to end after it begins")
     expect run_command("changes plan cars --stop 14:01 14:21")
       == refused(`--stop: "14:01" isn't a date and time such as 2027-01-11 06:00`)
-  })
-}
-
-test "a build order with no cars prints just the header" with scenarios {
-  with_example(() => {
-    write_file("cars", "car,harness,seats\n")
-    expect run_command("arrivals plan cars") == printed(["car,station,position,arrival"])
-    expect run_command("racks plan cars") == printed([racks_header])
-    expect run_command("trucks plan cars") == printed([trucks_header])
-    expect run_command("loads plan cars") == printed([loads_header])
   })
 }
 
@@ -388,10 +312,6 @@ test "a start beyond the last date is refused, even if the line needn't move" wi
   })
 }
 
-fn too_long(station: Str) -> CommandResult {
-  refused("the last car doesn't reach station \"{station}\" within 3650 days of line.start")
-}
-
 test "a stoppage with a mistyped year is refused" with scenarios {
   with_example(() => {
     expect run_command("{each(commands)} plan cars --stop 2027-01-11T14:01 2072-01-11T14:21")
@@ -578,8 +498,6 @@ test "the plan needs no line ending" with scenarios {
   })
 }
 
-const trucks_header = "supplier,truck,racks,places,needed,dispatch"
-
 test "trucks are listed as they leave, and by supplier where they tie" with scenarios {
   with_trucks([no_loading_time], () => {
     expect run_command("trucks plan cars") == printed([
@@ -612,8 +530,6 @@ test "a stoppage gets a warning from the last arrival on, counting the others" w
     expect run_command("{first} --stop 2027-01-11T11:39:59.999 2027-01-11T12:00") == lines
   })
 }
-
-const loads_header = "supplier,truck,part,variant,rack,quantity,first_car,station,needed,dispatch"
 
 test "loads lists each truck's racks in loading order, each with its own need" with scenarios {
   with_trucks([no_loading_time], () => {
@@ -1040,10 +956,6 @@ test "the loading time is kept before a truck that had to take an earlier mark" 
     write_early_needs("{quarter_hours}, {truck}", `"from": "07:10", "to": "15:50"`)
     expect dispatch_minutes() == ["2027-01-08 15:15", "2027-01-08 15:45", "2027-01-11 07:30"]
   })
-}
-
-fn no_mark(supplier: Str) -> CommandResult {
-  refused("supplier \"{supplier}\": none of the marks of its slot_minutes is in its hours")
 }
 
 test "hours that miss every mark are refused, but only if a truck is timed" with scenarios {
