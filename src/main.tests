@@ -5,6 +5,7 @@ import ./end_to_end/answers {
   changes_header, due_out, loads_header, no_mark, printed, racks_header, refused, too_long,
   trucks_header, warned,
 }
+import ./end_to_end/inputs { commands }
 import ./helpers { example_cars, example_plan, trucks_cars, trucks_plan }
 import ./model
 import ./plants { Drawn }
@@ -21,94 +22,10 @@ fn with_example(scene: fn()) {
   scenarios.run(main, autostart: false, files: files, scene)
 }
 
-// With this lead time the seats leave among the harnesses, and twice at the same moment as one.
-fn interleave_suppliers() {
-  write_file("plan", example_plan.replace(`"lead_minutes": 90`, `"lead_minutes": 696`))
-}
-
 // Runs the command, and returns these columns of each row below the header.
 fn columns(command: Str, wanted: [Int]) -> List<Text> {
   rows = csv.rows(run_command(command).stdout, ',')
   rows[1..].map(row => wanted.map(column => row[column]).join(" | "))
-}
-
-// A101 has passed the cockpit station by 14:01, so its harness rack isn't listed.
-test "a stoppage lists just the dispatch times that it moves" with scenarios {
-  with_example(() => {
-    expect run_command("changes plan cars --stop 2027-01-11T14:01 2027-01-11T14:21") == printed([
-      changes_header,
-      "Kabel Nord,harness,standard,2,1,A104,Cockpit,2027-01-11 07:01:54.000+01:00,2027-01-11 07:21:54.000+01:00,due out before the stoppage",
-      "Kabel Nord,harness,towbar,1,1,A105,Cockpit,2027-01-11 07:03:06.000+01:00,2027-01-11 07:23:06.000+01:00,due out before the stoppage",
-      "Sitzwerk Süd,seats,cloth,1,2,A101,Seats,2027-01-11 17:07:54.000+01:00,2027-01-11 17:27:54.000+01:00,",
-      "Sitzwerk Süd,seats,leather,1,1,A102,Seats,2027-01-11 17:09:06.000+01:00,2027-01-11 17:29:06.000+01:00,",
-      "Sitzwerk Süd,seats,cloth,2,1,A105,Seats,2027-01-11 17:12:42.000+01:00,2027-01-11 17:32:42.000+01:00,",
-    ])
-  })
-}
-
-// The second stoppage moves only the seats, so the new times are in another order than the old.
-test "changes are listed as the racks were to leave" with scenarios {
-  with_example(() => {
-    interleave_suppliers()
-    stops = "--stop 2027-01-11T14:01 2027-01-11T14:21 --stop 2027-01-11T15:00 2027-01-11T15:20"
-    expect columns("changes plan cars {stops}", [1, 7, 8]) == [
-      "harness | 2027-01-11 07:01:54.000+01:00 | 2027-01-11 07:21:54.000+01:00",
-      "seats | 2027-01-11 07:01:54.000+01:00 | 2027-01-11 07:41:54.000+01:00",
-      "harness | 2027-01-11 07:03:06.000+01:00 | 2027-01-11 07:23:06.000+01:00",
-      "seats | 2027-01-11 07:03:06.000+01:00 | 2027-01-11 07:43:06.000+01:00",
-      "seats | 2027-01-11 07:06:42.000+01:00 | 2027-01-11 07:46:42.000+01:00",
-    ]
-  })
-}
-
-// The three racks of seats were to leave at 17:07:54, 17:09:06 and 17:12:42.
-test "the note goes by the earliest stoppage, wherever that's listed" with scenarios {
-  with_example(() => {
-    early = "--stop 2027-01-11T17:08 2027-01-11T17:10"
-    late = "--stop 2027-01-11T17:30 2027-01-11T17:31"
-    stops = each("{early} {late}", "{late} {early}")
-    expect columns("changes plan cars {stops}", [9]) == [due_out, "", ""]
-  })
-}
-
-// One is before the line's start, and the other is in a break.
-test "a stoppage in which the line wouldn't have worked takes no rack's note away" with scenarios {
-  with_example(() => {
-    write_file("plan", example_plan.replace(`"lead_minutes": 90`, `"lead_minutes": 20`))
-    idle = each("2027-01-11T06:00 2027-01-11T13:50", "2027-01-11T18:00 2027-01-11T18:10")
-    expect columns("changes plan cars --stop {idle} --stop 2027-01-11T18:20 2027-01-11T18:35", [9])
-      == [due_out, due_out, ""]
-  })
-}
-
-test "a rack that's due out just as the stoppage begins has no note" with scenarios {
-  with_example(() => {
-    expect columns("changes plan cars --stop 2027-01-11T17:09:06 2027-01-11T17:20", [9])
-      == [due_out, "", ""]
-    expect columns("changes plan cars --stop 2027-01-11T17:09:06.001 2027-01-11T17:20", [9])
-      == [due_out, due_out, ""]
-  })
-}
-
-test "a stoppage in a break, before the start or after the last car changes nothing"
-    with scenarios {
-  with_example(() => {
-    stop = each(
-      "2027-01-11T18:00 2027-01-11T18:30",
-      "2027-01-11T06:00 2027-01-11T13:50",
-      "2027-01-11T18:42:42 2027-01-12T12:00",
-    )
-    expect run_command("changes plan cars --stop {stop}")
-      == warned(printed([changes_header]), [stop])
-  })
-}
-
-test "a rack that's needed later isn't listed if its supplier has closed by then" with scenarios {
-  with_example(() => {
-    write_file("plan", example_plan.replace(`"05:00", "to": "22:00"`, `"05:00", "to": "17:00"`))
-    expect run_command("changes plan cars --stop 2027-01-11T15:00 2027-01-11T16:00")
-      == printed([changes_header])
-  })
 }
 
 test "changes needs a stoppage that makes sense" with scenarios {
@@ -169,45 +86,6 @@ test "the mark that reverses letters is refused, in both files" with scenarios {
     write_file("plan", example_plan.replace("harness", "harness\u{202e}"))
     expect run_command("racks plan cars")
       == refused(`plan: "parts[0].name": can't be blank or hold a control character`)
-  })
-}
-
-const commands: List<Text> = [
-  "arrivals",
-  "racks",
-  "trucks",
-  "loads",
-  "changes --stop 2027-01-11T14:01 2027-01-11T14:21",
-  "changes --trucks --stop 2027-01-11T14:01 2027-01-11T14:21",
-]
-
-test "every command warns of a stoppage on the wrong date, with its times as typed" with scenarios {
-  with_example(() => {
-    stop = each("2026-01-11T14:01 2026-01-11T14:21", "2027-11-01T13:01Z 2027-11-01T14:21:00+01:00")
-    expect run_command("changes plan cars --stop {stop}")
-      == warned(printed([changes_header]), [stop])
-    for command in commands {
-      expect run_command("{command} plan cars --stop {stop} --stop {stop}")
-        == warned(run_command("{command} plan cars"), [stop, stop])
-    }
-  })
-}
-
-test "a stoppage that's repeated, or inside another, gets no warning" with scenarios {
-  with_example(() => {
-    stop = "--stop 2027-01-11T14:01 2027-01-11T14:21"
-    other = each("{stop}", "--stop 2027-01-11T14:05 2027-01-11T14:06")
-    expect run_command("racks plan cars {stop} {other}")
-      == CommandResult { stdout: run_command("racks plan cars {stop}").stdout }
-  })
-}
-
-test "every stoppage gets a warning if there are no cars, or the line needn't move" with scenarios {
-  with_example(() => {
-    write_file("plan", example_plan.replace(`"position": 9`, `"position": 0`).replace("217", "0"))
-    write_file("cars", "car,harness,seats\n{each("", "A101,,\n")}")
-    stop = "2027-01-11T06:00 2027-01-11T22:00"
-    expect run_command("racks plan cars --stop {stop}") == warned(printed([racks_header]), [stop])
   })
 }
 
@@ -512,25 +390,6 @@ test "trucks are listed as they leave, and by supplier where they tie" with scen
   })
 }
 
-// The first stoppage puts the last arrival off from 11:20 to 11:40.
-test "a stoppage gets a warning from the last arrival on, counting the others" with scenarios {
-  with_trucks([], () => {
-    first = "trucks plan cars --stop 2027-01-11T10:25 2027-01-11T10:45"
-    lines = printed([
-      trucks_header,
-      "Sitzwerk,1,2,4,2027-01-11 10:00:00.000+01:00,2027-01-11 07:55:00.000+01:00",
-      "Sitzwerk,2,2,4,2027-01-11 10:20:00.000+01:00,2027-01-11 08:40:00.000+01:00",
-      "Sitzwerk,3,2,2,2027-01-11 10:50:00.000+01:00,2027-01-11 09:25:00.000+01:00",
-      "Achsen,1,1,5,2027-01-11 11:10:00.000+01:00,2027-01-11 09:50:00.000+01:00",
-      "Achsen,2,1,5,2027-01-11 11:20:00.000+01:00,2027-01-11 10:00:00.000+01:00",
-      "Sitzwerk,4,2,4,2027-01-11 11:10:00.000+01:00,2027-01-11 10:10:00.000+01:00",
-    ])
-    late = "2027-01-11T11:40 2027-01-11T12:00"
-    expect run_command("{first} --stop {late}") == warned(lines, [late])
-    expect run_command("{first} --stop 2027-01-11T11:39:59.999 2027-01-11T12:00") == lines
-  })
-}
-
 test "loads lists each truck's racks in loading order, each with its own need" with scenarios {
   with_trucks([no_loading_time], () => {
     expect run_command("loads plan cars") == printed([
@@ -588,93 +447,7 @@ test "a rack leaves with its truck, and racks that tie are still listed by part"
   })
 }
 
-const short_times: [(Text, Text)] = [(`"lead_minutes": 60`, `"lead_minutes": 10`), ("45", "25")]
 const two_hour_stop = "--stop 2027-01-11T10:25 2027-01-11T12:25"
-
-// The first two trucks are needed before the stoppage, but no longer have to make way at the dock.
-test "a stoppage lists the racks whose truck it moves" with scenarios {
-  with_trucks(short_times, () => {
-    expect run_command("changes plan cars {two_hour_stop}") == printed([
-      changes_header,
-      "Sitzwerk,seats,cloth,1,2,A1,Seats,2027-01-11 09:25:00.000+01:00,2027-01-11 09:45:00.000+01:00,due out before the stoppage",
-      "Sitzwerk,mats,black,1,2,A1,Axle,2027-01-11 09:25:00.000+01:00,2027-01-11 09:45:00.000+01:00,due out before the stoppage",
-      "Achsen,axle,sport,1,1,A6,Axle,2027-01-11 09:30:00.000+01:00,2027-01-11 11:30:00.000+01:00,due out before the stoppage",
-      "Achsen,axle,plain,1,1,A7,Axle,2027-01-11 09:40:00.000+01:00,2027-01-11 11:40:00.000+01:00,due out before the stoppage",
-      "Sitzwerk,seats,leather,1,1,A2,Seats,2027-01-11 09:50:00.000+01:00,2027-01-11 10:10:00.000+01:00,due out before the stoppage",
-      "Sitzwerk,mats,grey,1,1,A3,Axle,2027-01-11 09:50:00.000+01:00,2027-01-11 10:10:00.000+01:00,due out before the stoppage",
-      "Sitzwerk,mats,black,2,1,A4,Axle,2027-01-11 10:15:00.000+01:00,2027-01-11 12:15:00.000+01:00,due out before the stoppage",
-      "Sitzwerk,mats,red,1,1,A5,Axle,2027-01-11 10:15:00.000+01:00,2027-01-11 12:15:00.000+01:00,due out before the stoppage",
-      "Sitzwerk,seats,cloth,2,1,A4,Seats,2027-01-11 10:40:00.000+01:00,2027-01-11 12:40:00.000+01:00,",
-      "Sitzwerk,mats,blue,1,1,A7,Axle,2027-01-11 10:40:00.000+01:00,2027-01-11 12:40:00.000+01:00,",
-    ])
-  })
-}
-
-test "a stoppage lists the trucks that it moves, as they were to leave" with scenarios {
-  with_trucks(short_times, () => {
-    expect run_command("changes plan cars --trucks {two_hour_stop}") == printed([
-      "supplier,truck,racks,places,old_dispatch,new_dispatch,note",
-      "Sitzwerk,1,2,4,2027-01-11 09:25:00.000+01:00,2027-01-11 09:45:00.000+01:00,due out before the stoppage",
-      "Achsen,1,1,5,2027-01-11 09:30:00.000+01:00,2027-01-11 11:30:00.000+01:00,due out before the stoppage",
-      "Achsen,2,1,5,2027-01-11 09:40:00.000+01:00,2027-01-11 11:40:00.000+01:00,due out before the stoppage",
-      "Sitzwerk,2,2,4,2027-01-11 09:50:00.000+01:00,2027-01-11 10:10:00.000+01:00,due out before the stoppage",
-      "Sitzwerk,3,2,2,2027-01-11 10:15:00.000+01:00,2027-01-11 12:15:00.000+01:00,due out before the stoppage",
-      "Sitzwerk,4,2,4,2027-01-11 10:40:00.000+01:00,2027-01-11 12:40:00.000+01:00,",
-    ])
-  })
-}
-
-// An edit that gives the line these shutdowns, each from and to a time on its first day.
-fn shut_down(times: [(Str, Str)]) -> (Text, Text) {
-  entries =
-    times.map(((from, to)) => "\{\"from\": \"2027-01-11 {from}\", \"to\": \"2027-01-11 {to}\"}")
-  (`"shifts"`, "\"shutdowns\": [{entries.join(",")}], \"shifts\"")
-}
-
-test "a stoppage that's extended keeps the note" with scenarios {
-  with_trucks([shut_down([("10:05", "12:05")])], () => {
-    stop = "--stop 2027-01-11T{each("10:05", "12:05")} 2027-01-11T12:35"
-    expect run_command("changes plan cars --trucks {stop}") == printed([
-      "supplier,truck,racks,places,old_dispatch,new_dispatch,note",
-      "Sitzwerk,2,2,4,2027-01-11 10:20:00.000+01:00,2027-01-11 10:50:00.000+01:00,{due_out}",
-      "Sitzwerk,3,2,2,2027-01-11 11:05:00.000+01:00,2027-01-11 11:35:00.000+01:00,{due_out}",
-      "Achsen,1,1,5,2027-01-11 11:30:00.000+01:00,2027-01-11 12:00:00.000+01:00,{due_out}",
-      "Achsen,2,1,5,2027-01-11 11:40:00.000+01:00,2027-01-11 12:10:00.000+01:00,{due_out}",
-      "Sitzwerk,4,2,4,2027-01-11 11:50:00.000+01:00,2027-01-11 12:20:00.000+01:00,{due_out}",
-    ])
-  })
-}
-
-test "the note goes by the end of shutdowns that touch, in any order" with scenarios {
-  edits: [(Text, Text)] = [
-    shut_down([("10:25", "10:35"), ("10:05", "10:25")]),
-    (`"lead_minutes": 80`, `"lead_minutes": 55`),
-  ]
-  with_trucks(edits, () => {
-    expect run_command("changes plan cars --stop 2027-01-11T10:10 2027-01-11T10:55") == printed([
-      changes_header,
-      "Sitzwerk,seats,cloth,1,2,A1,Seats,2027-01-11 08:05:00.000+01:00,2027-01-11 08:25:00.000+01:00,{due_out}",
-      "Sitzwerk,mats,black,1,2,A1,Axle,2027-01-11 08:05:00.000+01:00,2027-01-11 08:25:00.000+01:00,{due_out}",
-      "Sitzwerk,seats,leather,1,1,A2,Seats,2027-01-11 08:50:00.000+01:00,2027-01-11 09:10:00.000+01:00,{due_out}",
-      "Sitzwerk,mats,grey,1,1,A3,Axle,2027-01-11 08:50:00.000+01:00,2027-01-11 09:10:00.000+01:00,{due_out}",
-      "Sitzwerk,mats,black,2,1,A4,Axle,2027-01-11 09:35:00.000+01:00,2027-01-11 09:55:00.000+01:00,{due_out}",
-      "Sitzwerk,mats,red,1,1,A5,Axle,2027-01-11 09:35:00.000+01:00,2027-01-11 09:55:00.000+01:00,{due_out}",
-      "Sitzwerk,seats,cloth,2,1,A4,Seats,2027-01-11 10:20:00.000+01:00,2027-01-11 10:40:00.000+01:00,{due_out}",
-      "Sitzwerk,mats,blue,1,1,A7,Axle,2027-01-11 10:20:00.000+01:00,2027-01-11 10:40:00.000+01:00,{due_out}",
-      "Achsen,axle,sport,1,1,A6,Axle,2027-01-11 10:25:00.000+01:00,2027-01-11 10:45:00.000+01:00,{due_out}",
-      "Achsen,axle,plain,1,1,A7,Axle,2027-01-11 10:35:00.000+01:00,2027-01-11 10:55:00.000+01:00,",
-    ])
-  })
-}
-
-// The first piece ends as the line starts. The last truck was to leave at 10:05.
-test "a piece of a stoppage in which the line wouldn't have worked takes no note away"
-    with scenarios {
-  with_trucks([shut_down([("10:00", "10:15")])], () => {
-    expect columns("changes plan cars --trucks --stop 2027-01-11T07:00 2027-01-11T10:20", [6])
-      == List.filled(6, "{due_out}")
-  })
-}
 
 test "--trucks needs a stoppage, and goes with no other command" with scenarios {
   with_trucks([], () => {

@@ -109,3 +109,13 @@ pub fn Input.columns(self, command: Str, headings: [Str]) -> List<Text> {
   wanted = headings.map(heading => rows[0].find(heading) else panic("there's no such column"))
   rows[1..].map(row => wanted.map(column => row[column]).join(" | "))
 }
+
+// Every list that the program has.
+pub const commands: List<Text> = [
+  "arrivals",
+  "racks",
+  "trucks",
+  "loads",
+  "changes --stop 2027-01-11T14:01 2027-01-11T14:21",
+  "changes --trucks --stop 2027-01-11T14:01 2027-01-11T14:21",
+]
