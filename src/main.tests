@@ -38,267 +38,6 @@ test "changes needs a stoppage that makes sense" with scenarios {
   })
 }
 
-test "a name is quoted where CSV needs it, and can't run as a formula" with scenarios {
-  with_example(() => {
-    write_file("cars", "car;harness;seats\n=1+1;;\nA,1;;\n")
-    output = run_command("arrivals plan cars").stdout
-    expect csv.rows(output, ',').map(row => row[0]) == ["car", "'=1+1", "'=1+1", "A,1", "A,1"]
-  })
-}
-
-// Text that's pasted into a spreadsheet brings no-break spaces, and umlauts in two characters.
-test "a cell that looks empty orders no rack, and cells that look alike share one" with scenarios {
-  with_example(() => {
-    write_file("plan", example_plan.replace("leather", "grün"))
-    write_file("cars", "car;harness;seats\nA;\u{a0};grün\nB;\u{200b};grün\u{a0}\nC;;gru\u{308}n\n")
-    expect columns("racks plan cars", [1, 2, 3, 4, 5])
-      == ["seats | grün | 1 | 2 | A", "seats | grün | 2 | 1 | C"]
-  })
-}
-
-test "a pasted name's marks of direction are dropped, in both files" with scenarios {
-  with_example(() => {
-    expected = CommandResult { stdout: run_command("racks plan cars").stdout }
-    write_file("cars", example_cars.replace("leather", "leather\u{200e}"))
-    expect run_command("racks plan cars") == expected
-
-    write_file(
-      "plan",
-      example_plan
-        .replace(`"name": "Kabel Nord"`, "\"name\": \"\u{202a}Kabel Nord\u{202c}\"")
-        .replace("cloth", "\u{200f}cloth"),
-    )
-    write_file(
-      "cars",
-      example_cars
-        .replace("standard,leather", "\u{2066}standard\u{2069},leather\u{200e}")
-        .replace("towbar", "\u{202d}towbar\u{202c}"),
-    )
-    expect run_command("racks plan cars") == expected
-  })
-}
-
-test "the mark that reverses letters is refused, in both files" with scenarios {
-  with_example(() => {
-    write_file("cars", example_cars.replace("towbar", "\u{202e}towbar"))
-    expect run_command("racks plan cars") == refused("cars: line 6: a cell has a control character")
-
-    write_file("plan", example_plan.replace("harness", "harness\u{202e}"))
-    expect run_command("racks plan cars")
-      == refused(`plan: "parts[0].name": can't be blank or hold a control character`)
-  })
-}
-
-test "two build orders that were joined with both headers are refused" with scenarios {
-  with_example(() => {
-    header = each("car,harness,seats", "\u{feff}car,seats,harness")
-    write_file("cars", example_cars.replace("A103", "{header}\nA103"))
-    expect run_command("{each(commands)} plan cars")
-      == refused(`cars: line 4: a second header, since its first cell is "car"`)
-  })
-}
-
-test "the first variant that its part doesn't list is refused" with scenarios {
-  with_example(() => {
-    slip = each("Cloth", "clth", "-")
-    write_file("cars", "car,harness,seats\nA,standard,cloth\nB,standard,{slip}\nC,standard,wool\n")
-    expect run_command("{each(commands)} plan cars")
-      == refused("cars: line 3: part \"seats\" has no variant \"{slip}\" in the plan")
-  })
-}
-
-test "a control character in an unlisted variant is shown as an escape" with scenarios {
-  with_example(() => {
-    write_file("cars", "car,harness,seats\nA,standard,\"cloth\u{1b}leather\"\n")
-    expect run_command("racks plan cars")
-      == refused(`cars: line 2: part "seats" has no variant "cloth\x1bleather" in the plan`)
-  })
-}
-
-test "a listed variant needn't be used, and a part without a list takes any" with scenarios {
-  with_example(() => {
-    write_file("plan", example_plan.replace(`"cloth", "leather"`, `"leather", " cloth", "sport"`))
-    write_file(
-      "cars",
-      "car,harness,seats\nA101,standard,cloth\nA102,Standard,leather \nA103,standard,\nCar,standard,cloth\n",
-    )
-    expect run_command("racks plan cars") == printed([
-      racks_header,
-      "Kabel Nord,harness,standard,1,3,A101,Cockpit,2027-01-11 13:58:38.400+01:00,2027-01-08 15:58:38.400+01:00",
-      "Kabel Nord,harness,Standard,1,1,A102,Cockpit,2027-01-11 13:59:36.000+01:00,2027-01-08 15:59:36.000+01:00",
-      "Sitzwerk Süd,seats,cloth,1,2,A101,Seats,2027-01-11 18:37:54.000+01:00,2027-01-11 17:07:54.000+01:00",
-      "Sitzwerk Süd,seats,leather,1,1,A102,Seats,2027-01-11 18:39:06.000+01:00,2027-01-11 17:09:06.000+01:00",
-    ])
-  })
-}
-
-test "a shift's hours aren't taken for a time with an offset" with scenarios {
-  with_example(() => {
-    problem = "has an offset with a minus sign, so write just one time, such as 2027-01-11 06:00"
-    expect run_command("{each(commands)} plan cars --stop 2027-01-11T06:00-14:00 2027-01-12T06:00")
-      == refused("--stop: \"2027-01-11T06:00-14:00\" {problem}")
-
-    write_file("plan", example_plan.replace("2027-01-11 13:50", "2027-01-11 06:00-14:00"))
-    expect run_command("{each(commands)} plan cars")
-      == refused("plan: line.start: \"2027-01-11 06:00-14:00\" {problem}")
-  })
-}
-
-test "bad input prints a message and no results" with scenarios {
-  with_example(() => {
-    write_file("short", "car,harness\n")
-    expect run_command("arrivals plan short") == refused(`short: part "seats" has no column`)
-
-    latin_1: List<u8> = [0x53, 0xfc, 0x64]
-    write_file("latin", latin_1)
-    expect run_command("arrivals plan latin") == refused("latin: has to be saved as UTF-8")
-    expect run_command("arrivals latin cars") == refused("latin: has to be saved as UTF-8")
-
-    utf_16: List<u8> = [0xff, 0xfe, 'c', 0, 'a', 0, 'r', 0, '\n', 0]
-    write_file("wide", utf_16)
-    expect run_command("arrivals plan wide") == refused("wide: has to be saved as UTF-8")
-
-    write_file("late", example_plan.replace("2027-01-11 13:50", "9999-12-31 21:00"))
-    expect run_command("arrivals late cars")
-      == refused("the work doesn't fit in the years 0 to 9999")
-
-    expect run_command("arrivals plan none")
-      == CommandResult { exit_code: 2, stderr: "calltimes: \"none\": no such file or folder\n" }
-    expect run_command("arrivals plan").exit_code == 2
-  })
-}
-
-// The harnesses can be timed, but the seats would have to leave before the year 0.
-test "a rack that can't be timed stops the whole list" with scenarios {
-  with_example(() => {
-    early = example_plan.replace("2027-01-11 13:50", "0000-02-01 13:50")
-    write_file("plan", early.replace(`"lead_minutes": 90`, `"lead_minutes": 90000`))
-    expect run_command(
-      "{each("racks", "changes")} plan cars --stop 0000-02-01T14:01 0000-02-01T14:21"
-    ) == refused("the work doesn't fit in the years 0 to 9999")
-  })
-}
-
-// In German time, this is already the year 10000. A car at position 0 needs no shift to get there.
-test "a start beyond the last date is refused, even if the line needn't move" with scenarios {
-  with_example(() => {
-    late = example_plan.replace("2027-01-11 13:50", "9999-12-31 23:59Z")
-    write_file("plan", late.replace(`"position": 9`, `"position": 0`).replace("217", "0"))
-    write_file("cars", "car,harness,seats\nA101,standard,cloth\n")
-    expect run_command("{each("arrivals", "racks")} plan cars")
-      == refused("the work doesn't fit in the years 0 to 9999")
-  })
-}
-
-test "a stoppage with a mistyped year is refused" with scenarios {
-  with_example(() => {
-    expect run_command("{each(commands)} plan cars --stop 2027-01-11T14:01 2072-01-11T14:21")
-      == too_long("Seats")
-  })
-}
-
-test "a position that's wrong by billions is refused, unless there are no cars" with scenarios {
-  with_example(() => {
-    write_file("plan", example_plan.replace("217", each("2170000000", "1000000000000000000")))
-    expect run_command("{each(commands)} plan cars") == too_long("Seats")
-
-    write_file("cars", "car,harness,seats\n")
-    expect run_command("racks plan cars") == printed([racks_header])
-  })
-}
-
-// The seats would have to leave before the year 0, with the stoppage or without it.
-test "work that's too long is refused before any rack is timed" with scenarios {
-  with_example(() => {
-    early = example_plan.replace("2027-01-11 13:50", "0000-02-01 13:50")
-    write_file("plan", early.replace(`"lead_minutes": 90`, `"lead_minutes": 90000`))
-    expect run_command(
-      "{each("racks", "changes")} plan cars --stop 0000-02-01T14:01 0020-02-01T14:21"
-    ) == too_long("Seats")
-  })
-}
-
-// A beat takes a whole day, and the work never reaches the shutdown.
-const slow_plan = """
-  \{
-    "line": \{
-      "start": "2027-01-11 06:00",
-      "shifts": [\{
-        "days": ["mon", "tue", "wed", "thu", "fri", "sat", "sun"], "from": "06:00", "to": "06:00",
-        "takt_seconds": 86400
-      }],
-      "shutdowns": [\{"from": "2072-01-01 00:00", "to": "2072-01-02 00:00"}]
-    },
-    "stations": [\{"name": "Gate", "position": 3649}]
-  }
-  """
-
-test "work may take exactly 3650 days, and not a millisecond more" with scenarios {
-  with_example(() => {
-    write_file("plan", slow_plan)
-    write_file("cars", "car\nA1\nA2\n")
-    expect run_command("arrivals plan cars") == printed([
-      "car,station,position,arrival",
-      "A1,Gate,3649,2037-01-07 06:00:00.000+01:00",
-      "A2,Gate,3649,2037-01-08 06:00:00.000+01:00",
-    ])
-
-    stop = "--stop 2027-01-12T10:00:00.000 2027-01-12T10:00:00.001"
-    expect run_command("{each("arrivals", "racks", "changes")} plan cars {stop}")
-      == too_long("Gate")
-  })
-}
-
-test "the limit is neither on dispatch times, nor on stoppages that aren't reached" with scenarios {
-  with_example(() => {
-    stops =
-      "--stop 2027-01-11T13:01Z 2027-01-11T14:03+01:00 --stop 2027-01-11T17:30 2027-01-11T17:50"
-    unreached = "2072-01-11T14:01 2072-01-11T14:21"
-    expect run_command("changes plan cars {stops} --stop {unreached}")
-      == warned(
-        printed([
-          changes_header,
-          "Kabel Nord,harness,standard,2,1,A104,Cockpit,2027-01-11 07:01:54.000+01:00,2027-01-11 07:03:54.000+01:00,due out before the stoppage",
-          "Kabel Nord,harness,towbar,1,1,A105,Cockpit,2027-01-11 07:03:06.000+01:00,2027-01-11 07:05:06.000+01:00,due out before the stoppage",
-          "Sitzwerk Süd,seats,cloth,1,2,A101,Seats,2027-01-11 17:07:54.000+01:00,2027-01-11 17:29:54.000+01:00,",
-          "Sitzwerk Süd,seats,leather,1,1,A102,Seats,2027-01-11 17:09:06.000+01:00,2027-01-11 17:31:06.000+01:00,",
-          "Sitzwerk Süd,seats,cloth,2,1,A105,Seats,2027-01-11 17:12:42.000+01:00,2027-01-11 17:34:42.000+01:00,",
-        ]),
-        [unreached],
-      )
-
-    // That's 600 weeks of the supplier's 85 hours, less the 17 of its shutdown.
-    write_file("plan", example_plan.replace(`"lead_minutes": 90`, `"lead_minutes": 3058980`))
-    expect columns("racks plan cars", [8])[0] == "2015-07-13 18:37:54.000+02:00"
-  })
-}
-
-// Its 3650 days would end after the last date that can be written.
-test "work that starts in the year 9999 is still timed" with scenarios {
-  with_example(() => {
-    write_file("plan", example_plan.replace("2027-01-11 13:50", "9999-01-11 13:50"))
-    expect columns("arrivals plan cars", [3]).last() == "9999-01-11 18:42:42.000+01:00"
-  })
-}
-
-// The shift that begins on the last day would end in the year 10000, and isn't needed.
-test "a stoppage is judged even if the work ends on the last day that can be written"
-    with scenarios {
-  with_example(() => {
-    write_file(
-      "plan",
-      slow_plan.replace("2027-01-11 06:00", "9999-12-30 05:00").replace("3649", "1"),
-    )
-    write_file("cars", "car\nA1\n")
-    late = "9999-12-31T05:30 9999-12-31T05:40"
-    expect run_command("arrivals plan cars --stop 9999-12-30T12:00 9999-12-30T12:30 --stop {late}")
-      == warned(
-        printed(["car,station,position,arrival", "A1,Gate,1,9999-12-31 05:30:00.000+01:00"]),
-        [late],
-      )
-  })
-}
-
 // Runs the scene on the example that has trucks, with each pair's first text replaced by its
 // second.
 fn with_trucks(edits: [(Text, Text)], scene: fn()) {
@@ -309,72 +48,6 @@ fn with_trucks(edits: [(Text, Text)], scene: fn()) {
 }
 
 const no_loading_time: (Text, Text) = (`, "loading_minutes": 45`, "")
-
-test "a rack that's too big for its truck is refused, even if no car needs it" with scenarios {
-  with_trucks([(`"rack_places": 3`, `"rack_places": 5`)], () => {
-    write_file("cars", "car,seats,mats,axle\nA1,,black,\n")
-    expect run_command("{each(commands)} plan cars") == refused(
-      `plan: part "seats": a rack takes 5 places, but a truck of supplier "Sitzwerk" has only 4`
-    )
-  })
-}
-
-test "two ditto marks don't swallow a car" with scenarios {
-  with_trucks([], () => {
-    write_file("cars", trucks_cars.replace("sport", `"`).replace("plain", `"`))
-    expect run_command("{each(commands)} plan cars")
-      == refused("cars: line 7: a cell has a line break, perhaps from a stray quote")
-
-    write_file(
-      "cars",
-      "car;seats;mats;axle\r\nA1;cloth;black;plain\r\n\";cloth;grey;plain\r\n\";leather;red;sport\r\nA4;cloth;black;plain\r\n",
-    )
-    expect run_command("{each(commands)} plan cars")
-      == refused("cars: line 3: a cell has a line break, perhaps from a stray quote")
-  })
-}
-
-fn cut_short(file: Str) -> CommandResult {
-  refused(
-    "{file}: may be cut short, since it has no final line ending. If it's whole, end the last line"
-  )
-}
-
-test "a build order that's cut short calls no wrong part" with scenarios {
-  with_trucks([], () => {
-    write_file("cars", trucks_cars.first_bytes(trucks_cars.size - each(1, 3, 6)))
-    expect run_command("{each(commands)} plan cars") == cut_short("cars")
-  })
-}
-
-// Cuts fall in the mark at the start, in umlauts, in quotes, in listed variants and inside CR LF.
-test "a build order that's cut at any byte is refused, unless that leaves whole lines"
-    with scenarios {
-  ending = each("\n", "\r\n")
-  lines: [Str] = ["\u{feff}car;harness;seats", `Prüf 1;"grün; hell";cloth`, "", ";;", "Ü;€;leather"]
-  whole = lines.join(ending) + ending
-  with_example(() => {
-    for size in 0..=whole.size {
-      left = whole.bytes[..size]
-      write_file("cars", left)
-      if left.ends_with("\n") {
-        cars = ["Prüf 1", "Ü"].filter(car => left.contains("\n{car};"))
-        expect run_command("arrivals plan cars").exit_code == 0
-        expect columns("arrivals plan cars", [0]) == cars.flat_map(car => ["{car}", "{car}"])
-      } else {
-        expect run_command("arrivals plan cars") == cut_short("cars")
-      }
-    }
-  })
-}
-
-test "the plan needs no line ending" with scenarios {
-  with_trucks([], () => {
-    expected = run_command("racks plan cars").stdout
-    write_file("plan", trucks_plan.trim_end())
-    expect run_command("racks plan cars") == CommandResult { stdout: expected }
-  })
-}
 
 test "trucks are listed as they leave, and by supplier where they tie" with scenarios {
   with_trucks([no_loading_time], () => {

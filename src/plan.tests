@@ -27,6 +27,13 @@ test "stations are put in line order" {
   expect plan.stations.map(station => station.position) == [217, 300]
 }
 
+test "suppliers and parts may be left out" {
+  early = `{"days": ["mon"], "from": "06:00", "to": "14:00", "takt_seconds": 60}`
+  line = `"line": {"start": "2027-01-11 06:00", "shifts": [` + early + "]}"
+  plan = read("\{" + line + `, "stations": [{"name": "Gate", "position": 1}]}`)
+  expect plan.suppliers.is_empty() and plan.parts.is_empty()
+}
+
 // Returns the message for an example with one change.
 fn refusal(before: Str, after: Str, example: Str = example_plan) -> Text {
   _ = read(example.replace(before, after)) catch Mistake(e) { return e.message }

@@ -1,5 +1,6 @@
 // What these tests expect a command to answer.
 
+import csv
 import server/scenarios { CommandResult }
 
 pub const arrivals_header = "car,station,position,arrival"
@@ -36,4 +37,11 @@ pub fn too_long(station: Str) -> CommandResult {
 
 pub fn no_mark(supplier: Str) -> CommandResult {
   refused("supplier \"{supplier}\": none of the marks of its slot_minutes is in its hours")
+}
+
+// Returns the cells under these headings for each row.
+pub fn columns_of(answer: CommandResult, headings: [Str]) -> List<Text> {
+  rows = csv.rows(answer.stdout, ',')
+  wanted = headings.map(heading => rows[0].find(heading) else panic("there's no such column"))
+  rows[1..].map(row => wanted.map(column => row[column]).join(" | "))
 }

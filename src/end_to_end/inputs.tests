@@ -2,11 +2,11 @@
 // `example`, the `trucks_example` or `one_supplier`, sets the fields that it's about, and runs
 // commands.
 
-import csv
 import json { Json }
 import server/scenarios { CommandResult, run_command, write_file }
 import ../helpers { example_cars, example_plan, trucks_cars, trucks_plan }
 import ../main { with_files }
+import ./answers { columns_of }
 
 // `cars` is the build order. The rest is the plan, with the fields that README.md gives it.
 pub data Input {
@@ -103,11 +103,8 @@ pub fn Input.run(self, command: Str) -> CommandResult {
   run_command(command)
 }
 
-// Runs the command, and returns the cells under these headings for each row.
 pub fn Input.columns(self, command: Str, headings: [Str]) -> List<Text> {
-  rows = csv.rows(@run(command).stdout, ',')
-  wanted = headings.map(heading => rows[0].find(heading) else panic("there's no such column"))
-  rows[1..].map(row => wanted.map(column => row[column]).join(" | "))
+  columns_of(@run(command), headings)
 }
 
 // Every list that the program has.
