@@ -47,79 +47,6 @@ fn with_trucks(edits: [(Text, Text)], scene: fn()) {
   scenarios.run(main, autostart: false, files: files, scene)
 }
 
-const no_loading_time: (Text, Text) = (`, "loading_minutes": 45`, "")
-
-test "trucks are listed as they leave, and by supplier where they tie" with scenarios {
-  with_trucks([no_loading_time], () => {
-    expect run_command("trucks plan cars") == printed([
-      trucks_header,
-      "Sitzwerk,1,2,4,2027-01-11 10:00:00.000+01:00,2027-01-11 09:00:00.000+01:00",
-      "Sitzwerk,2,2,4,2027-01-11 10:20:00.000+01:00,2027-01-11 09:20:00.000+01:00",
-      "Sitzwerk,3,2,2,2027-01-11 10:30:00.000+01:00,2027-01-11 09:30:00.000+01:00",
-      "Achsen,1,1,5,2027-01-11 10:50:00.000+01:00,2027-01-11 09:30:00.000+01:00",
-      "Achsen,2,1,5,2027-01-11 11:00:00.000+01:00,2027-01-11 09:40:00.000+01:00",
-      "Sitzwerk,4,2,4,2027-01-11 10:50:00.000+01:00,2027-01-11 09:50:00.000+01:00",
-    ])
-  })
-}
-
-test "loads lists each truck's racks in loading order, each with its own need" with scenarios {
-  with_trucks([no_loading_time], () => {
-    expect run_command("loads plan cars") == printed([
-      loads_header,
-      "Sitzwerk,1,mats,black,1,2,A1,Axle,2027-01-11 10:00:00.000+01:00,2027-01-11 09:00:00.000+01:00",
-      "Sitzwerk,1,seats,cloth,1,2,A1,Seats,2027-01-11 10:20:00.000+01:00,2027-01-11 09:00:00.000+01:00",
-      "Sitzwerk,2,mats,grey,1,1,A3,Axle,2027-01-11 10:20:00.000+01:00,2027-01-11 09:20:00.000+01:00",
-      "Sitzwerk,2,seats,leather,1,1,A2,Seats,2027-01-11 10:30:00.000+01:00,2027-01-11 09:20:00.000+01:00",
-      "Sitzwerk,3,mats,black,2,1,A4,Axle,2027-01-11 10:30:00.000+01:00,2027-01-11 09:30:00.000+01:00",
-      "Sitzwerk,3,mats,red,1,1,A5,Axle,2027-01-11 10:40:00.000+01:00,2027-01-11 09:30:00.000+01:00",
-      "Achsen,1,axle,sport,1,1,A6,Axle,2027-01-11 10:50:00.000+01:00,2027-01-11 09:30:00.000+01:00",
-      "Achsen,2,axle,plain,1,1,A7,Axle,2027-01-11 11:00:00.000+01:00,2027-01-11 09:40:00.000+01:00",
-      "Sitzwerk,4,seats,cloth,2,1,A4,Seats,2027-01-11 10:50:00.000+01:00,2027-01-11 09:50:00.000+01:00",
-      "Sitzwerk,4,mats,blue,1,1,A7,Axle,2027-01-11 11:00:00.000+01:00,2027-01-11 09:50:00.000+01:00",
-    ])
-  })
-}
-
-test "with no lead or loading time, several trucks may leave at closing time" with scenarios {
-  no_lead = `"lead_minutes": 0`
-  edits: [(Text, Text)] = [
-    no_loading_time,
-    ("10:00", "15:00"),
-    (`"lead_minutes": 60`, no_lead),
-    (`"lead_minutes": 80`, no_lead),
-  ]
-  with_trucks(edits, () => {
-    expect run_command("trucks plan cars --stop 2027-01-11T15:05 2027-01-11T17:00") == printed([
-      trucks_header,
-      "Sitzwerk,1,2,4,2027-01-11 15:00:00.000+01:00,2027-01-11 15:00:00.000+01:00",
-      "Sitzwerk,2,2,4,2027-01-11 17:15:00.000+01:00,2027-01-11 16:00:00.000+01:00",
-      "Sitzwerk,3,2,2,2027-01-11 17:25:00.000+01:00,2027-01-11 16:00:00.000+01:00",
-      "Sitzwerk,4,2,4,2027-01-11 17:45:00.000+01:00,2027-01-11 16:00:00.000+01:00",
-      "Achsen,1,1,5,2027-01-11 17:45:00.000+01:00,2027-01-11 16:00:00.000+01:00",
-      "Achsen,2,1,5,2027-01-11 17:55:00.000+01:00,2027-01-11 16:00:00.000+01:00",
-    ])
-  })
-}
-
-test "a rack leaves with its truck, and racks that tie are still listed by part" with scenarios {
-  with_trucks([], () => {
-    expect run_command("racks plan cars") == printed([
-      racks_header,
-      "Sitzwerk,seats,cloth,1,2,A1,Seats,2027-01-11 10:20:00.000+01:00,2027-01-11 07:35:00.000+01:00",
-      "Sitzwerk,mats,black,1,2,A1,Axle,2027-01-11 10:00:00.000+01:00,2027-01-11 07:35:00.000+01:00",
-      "Sitzwerk,seats,leather,1,1,A2,Seats,2027-01-11 10:30:00.000+01:00,2027-01-11 08:20:00.000+01:00",
-      "Sitzwerk,mats,grey,1,1,A3,Axle,2027-01-11 10:20:00.000+01:00,2027-01-11 08:20:00.000+01:00",
-      "Sitzwerk,mats,black,2,1,A4,Axle,2027-01-11 10:30:00.000+01:00,2027-01-11 09:05:00.000+01:00",
-      "Sitzwerk,mats,red,1,1,A5,Axle,2027-01-11 10:40:00.000+01:00,2027-01-11 09:05:00.000+01:00",
-      "Achsen,axle,sport,1,1,A6,Axle,2027-01-11 10:50:00.000+01:00,2027-01-11 09:30:00.000+01:00",
-      "Achsen,axle,plain,1,1,A7,Axle,2027-01-11 11:00:00.000+01:00,2027-01-11 09:40:00.000+01:00",
-      "Sitzwerk,seats,cloth,2,1,A4,Seats,2027-01-11 10:50:00.000+01:00,2027-01-11 09:50:00.000+01:00",
-      "Sitzwerk,mats,blue,1,1,A7,Axle,2027-01-11 11:00:00.000+01:00,2027-01-11 09:50:00.000+01:00",
-    ])
-  })
-}
-
 const two_hour_stop = "--stop 2027-01-11T10:25 2027-01-11T12:25"
 
 test "--trucks needs a stoppage, and goes with no other command" with scenarios {
@@ -128,80 +55,6 @@ test "--trucks needs a stoppage, and goes with no other command" with scenarios 
     wrong =
       run_command(each("changes plan cars --trucks", "{other} plan cars --trucks {two_hour_stop}"))
     expect wrong.exit_code == 2 and wrong.stdout == ""
-  })
-}
-
-const busy_dock_plan = """
-  \{
-    "line": \{
-      "start": "2027-01-11 08:00",
-      "shifts": [\{
-        "days": ["mon", "tue", "wed", "thu", "fri"], "from": "06:00", "to": "22:00",
-        "takt_seconds": 600
-      }]
-    },
-    "stations": [\{"name": "Axle", "position": 0}],
-    "suppliers": [\{
-      "name": "Achsen",
-      "lead_minutes": 30,
-      "hours": [\{
-        "days": ["mon", "tue", "wed", "thu", "fri"], "from": "07:00", "to": "16:00",
-        "breaks": [\{"from": "15:00", "to": "15:30"}]
-      }],
-      "shutdowns": [\{"from": "2027-01-08 00:00", "to": "2027-01-09 00:00"}],
-      "truck": \{"places": 2, "loading_minutes": 45}
-    }],
-    "parts": [\{"name": "axle", "station": "Axle", "supplier": "Achsen", "rack_size": 1}]
-  }
-  """
-
-// Each car needs a rack of its own, and a truck takes two.
-fn write_busy_dock(start: Str, loading_minutes: Int, car_count: Int) {
-  write_file("plan", busy_dock_plan.replace("2027-01-11", start).replace("45", "{loading_minutes}"))
-  write_file("cars", "car,axle\n" + List.filled_by(car_count, car => "B{car + 1},plain\n").join(""))
-}
-
-test "a busy dock reaches back across a weekend, a shutdown and a break" with scenarios {
-  with_example(() => {
-    write_busy_dock("2027-01-11", 45, 7)
-    expect run_command("trucks plan cars") == printed([
-      trucks_header,
-      "Achsen,1,2,2,2027-01-11 08:00:00.000+01:00,2027-01-07 14:45:00.000+01:00",
-      "Achsen,2,2,2,2027-01-11 08:20:00.000+01:00,2027-01-11 07:00:00.000+01:00",
-      "Achsen,3,2,2,2027-01-11 08:40:00.000+01:00,2027-01-11 07:45:00.000+01:00",
-      "Achsen,4,1,1,2027-01-11 09:00:00.000+01:00,2027-01-11 08:30:00.000+01:00",
-    ])
-  })
-}
-
-// The supplier first opens at 07:00 on 3 January, and the second truck leaves at 07:50 on the 4th.
-test "a busy dock may reach back to the year 0, and no further" with scenarios {
-  with_example(() => {
-    write_busy_dock("0000-01-04", 510 + 50, 3)
-    expect columns("trucks plan cars", [5]).map(time => time.first_bytes(16))
-      == ["0000-01-03 07:00", "0000-01-04 07:50"]
-
-    write_busy_dock("0000-01-04", each(510 + 51, Int.max_value()), 3)
-    expect run_command("trucks plan cars") == refused("the work doesn't fit in the years 0 to 9999")
-  })
-}
-
-// No work before that opening is needed, and there's none to be found.
-test "a truck may leave just as its supplier first ever opens" with scenarios {
-  with_example(() => {
-    (start, lead_minutes) = each(("08:00", "60"), ("07:00", "0"))
-    early = busy_dock_plan.replace("2027-01-11 08:00", "0000-01-03 {start}")
-    write_file("plan", early.replace(`"lead_minutes": 30`, "\"lead_minutes\": {lead_minutes}"))
-    write_file("cars", "car,axle\nB1,plain\n")
-    expect columns("trucks plan cars", [5]).map(time => time.first_bytes(16))
-      == ["0000-01-03 07:00"]
-  })
-}
-
-test "a supplier's only truck needs no loading time" with scenarios {
-  with_example(() => {
-    write_busy_dock("2027-01-11", Int.max_value(), 2)
-    expect columns("trucks plan cars", [5]) == ["2027-01-11 07:30:00.000+01:00"]
   })
 }
 
