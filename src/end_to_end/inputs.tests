@@ -69,13 +69,8 @@ pub fn one_supplier(start: Str, car_count: Int, lead_minutes: Int) -> Input {
       Supplier { name: "Sitzwerk", lead_minutes, hours: [Shift { from: "07:00", to: "16:00" }] },
     ],
     parts: [Part { name: "seats", station: "Seats", supplier: "Sitzwerk", rack_size: 1 }],
-    cars: like_cars(car_count, "seats", "cloth"),
+    cars: "car,seats\n" + List.filled_by(car_count, car => "A{car + 1},cloth\n").join(""),
   }
-}
-
-// A build order of A1, A2 and so on, which all need the same variants.
-pub fn like_cars(count: Int, parts: Str, variants: Str) -> Text {
-  "car,{parts}\n" + List.filled_by(count, car => "A{car + 1},{variants}\n").join("")
 }
 
 pub fn Input.station(self, name: Str) -> edit Station {
@@ -88,6 +83,13 @@ pub fn Input.supplier(self, name: Str) -> edit Supplier {
 
 pub fn Input.part(self, name: Str) -> edit Part {
   @parts.first_where(part => part.name == name) else panic("there's no such part")
+}
+
+// Adds the part to the plan, and has every car need this variant of it.
+pub fn Input.add_part(edit self, take part: Part, variant: Str) {
+  lines = @cars.lines()
+  @cars = "{lines[0]},{part.name}\n" + lines[1..].map(line => "{line},{variant}\n").join("")
+  @parts.push(part)
 }
 
 pub fn Input.plan(self) -> Text { json.encode(self) }
