@@ -2,7 +2,7 @@
 
 import server/scenarios
 import ./answers { arrivals_header, loads_header, printed, racks_header, trucks_header }
-import ./inputs { example, with_input }
+import ./inputs { Period, Shift, Station, example, one_supplier, with_input }
 
 with scenarios
 
@@ -72,5 +72,44 @@ test "a build order with no cars prints just the header" {
     expect input.run("racks plan cars") == printed([racks_header])
     expect input.run("trucks plan cars") == printed([trucks_header])
     expect input.run("loads plan cars") == printed([loads_header])
+  })
+}
+
+test "a beat is carried over breaks, a weekend and a change of takt" {
+  with_input(one_supplier("2027-01-15 21:00", car_count: 6, lead_minutes: 0), input => {
+    breaks: List<Period> = [
+      Period { from: "21:10", to: "21:15" },
+      Period { from: "21:30", to: "21:40" },
+    ]
+    input.line.shifts = [
+      Shift { from: "06:00", to: "14:00", takt_seconds: 1200 },
+      Shift { from: "14:00", to: "22:00", takt_seconds: 600, breaks },
+    ]
+    input.stations = [Station { name: "Seats", position: 1 }]
+    expect input.run("arrivals plan cars") == printed([
+      arrivals_header,
+      "A1,Seats,1,2027-01-15 21:10:00.000+01:00",
+      "A2,Seats,1,2027-01-15 21:25:00.000+01:00",
+      "A3,Seats,1,2027-01-15 21:45:00.000+01:00",
+      "A4,Seats,1,2027-01-15 21:55:00.000+01:00",
+      "A5,Seats,1,2027-01-18 06:10:00.000+01:00",
+      "A6,Seats,1,2027-01-18 06:30:00.000+01:00",
+    ])
+  })
+}
+
+test "a break in the hour that the clocks skip keeps its length" {
+  with_input(one_supplier("2027-03-28 00:00", car_count: 5, lead_minutes: 0), input => {
+    input.line.shifts = [Shift { days: ["sat"], from: "22:00", to: "06:00", takt_seconds: 3600 }]
+    input.line.shifts[0].breaks = [Period { from: "02:30", to: "03:00" }]
+    input.stations = [Station { name: "Seats", position: 1 }]
+    expect input.run("arrivals plan cars") == printed([
+      arrivals_header,
+      "A1,Seats,1,2027-03-28 01:00:00.000+01:00",
+      "A2,Seats,1,2027-03-28 03:00:00.000+02:00",
+      "A3,Seats,1,2027-03-28 04:30:00.000+02:00",
+      "A4,Seats,1,2027-03-28 05:30:00.000+02:00",
+      "A5,Seats,1,2027-04-03 22:30:00.000+02:00",
+    ])
   })
 }

@@ -3,8 +3,8 @@
 import csv
 import server/scenarios { CommandResult }
 import ../helpers { example_cars }
-import ./answers { printed, racks_header, refused }
-import ./inputs { commands, example, with_input }
+import ./answers { loads_header, printed, racks_header, refused }
+import ./inputs { Truck, commands, example, one_supplier, with_input }
 
 with scenarios
 
@@ -80,5 +80,19 @@ test "a control character in an unlisted variant is shown as an escape" {
     input.cars = "car,harness,seats\nA,standard,\"cloth\u{1b}leather\"\n"
     expect input.run("racks plan cars")
       == refused(`cars: line 2: part "seats" has no variant "cloth\x1bleather" in the plan`)
+  })
+}
+
+test "a German spreadsheet's file is read, and its formulas are defused in the loads" {
+  with_input(one_supplier("2027-01-11 10:00", car_count: 0, lead_minutes: 60), input => {
+    input.supplier("Sitzwerk").truck = Truck { places: 2 }
+    input.part("seats").rack_size = 2
+    input.cars = "\u{feff};\r\ncar;seats\r\n=1+1;grün, hell\r\n;\r\n"
+      + "A2; gru\u{308}n,\u{a0}hell \r\nA3;\r\nA4;A,-B\r\n"
+    expect input.run("loads plan cars") == printed([
+      loads_header,
+      `"Sitzwerk","1","seats","grün, hell","1","2","'=1+1","Seats","2027-01-11 10:20:00.000+01:00","2027-01-11 09:20:00.000+01:00"`,
+      `"Sitzwerk","1","seats","A,'-B","1","1","A4","Seats","2027-01-11 10:50:00.000+01:00","2027-01-11 09:20:00.000+01:00"`,
+    ])
   })
 }

@@ -205,3 +205,22 @@ test "every command refuses a wrong slot, even of a supplier with no parts" {
     }
   })
 }
+
+test "a truck that takes Friday's last mark is still needed on Monday" {
+  with_input(early_needs(Shift { from: "07:10", to: "16:00" }), input => {
+    expect input.run("trucks plan cars") == printed([
+      trucks_header,
+      "Sitzwerk,1,1,1,2027-01-11 07:42:00.000+01:00,2027-01-08 16:00:00.000+01:00",
+      "Sitzwerk,2,1,1,2027-01-11 07:52:00.000+01:00,2027-01-11 07:15:00.000+01:00",
+      "Sitzwerk,3,1,1,2027-01-11 08:02:00.000+01:00,2027-01-11 07:30:00.000+01:00",
+    ])
+  })
+}
+
+test "hours between two full hours have no mark for slots of 60" {
+  with_input(one_supplier("2027-01-11 10:00", car_count: 2, lead_minutes: 30), input => {
+    input.supplier("Sitzwerk").hours = [Shift { from: "07:10", to: "07:50" }]
+    input.supplier("Sitzwerk").slot_minutes = 60
+    expect input.run("loads plan cars") == no_mark("Sitzwerk")
+  })
+}

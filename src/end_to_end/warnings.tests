@@ -1,8 +1,8 @@
 // Which stops get the warning that they halt no work.
 
 import server/scenarios { CommandResult }
-import ./answers { changes_header, printed, racks_header, trucks_header, warned }
-import ./inputs { commands, example, trucks_example, with_input }
+import ./answers { changes_header, due_out, printed, racks_header, trucks_header, warned }
+import ./inputs { Period, commands, example, one_supplier, trucks_example, with_input }
 
 with scenarios
 
@@ -62,5 +62,20 @@ test "every stoppage gets a warning if there are no cars, or the line needn't mo
     input.cars = "car,harness,seats\n{each("", "A101,,\n")}"
     stop = "2027-01-11T06:00 2027-01-11T22:00"
     expect input.run("racks plan cars --stop {stop}") == warned(printed([racks_header]), [stop])
+  })
+}
+
+test "a stoppage that fills a break gets a warning, and the note goes by the other" {
+  with_input(one_supplier("2027-01-11 10:00", car_count: 4, lead_minutes: 20), input => {
+    input.line.shifts[0].breaks = [Period { from: "10:05", to: "10:15" }]
+    in_break = "2027-01-11T10:05 2027-01-11T10:15"
+    lines = printed([
+      changes_header,
+      "Sitzwerk,seats,cloth,2,1,A2,Seats,2027-01-11 10:20:00.000+01:00,2027-01-11 10:30:00.000+01:00,{due_out}",
+      "Sitzwerk,seats,cloth,3,1,A3,Seats,2027-01-11 10:30:00.000+01:00,2027-01-11 10:40:00.000+01:00,{due_out}",
+      "Sitzwerk,seats,cloth,4,1,A4,Seats,2027-01-11 10:40:00.000+01:00,2027-01-11 10:50:00.000+01:00,",
+    ])
+    expect input.run("changes plan cars --stop 2027-01-11T10:35 2027-01-11T10:45 --stop {in_break}")
+      == warned(lines, [in_break])
   })
 }
