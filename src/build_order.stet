@@ -1,9 +1,10 @@
 // Reads the build order: a CSV file with a row for each car, and a column for each part.
 
 import csv
-import ./mistake { Mistake, as_utf8, mistake }
 import ./name { Name, tidy }
 import ./plan { Part }
+import ./refusal { Mistake, mistake }
+import ./text_file
 
 // `variants[part][car]` is the variant of that part that the car needs, if it needs one.
 pub data BuildOrder { cars: List<Name>, variants: List<List<Text?>> }
@@ -19,15 +20,14 @@ pub spec fn BuildOrder.keeps_to(self, parts: [Part]) -> Bool {
 pub fn read(file: [u8], parts: [Part]) -> BuildOrder {
   claim if succeeds { result.keeps_to(parts) }
 
-  // This comes first, since a cut can cause almost any other mistake, even half a character. But a
-  // file in UTF-16 ends in a 0 even if it's whole, so it has to be told about its encoding.
-  if not file.ends_with("\n") and file.trim_partial_char().utf8() is not none {
+  // This comes first, since a cut can cause almost any other mistake, even half a character.
+  if text_file.may_be_cut_short(file) {
     fail mistake(
       "may be cut short, since it has no final line ending. If it's whole, end the last line"
     )
   }
 
-  read_rows(as_utf8(file), parts) catch csv.ParseError(e) { fail mistake("{e}") }
+  read_rows(text_file.decode(file), parts) catch csv.ParseError(e) { fail mistake("{e}") }
 }
 
 fn read_rows(text: Str, parts: [Part]) -> BuildOrder {

@@ -2,7 +2,8 @@
 // each supplier.
 
 import time { Date, TimeOfDay }
-import ./german_time { OutOfDates, day_ms, has_reached }
+import ./german_time { day_ms, has_reached }
+import ./refusal { OutOfDates }
 import ./spans { Instant, Span }
 
 const week_ms = 7 * day_ms

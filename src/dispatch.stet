@@ -3,19 +3,15 @@
 part proofs/dispatch, proofs/rack_changes, proofs/slots
 
 import ./build_order { BuildOrder }
-import ./german_time { OutOfDates }
 import ./hours { Hours }
 import ./loading { Call, Load }
-import ./name { Name }
 import ./plan { Plan, Supplier }
+import ./refusal { NoMark, OutOfDates }
 import ./spans { Instant, Span }
 import ./timetable { Timetable }
 
 // `needed` has a time for each of the load's racks. The truck is needed when the first of them is.
 pub data Truck { load: Load, needed: List<Instant>, dispatch: Instant }
-
-// This supplier has a truck to send, but its hours miss every mark of its slots.
-pub data NoMark { supplier: Name }
 
 // Each rack is needed when its first car is due at its part's station.
 spec fn Truck.has_right_needs(self, plan: Plan, stoppages: [Span]) -> Bool {

@@ -3,6 +3,7 @@
 import time
 import tzdata
 import zone
+import ./refusal { OutOfDates }
 import ./spans { Instant }
 
 const berlin: zone.Zone = tzdata.load("Europe/Berlin") else panic("tzdata has Berlin")
@@ -14,9 +15,6 @@ claim day_ms == 24h.ms()
 
 // No zone's offset from UTC is as large as this.
 const widest_offset_ms = 8 * day_ms
-
-// The work goes beyond the dates that can be written, which are in the years 0 to 9999.
-pub data OutOfDates {}
 
 pub table BadTime | message: Str {
   malformed       | "isn't a date and time such as 2027-01-11 06:00"

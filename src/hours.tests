@@ -1,4 +1,5 @@
 import ./helpers { at, between, shift, weekdays }
+import ./refusal { OutOfDates }
 
 // The supplier works on weekdays with an hour for lunch, and is closed on Wednesday the 13th.
 fn supplier_week() -> Calendar {
@@ -34,7 +35,7 @@ test "with no lead time, a rack still has to leave by closing time" {
   expect dispatch("2027-01-11 12:30", 0) == at("2027-01-11 12:00")
 }
 
-expect dispatch("0000-01-10 12:00", 100 * 60) fails german_time.OutOfDates {}
+expect dispatch("0000-01-10 12:00", 100 * 60) fails OutOfDates {}
 expect Hours { open: [Span { from: 0, to: 10 }] }.latest_dispatch(20, 11) is none
 
 test "counting back fetches earlier hours as it needs them" {
@@ -51,5 +52,5 @@ test "counting back may use all the work that there has ever been, and no more" 
   var open = Hours { open: [] }
   expect open.count_back(supplier_week(), at("0000-01-04 16:00"), 16h.ms())
     == at("0000-01-03 07:00")
-  expect open.count_back(supplier_week(), at("0000-01-03 07:00"), 1) fails german_time.OutOfDates {}
+  expect open.count_back(supplier_week(), at("0000-01-03 07:00"), 1) fails OutOfDates {}
 }

@@ -5,12 +5,11 @@ import io
 import system
 import ./build_order { BuildOrder }
 import ./dispatch
-import ./german_time
-import ./mistake { Mistake, as_utf8, mistake }
 import ./plan { Plan }
+import ./refusal { Mistake, NoMark, OutOfDates, TooLong, mistake }
 import ./report
 import ./spans { Instant, Span }
-import ./timetable { Timetable, TooLong, max_days }
+import ./timetable { Timetable }
 
 // Works out when cars reach each station of the line, and when suppliers have to dispatch parts.
 type Command =
@@ -92,7 +91,7 @@ fn run(command: Command) -> u8 {
   }
 
   stoppages = inputs.stops.map(((from, to)) => plan.read_span("--stop", from, to))
-  the_plan = load(inputs.plan, bytes => plan.read(as_utf8(bytes)))
+  the_plan = load(inputs.plan, plan.read)
   order = load(inputs.cars, bytes => build_order.read(bytes, the_plan.parts))
   halts_work = timetable.which_halt_work(the_plan, order.cars.size, stoppages)
 
@@ -114,17 +113,7 @@ fn main() -> u8 {
   command = cli.read<Command>("calltimes") catch e { return cli.report(e) }
   run(command) catch e {
     match e {
-      Mistake(found) => io.report(1, "calltimes: {system.unquoted_line(found.message)}")
-      german_time.OutOfDates(_) =>
-        io.report(1, "calltimes: the work doesn't fit in the years 0 to 9999")
-      TooLong(work) => {
-        problem = "the last car doesn't reach station \"{work.station}\" within {max_days} days"
-        io.report(1, "calltimes: {system.unquoted_line(problem)} of line.start")
-      }
-      dispatch.NoMark(hours) => {
-        problem = "supplier \"{hours.supplier}\": none of the marks of its slot_minutes"
-        io.report(1, "calltimes: {system.unquoted_line(problem)} is in its hours")
-      }
+      Mistake(_) | OutOfDates(_) | TooLong(_) | NoMark(_) => io.report(1, "calltimes: {e}")
       io.Error(cause) => io.report(2, "calltimes: {cause}")
     }
   }

@@ -5,10 +5,11 @@ import json { Json }
 import ./calendar { Calendar, Shift }
 import ./german_time
 import ./line { Takt }
-import ./mistake { mistake }
 import ./name { Name }
 import ./racks { RackSize }
+import ./refusal { mistake }
 import ./spans { Instant, Span }
+import ./text_file
 
 // `takts` has the takt of each of the calendar's shifts. The stations are in line order.
 pub data Plan {
@@ -118,7 +119,8 @@ data SupplierEntry {
 
 SupplierEntry is Json { null_is_none = false }
 
-pub fn read(text: Str) -> Plan {
+pub fn read(bytes: [u8]) -> Plan {
+  text = text_file.decode(bytes)
   file = json.decode_strict<PlanFile>(text) catch e { fail mistake("{e}") }
 
   if file.stations.is_empty() { fail mistake("stations: there has to be at least one") }

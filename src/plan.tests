@@ -1,5 +1,5 @@
 import ./helpers { at, between, example_plan, shift, trucks_plan, weekdays }
-import ./mistake { Mistake }
+import ./refusal { Mistake }
 import ./spellings { Spelling }
 
 test "the example is read" {

@@ -6,15 +6,12 @@ import time
 import ./calendar { Calendar }
 import ./german_time
 import ./line { Line, Takt }
-import ./name { Name }
 import ./plan { Plan, Station }
+import ./refusal { TooLong }
 import ./spans { Instant, Span }
 
 // How long after the start the last car may reach the furthest station.
-pub const max_days = 3650
-
-// The last car would reach this station, which is the furthest, later than that.
-pub data TooLong { station: Name }
+const max_days = 3650
 
 const midnight = time.TimeOfDay { hour: 0, minute: 0, second: 0, ms: 0 }
 
@@ -120,11 +117,11 @@ pub fn Timetable.new(plan: Plan, car_count: Size, stoppages: [Span]) -> Timetabl
 
   end = line.time_after(beats) else {
     proof count_is_the_plans(line, plan, stoppages, week, time.epoch_day(date), beats, deadline)
-    fail TooLong { station: last_station.name }
+    fail TooLong { station: last_station.name, max_days }
   }
 
   proof due_by(plan, stoppages, beats, end, deadline)
-  if end > deadline { fail TooLong { station: last_station.name } }
+  if end > deadline { fail TooLong { station: last_station.name, max_days } }
 
   Timetable { line }
 }
