@@ -110,11 +110,6 @@ pub fn Line.run(edit self, span: Span, takt: Takt) {
   @total_steps = total_steps
 }
 
-// Whether the line moves at any time in `span`.
-pub fn Line.moves_during(self, span: Span) -> Bool {
-  @runs.any(run => run.span.from < span.to and span.from < run.span.to)
-}
-
 // Returns the first millisecond by which the line has completed this many beats, or none if its
 // runs are too short. A beat that ends just as a break begins is complete before the break.
 pub fn Line.time_after(self, beats: Int) -> Instant? {

@@ -9,6 +9,7 @@ import ./plan { Plan }
 import ./refusal { Mistake, NoMark, OutOfDates, TooLong, mistake }
 import ./report
 import ./spans { Instant, Span }
+import ./stops { Stop }
 import ./timetable { Timetable }
 
 // Works out when cars reach each station of the line, and when suppliers have to dispatch parts.
@@ -45,16 +46,13 @@ fn Command.inputs(self) -> Inputs {
   }
 }
 
-fn first_halt(the_plan: Plan, order: BuildOrder, stoppages: [Span]) -> Instant? {
-  Timetable.new(the_plan, order.cars.size, []).first_halt(stoppages, the_plan.calendar.closures)
-}
-
 // Each report works out all that can fail before it prints anything.
 fn print_report(
   command: Command,
   the_plan: Plan,
   order: BuildOrder,
   stoppages: [Span],
+  note_before: Instant?,
   add: fn([u8]) fails io.Error,
 ) {
   proved require order.keeps_to(the_plan.parts)
@@ -67,20 +65,18 @@ fn print_report(
     :loads(_) => report.loads(the_plan, order, dispatch.trucks(the_plan, order, stoppages), add)
     :changes(_, listing) if listing.trucks => {
       changed = dispatch.changes(the_plan, order, stoppages)
-      report.truck_changes(the_plan, changed, first_halt(the_plan, order, stoppages), add)
+      report.truck_changes(the_plan, changed, note_before, add)
     }
     :changes(_, _) => {
       changed = dispatch.rack_changes(the_plan, order, stoppages)
-      report.changes(the_plan, order, changed, first_halt(the_plan, order, stoppages), add)
+      report.changes(the_plan, order, changed, note_before, add)
     }
   }
 }
 
-fn warn_of_idle_stops(stops: [(Text, Text)], halts_work: [Bool]) {
-  for index, (from, to) in stops {
-    if not halts_work[index] {
-      Log.line("calltimes: warning: --stop {system.unquoted_line("{from} {to}")} halts no work")
-    }
+fn warn_of(idle: [Stop]) {
+  for stop in idle {
+    Log.line("calltimes: warning: --stop {system.unquoted_line(stop.typed)} halts no work")
   }
 }
 
@@ -90,19 +86,22 @@ fn run(command: Command) -> u8 {
     return cli.report(cli.invalid("calltimes", "changes needs --stop FROM TO"))
   }
 
-  stoppages = inputs.stops.map(((from, to)) => plan.read_span("--stop", from, to))
+  the_stops = inputs.stops.map(((from, to)) => stops.read(from, to))
   the_plan = load(inputs.plan, plan.read)
   order = load(inputs.cars, bytes => build_order.read(bytes, the_plan.parts))
-  halts_work = timetable.which_halt_work(the_plan, order.cars.size, stoppages)
+  verdict = stops.judge(the_stops, the_plan, order.cars.size)
+  stoppages = the_stops.map(stop => stop.span)
 
   // The warnings go just before the first row. By then nothing can be refused, and a reader such as
   // `head` hasn't yet had the chance to end the program.
   var has_warned = false
-  io.with_stdout(add => print_report(command, the_plan, order, stoppages, row => {
-    if not has_warned { warn_of_idle_stops(inputs.stops, halts_work) }
-    has_warned = true
-    add(row)
-  })) catch io.Error(e) {
+  io.with_stdout(
+    add => print_report(command, the_plan, order, stoppages, verdict.note_before, row => {
+      if not has_warned { warn_of(verdict.idle) }
+      has_warned = true
+      add(row)
+    })
+  ) catch io.Error(e) {
     return io.report(3, "calltimes: the output is incomplete: {e}")
   }
 

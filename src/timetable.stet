@@ -168,58 +168,36 @@ pub fn Timetable.arrival(self, car: Size, station: Station) -> Instant {
   @line.time_after(beats_to_reach(car, station)) else panic("the line was run for every car")
 }
 
-// The line's shutdowns cut the stoppages into pieces. Returns the start of the earliest piece that
-// would take working time from this timetable.
-pub fn Timetable.first_halt(self, stoppages: [Span], shutdowns: [Span]) -> Instant? {
-  halts = stoppages.filter(stoppage => @line.moves_during(stoppage))
-
-  // No other stoppage can have an earlier piece in which the line moves.
-  first = try halts.min_by(stoppage => stoppage.from)
-  spans.without(first.from, first.to, shutdowns)
-    .first_where(piece => @line.moves_during(piece))?.from
-}
-
-// The rule for a warning, from the plan alone. At some time in `stoppage` from the start on, a
-// shift would work, and the last car has still to reach a station, with all of the `stoppages`
-// counted.
-spec fn halts_work(stoppage: Span, plan: Plan, car_count: Int, stoppages: [Span]) -> Bool {
-  car_count > 0 and any at: Int {
-    stoppage.has(at)
-      and plan.start <= at
-      and plan.calendar.is_working(at)
-      and any station in plan.stations {
-        progress(plan, stoppages, at) < (car_count - 1 + station.position) * whole_beat(plan.takts)
-      }
+// Whether the last car has still to reach some station at `at`.
+pub spec fn has_work_left(plan: Plan, car_count: Int, stoppages: [Span], at: Int) -> Bool {
+  car_count > 0 and any station in plan.stations {
+    progress(plan, stoppages, at) < (car_count - 1 + station.position) * whole_beat(plan.takts)
   }
 }
 
-// Returns whether each stoppage holds any of the line's working time between its start and the last
-// arrival. The stoppages put that arrival off, but don't count against each other's working time.
-pub fn which_halt_work(plan: Plan, car_count: Size, stoppages: [Span]) -> List<Bool> {
+// Returns when the last car reaches the furthest station, or the start if there are no cars.
+pub fn end_of_work(plan: Plan, car_count: Size, stoppages: [Span]) -> Instant {
   claim if succeeds {
-    result.size == stoppages.size and every index, stoppage in stoppages {
-      result[index] == halts_work(stoppage, plan, car_count, stoppages)
+    every at: Int {
+      if plan.start <= at {
+        (at < result) == has_work_left(plan, car_count, stoppages, at)
+      }
     }
   }
 
-  if car_count == 0 or stoppages.is_empty() { return stoppages.map(_ => false) }
+  if car_count == 0 { return plan.start }
 
   last_station = plan.stations.last() else panic("a plan has a station")
   end = Timetable.new(plan, car_count, stoppages).arrival(car_count - 1, last_station)
   prove every at: Int {
-    if plan.start <= at {
-      (at < end) == any station in plan.stations {
-        progress(plan, stoppages, at) < (car_count - 1 + station.position) * whole_beat(plan.takts)
-      }
-    }
+    if plan.start <= at { (at < end) == has_work_left(plan, car_count, stoppages, at) }
   } by {
     if plan.start <= at {
       due_by(plan, stoppages, car_count - 1 + last_station.position, end, at)
     }
   }
 
-  work = plan.calendar.work_between(plan.start, end)
-  stoppages.map(stoppage => stoppage.meets(work))
+  end
 }
 
 // The first car is at position 0 at the start, and each other car is one position behind the last.
