@@ -7,8 +7,8 @@ import ./build_order { BuildOrder }
 import ./dispatch
 import ./plan { Plan }
 import ./refusal { Mistake, NoMark, OutOfDates, TooLong, mistake }
-import ./report
-import ./spans { Instant, Span }
+import ./report { Report }
+import ./spans { Instant }
 import ./stops { Stop }
 import ./timetable { Timetable }
 
@@ -46,31 +46,24 @@ fn Command.inputs(self) -> Inputs {
   }
 }
 
-// Each report works out all that can fail before it prints anything.
-fn print_report(
+fn work_out(
   command: Command,
   the_plan: Plan,
   order: BuildOrder,
-  stoppages: [Span],
+  the_stops: [Stop],
   note_before: Instant?,
-  add: fn([u8]) fails io.Error,
-) {
+) -> Report {
   proved require order.keeps_to(the_plan.parts)
 
+  stoppages = the_stops.map(stop => stop.span)
   match command {
-    :arrivals(_) =>
-      report.arrivals(the_plan, order, Timetable.new(the_plan, order.cars.size, stoppages), add)
-    :racks(_) => report.racks(the_plan, order, dispatch.trucks(the_plan, order, stoppages), add)
-    :trucks(_) => report.trucks(the_plan, dispatch.trucks(the_plan, order, stoppages), add)
-    :loads(_) => report.loads(the_plan, order, dispatch.trucks(the_plan, order, stoppages), add)
-    :changes(_, listing) if listing.trucks => {
-      changed = dispatch.changes(the_plan, order, stoppages)
-      report.truck_changes(the_plan, changed, note_before, add)
-    }
-    :changes(_, _) => {
-      changed = dispatch.rack_changes(the_plan, order, stoppages)
-      report.changes(the_plan, order, changed, note_before, add)
-    }
+    :arrivals(_) => :arrivals(Timetable.new(the_plan, order.cars.size, stoppages))
+    :racks(_) => :racks(dispatch.trucks(the_plan, order, stoppages))
+    :trucks(_) => :trucks(dispatch.trucks(the_plan, order, stoppages))
+    :loads(_) => :loads(dispatch.trucks(the_plan, order, stoppages))
+    :changes(_, listing) if listing.trucks =>
+      :truck_changes(dispatch.changes(the_plan, order, stoppages), note_before)
+    :changes(_, _) => :rack_changes(dispatch.rack_changes(the_plan, order, stoppages), note_before)
   }
 }
 
@@ -90,18 +83,12 @@ fn run(command: Command) -> u8 {
   the_plan = load(inputs.plan, plan.read)
   order = load(inputs.cars, bytes => build_order.read(bytes, the_plan.parts))
   verdict = stops.judge(the_stops, the_plan, order.cars.size)
-  stoppages = the_stops.map(stop => stop.span)
+  found = work_out(command, the_plan, order, the_stops, verdict.note_before)
 
-  // The warnings go just before the first row. By then nothing can be refused, and a reader such as
-  // `head` hasn't yet had the chance to end the program.
-  var has_warned = false
-  io.with_stdout(
-    add => print_report(command, the_plan, order, stoppages, verdict.note_before, row => {
-      if not has_warned { warn_of(verdict.idle) }
-      has_warned = true
-      add(row)
-    })
-  ) catch io.Error(e) {
+  // By now nothing can be refused, and a reader such as `head` hasn't yet had the chance to end the
+  // program.
+  warn_of(verdict.idle)
+  io.with_stdout(add => found.write(the_plan, order, add)) catch io.Error(e) {
     return io.report(3, "calltimes: the output is incomplete: {e}")
   }
 

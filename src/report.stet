@@ -10,7 +10,27 @@ import ./plan { Plan }
 import ./spans { Instant }
 import ./timetable { Timetable }
 
-pub fn arrivals(plan: Plan, order: BuildOrder, times: Timetable, add: fn([u8]) fails io.Error) {
+// All that a command has worked out. Writing it can only fail if the output is lost.
+pub type Report =
+  | arrivals(Timetable)
+  | racks(List<List<Truck>>)
+  | trucks(List<List<Truck>>)
+  | loads(List<List<Truck>>)
+  | rack_changes(List<RackChange>, note_before: Instant?)
+  | truck_changes(List<Change>, note_before: Instant?)
+
+pub fn Report.write(self, plan: Plan, order: BuildOrder, add: fn([u8]) fails io.Error) {
+  match self {
+    :arrivals(times) => arrivals(plan, order, times, add)
+    :racks(by_supplier) => racks(plan, order, by_supplier, add)
+    :trucks(by_supplier) => trucks(plan, by_supplier, add)
+    :loads(by_supplier) => loads(plan, order, by_supplier, add)
+    :rack_changes(changed, note_before) => rack_changes(plan, order, changed, note_before, add)
+    :truck_changes(changed, note_before) => truck_changes(plan, changed, note_before, add)
+  }
+}
+
+fn arrivals(plan: Plan, order: BuildOrder, times: Timetable, add: fn([u8]) fails io.Error) {
   add(row(["car", "station", "position", "arrival"]))
   for car, name in order.cars {
     for station in plan.stations {
@@ -21,12 +41,7 @@ pub fn arrivals(plan: Plan, order: BuildOrder, times: Timetable, add: fn([u8]) f
 }
 
 // Lists the racks in the order in which they leave.
-pub fn racks(
-  plan: Plan,
-  order: BuildOrder,
-  by_supplier: [List<Truck>],
-  add: fn([u8]) fails io.Error,
-) {
+fn racks(plan: Plan, order: BuildOrder, by_supplier: [List<Truck>], add: fn([u8]) fails io.Error) {
   var aboard = List<Aboard>()
   for sent in by_supplier {
     for truck in sent { add_racks(edit aboard, truck) }
@@ -51,7 +66,7 @@ fn add_racks(edit aboard: List<Aboard>, truck: Truck) {
 }
 
 // Lists the trucks in the order in which they leave.
-pub fn trucks(plan: Plan, by_supplier: [List<Truck>], add: fn([u8]) fails io.Error) {
+fn trucks(plan: Plan, by_supplier: [List<Truck>], add: fn([u8]) fails io.Error) {
   add(row(truck_headings + ["needed", "dispatch"]))
   for truck in as_they_leave(by_supplier) {
     add(row(truck_cells(plan, truck.load) + time_cells(truck, 0)))
@@ -59,12 +74,7 @@ pub fn trucks(plan: Plan, by_supplier: [List<Truck>], add: fn([u8]) fails io.Err
 }
 
 // Lists each truck's racks in loading order, and the trucks in the order in which they leave.
-pub fn loads(
-  plan: Plan,
-  order: BuildOrder,
-  by_supplier: [List<Truck>],
-  add: fn([u8]) fails io.Error,
-) {
+fn loads(plan: Plan, order: BuildOrder, by_supplier: [List<Truck>], add: fn([u8]) fails io.Error) {
   add(row(["supplier", "truck"] + rack_headings[1..] + ["needed", "dispatch"]))
   for truck in as_they_leave(by_supplier) {
     for slot, call in truck.load.calls {
@@ -87,38 +97,39 @@ fn as_they_leave(by_supplier: [List<Truck>]) -> List<read Truck> {
 }
 
 // Lists the racks that changed, in the order in which they were to leave.
-// `stopped_at` is none if no stoppage halted the line.
-pub fn changes(
+fn rack_changes(
   plan: Plan,
   order: BuildOrder,
-  take changed: List<RackChange>,
-  stopped_at: Instant?,
+  changed: [RackChange],
+  note_before: Instant?,
   add: fn([u8]) fails io.Error,
 ) {
-  changed.sort_by(change => (change.old_dispatch, change.call.part, change.call.rack.cars[0]))
+  var sorted = List<read RackChange>()
+  for change in changed { sorted.push(change) }
+  sorted.sort_by(change => (change.old_dispatch, change.call.part, change.call.rack.cars[0]))
   add(row(rack_headings + ["old_dispatch", "new_dispatch", "note"]))
-  for change in changed {
-    times = change_cells(change.old_dispatch, change.new_dispatch, stopped_at)
+  for change in sorted {
+    times = change_cells(change.old_dispatch, change.new_dispatch, note_before)
     add(row(rack_cells(plan, order, change.call) + times))
   }
 }
 
 // Lists the trucks that changed, in the order in which they were to leave.
-pub fn truck_changes(
+fn truck_changes(
   plan: Plan,
   changed: [Change],
-  stopped_at: Instant?,
+  note_before: Instant?,
   add: fn([u8]) fails io.Error,
 ) {
   add(row(truck_headings + ["old_dispatch", "new_dispatch", "note"]))
   for change in changed.sorted_by(change => change.old_dispatch) {
-    times = change_cells(change.old_dispatch, change.truck.dispatch, stopped_at)
+    times = change_cells(change.old_dispatch, change.truck.dispatch, note_before)
     add(row(truck_cells(plan, change.truck.load) + times))
   }
 }
 
-fn change_cells(old_dispatch: Instant, new_dispatch: Instant, stopped_at: Instant?) -> List<Text> {
-  was_due = old_dispatch < (stopped_at else panic("only a halt changes a dispatch"))
+fn change_cells(old_dispatch: Instant, new_dispatch: Instant, note_before: Instant?) -> List<Text> {
+  was_due = old_dispatch < (note_before else panic("idle stops change no dispatch"))
   [
     german_time.format(old_dispatch),
     german_time.format(new_dispatch),
