@@ -44,30 +44,33 @@ fn arrivals(plan: Plan, order: BuildOrder, times: Timetable, add: fn([u8]) fails
 fn racks(plan: Plan, order: BuildOrder, by_supplier: [List<Truck>], add: fn([u8]) fails io.Error) {
   var aboard = List<Aboard>()
   for sent in by_supplier {
-    for truck in sent { add_racks(edit aboard, truck) }
+    for truck in sent {
+      for index, call in truck.load.calls {
+        aboard.push(Aboard { truck, index, rank: rack_rank(call, truck.dispatch) })
+      }
+    }
   }
 
-  aboard.sort_by(rack => rack.sort_key)
-  add(row(rack_headings + ["needed", "dispatch"]))
-  for Aboard { truck, slot, .. } in aboard {
-    add(row(rack_cells(plan, order, truck.load.calls[slot]) + time_cells(truck, slot)))
+  aboard.sort_by(rack => rack.rank)
+  add(row(["supplier"] + rack_headings + time_headings))
+  for Aboard { truck, index, .. } in aboard {
+    supplier = supplier_cell(plan, truck.load.supplier)
+    call = truck.load.calls[index]
+    add(row([supplier] + rack_cells(plan, order, call) + time_cells(truck, index)))
   }
 }
 
-// The rack in this slot of a truck. Racks are listed by dispatch, then by part, then by first car.
-data Aboard { truck: read Truck, slot: Int, sort_key: (Instant, Int, Int) }
+// The rack with this index in a truck's load.
+data Aboard { truck: read Truck, index: Int, rank: (Instant, Int, Int) }
 
-fn add_racks(edit aboard: List<Aboard>, truck: Truck) {
-  from truck
-
-  for slot, call in truck.load.calls {
-    aboard.push(Aboard { truck, slot, sort_key: (truck.dispatch, call.part, call.rack.cars[0]) })
-  }
+// Racks are listed by dispatch, then by part, then by first car.
+fn rack_rank(call: Call, dispatch: Instant) -> (Instant, Int, Int) {
+  (dispatch, call.part, call.rack.cars[0])
 }
 
 // Lists the trucks in the order in which they leave.
 fn trucks(plan: Plan, by_supplier: [List<Truck>], add: fn([u8]) fails io.Error) {
-  add(row(truck_headings + ["needed", "dispatch"]))
+  add(row(truck_headings + time_headings))
   for truck in as_they_leave(by_supplier) {
     add(row(truck_cells(plan, truck.load) + time_cells(truck, 0)))
   }
@@ -75,12 +78,12 @@ fn trucks(plan: Plan, by_supplier: [List<Truck>], add: fn([u8]) fails io.Error) 
 
 // Lists each truck's racks in loading order, and the trucks in the order in which they leave.
 fn loads(plan: Plan, order: BuildOrder, by_supplier: [List<Truck>], add: fn([u8]) fails io.Error) {
-  add(row(["supplier", "truck"] + rack_headings[1..] + ["needed", "dispatch"]))
+  add(row(["supplier", "truck"] + rack_headings + time_headings))
   for truck in as_they_leave(by_supplier) {
-    for slot, call in truck.load.calls {
-      var cells = rack_cells(plan, order, call) + time_cells(truck, slot)
-      cells.insert(1, "{truck.load.number}")
-      add(row(cells))
+    for index, call in truck.load.calls {
+      supplier = supplier_cell(plan, truck.load.supplier)
+      number = "{truck.load.number}"
+      add(row([supplier, number] + rack_cells(plan, order, call) + time_cells(truck, index)))
     }
   }
 }
@@ -106,11 +109,12 @@ fn rack_changes(
 ) {
   var sorted = List<read RackChange>()
   for change in changed { sorted.push(change) }
-  sorted.sort_by(change => (change.old_dispatch, change.call.part, change.call.rack.cars[0]))
-  add(row(rack_headings + ["old_dispatch", "new_dispatch", "note"]))
+  sorted.sort_by(change => rack_rank(change.call, change.old_dispatch))
+  add(row(["supplier"] + rack_headings + change_headings))
   for change in sorted {
+    supplier = supplier_cell(plan, plan.parts[change.call.part].supplier)
     times = change_cells(change.old_dispatch, change.new_dispatch, note_before)
-    add(row(rack_cells(plan, order, change.call) + times))
+    add(row([supplier] + rack_cells(plan, order, change.call) + times))
   }
 }
 
@@ -121,30 +125,21 @@ fn truck_changes(
   note_before: Instant?,
   add: fn([u8]) fails io.Error,
 ) {
-  add(row(truck_headings + ["old_dispatch", "new_dispatch", "note"]))
+  add(row(truck_headings + change_headings))
   for change in changed.sorted_by(change => change.old_dispatch) {
     times = change_cells(change.old_dispatch, change.truck.dispatch, note_before)
     add(row(truck_cells(plan, change.truck.load) + times))
   }
 }
 
-fn change_cells(old_dispatch: Instant, new_dispatch: Instant, note_before: Instant?) -> List<Text> {
-  was_due = old_dispatch < (note_before else panic("idle stops change no dispatch"))
-  [
-    german_time.format(old_dispatch),
-    german_time.format(new_dispatch),
-    if was_due { "due out before the stoppage" } else { "" },
-  ]
-}
+fn supplier_cell(plan: Plan, supplier: Int) -> Text { plan.suppliers[supplier].name.text() }
 
-const rack_headings: List<Text> = [
-  "supplier", "part", "variant", "rack", "quantity", "first_car", "station",
-]
+// Each group of columns has its headings here, just above its cells.
+const rack_headings: List<Text> = ["part", "variant", "rack", "quantity", "first_car", "station"]
 
 fn rack_cells(plan: Plan, order: BuildOrder, call: Call) -> List<Text> {
   part = plan.parts[call.part]
   [
-    plan.suppliers[part.supplier].name.text(),
     part.name.text(),
     call.rack.variant,
     "{call.rack.number}",
@@ -157,12 +152,25 @@ fn rack_cells(plan: Plan, order: BuildOrder, call: Call) -> List<Text> {
 const truck_headings: List<Text> = ["supplier", "truck", "racks", "places"]
 
 fn truck_cells(plan: Plan, load: Load) -> List<Text> {
-  [plan.suppliers[load.supplier].name.text(), "{load.number}", "{load.calls.size}", "{load.places}"]
+  [supplier_cell(plan, load.supplier), "{load.number}", "{load.calls.size}", "{load.places}"]
 }
 
-// When the rack in this slot of the truck is needed, and when it leaves.
-fn time_cells(truck: Truck, slot: Int) -> List<Text> {
-  [german_time.format(truck.needed[slot]), german_time.format(truck.dispatch)]
+const time_headings: List<Text> = ["needed", "dispatch"]
+
+// When the rack with this index in the truck's load is needed, and when it leaves.
+fn time_cells(truck: Truck, index: Int) -> List<Text> {
+  [german_time.format(truck.needed[index]), german_time.format(truck.dispatch)]
+}
+
+const change_headings: List<Text> = ["old_dispatch", "new_dispatch", "note"]
+
+fn change_cells(old_dispatch: Instant, new_dispatch: Instant, note_before: Instant?) -> List<Text> {
+  was_due = old_dispatch < (note_before else panic("idle stops change no dispatch"))
+  [
+    german_time.format(old_dispatch),
+    german_time.format(new_dispatch),
+    if was_due { "due out before the stoppage" } else { "" },
+  ]
 }
 
 fn row(cells: [Text]) -> Text {
