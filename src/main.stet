@@ -4,6 +4,7 @@ import cli
 import io
 import system
 import ./build_order { BuildOrder }
+import ./changes
 import ./dispatch
 import ./plan { Plan }
 import ./refusal { Mistake, NoMark, OutOfDates, TooLong, mistake }
@@ -62,8 +63,8 @@ fn work_out(
     :trucks(_) => :trucks(dispatch.trucks(the_plan, order, stoppages))
     :loads(_) => :loads(dispatch.trucks(the_plan, order, stoppages))
     :changes(_, listing) if listing.trucks =>
-      :truck_changes(dispatch.changes(the_plan, order, stoppages), note_before)
-    :changes(_, _) => :rack_changes(dispatch.rack_changes(the_plan, order, stoppages), note_before)
+      :truck_changes(changes.by_truck(the_plan, order, stoppages), note_before)
+    :changes(_, _) => :rack_changes(changes.by_rack(the_plan, order, stoppages), note_before)
   }
 }
 

@@ -3,7 +3,8 @@
 import csv
 import io
 import ./build_order { BuildOrder }
-import ./dispatch { Change, RackChange, Truck }
+import ./changes { RackChange, TruckChange }
+import ./dispatch { Truck }
 import ./german_time
 import ./loading { Call, Load }
 import ./plan { Plan }
@@ -17,7 +18,7 @@ pub type Report =
   | trucks(List<List<Truck>>)
   | loads(List<List<Truck>>)
   | rack_changes(List<RackChange>, note_before: Instant?)
-  | truck_changes(List<Change>, note_before: Instant?)
+  | truck_changes(List<TruckChange>, note_before: Instant?)
 
 pub fn Report.write(self, plan: Plan, order: BuildOrder, add: fn([u8]) fails io.Error) {
   match self {
@@ -121,7 +122,7 @@ fn rack_changes(
 // Lists the trucks that changed, in the order in which they were to leave.
 fn truck_changes(
   plan: Plan,
-  changed: [Change],
+  changed: [TruckChange],
   note_before: Instant?,
   add: fn([u8]) fails io.Error,
 ) {

@@ -124,7 +124,7 @@ proof fn schedule_is_in_time(
 }
 
 // Adding stoppages to any that there already are makes no need and no truck earlier.
-proof fn stoppages_only_delay(
+pub proof fn stoppages_only_delay(
   plan: Plan,
   supplier: Supplier,
   fewer: [Span],

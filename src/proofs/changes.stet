@@ -1,7 +1,7 @@
 // Why the racks on the trucks that moved are exactly the racks that moved.
-part of dispatch
+part of changes
 
-spec fn Change.racks(self) -> [RackChange] {
+spec fn TruckChange.racks(self) -> [RackChange] {
   @truck.load.calls.map(call => RackChange {
     call,
     old_dispatch: @old_dispatch,
@@ -9,7 +9,9 @@ spec fn Change.racks(self) -> [RackChange] {
   })
 }
 
-spec fn unloaded(changed: [Change]) -> [RackChange] { changed.flat_map(change => change.racks()) }
+spec fn unloaded(changed: [TruckChange]) -> [RackChange] {
+  changed.flat_map(change => change.racks())
+}
 
 proof fn differences_join(
   before: [TimedRack],
@@ -43,14 +45,14 @@ proof fn lists_join(
   differences_join(before, after, more_before, more_after, more_after.size)
 }
 
-spec fn Truck.moved_racks(self, before: Truck) -> [RackChange] {
-  if @dispatch == before.dispatch { return [] }
-  Change { truck: self, old_dispatch: before.dispatch }.racks()
+spec fn moved_racks(before: Truck, after: Truck) -> [RackChange] {
+  if after.dispatch == before.dispatch { return [] }
+  TruckChange { truck: after, old_dispatch: before.dispatch }.racks()
 }
 
 proof fn racks_move_with_truck(before: Truck, after: Truck) {
   require before.load == after.load
-  claim lists_moved_racks(after.moved_racks(before), before.racks(), after.racks())
+  claim lists_moved_racks(moved_racks(before, after), racks_of(before), racks_of(after))
 }
 
 proof fn racks_move_with_trucks(before: [Truck], after: [Truck], count: Int) {
@@ -70,9 +72,9 @@ proof fn racks_move_with_trucks(before: [Truck], after: [Truck], count: Int) {
     unloaded(differences(before, after, last)),
     racks_on(before[..last]),
     racks_on(after[..last]),
-    after[last].moved_racks(before[last]),
-    before[last].racks(),
-    after[last].racks(),
+    moved_racks(before[last], after[last]),
+    racks_of(before[last]),
+    racks_of(after[last]),
   )
 }
 
