@@ -150,8 +150,8 @@ fn unload(take changed: List<TruckChange>) -> List<RackChange> {
     spec earlier = found
     spec aboard = change.racks()
     (old_dispatch, new_dispatch) = (change.old_dispatch, change.truck.dispatch)
-    for slot, call in take change.truck.load.calls {
-      invariant found == earlier + aboard[..slot]
+    for done, call in take change.truck.load.calls {
+      invariant found == earlier + aboard[..done]
 
       found.push(RackChange { call, old_dispatch, new_dispatch })
     }

@@ -5,6 +5,7 @@ part proofs/dispatch, proofs/slots
 import ./build_order { BuildOrder }
 import ./hours { Hours }
 import ./loading { Call, Load }
+import ./marks
 import ./plan { Plan, Supplier }
 import ./refusal { NoMark, OutOfDates }
 import ./spans { Instant, Span }
@@ -15,8 +16,8 @@ pub data Truck { load: Load, needed: List<Instant>, dispatch: Instant }
 
 // Each rack is needed when its first car is due at its part's station.
 spec fn Truck.has_right_needs(self, plan: Plan, stoppages: [Span]) -> Bool {
-  @needed.size == @load.calls.size and every slot, call in @load.calls {
-    timetable.is_due(plan, stoppages, call.beats(plan), @needed[slot])
+  @needed.size == @load.calls.size and every rack, call in @load.calls {
+    timetable.is_due(plan, stoppages, call.beats(plan), @needed[rack])
   }
 }
 
@@ -122,7 +123,7 @@ fn time_trucks(
     found.push(time_alone(plan, supplier, load, times, open, last))
   }
 
-  share_dock(edit found, supplier, open, last)
+  fit_dock_and_marks(edit found, supplier, open, last)
   proof timetable_gives_schedule(found, plan, supplier, times)
   found
 }
@@ -162,8 +163,8 @@ fn time_needed(plan: Plan, call: Call, times: Timetable) -> Instant {
 }
 
 // Working back from the last truck, has each one leave on a mark, in time for the next to be
-// loaded.
-fn share_dock(edit sent: List<Truck>, supplier: Supplier, take open: Hours, last: Instant) {
+// loaded. That takes a single pass, since the loading time counts back from the next truck's mark.
+fn fit_dock_and_marks(edit sent: List<Truck>, supplier: Supplier, take open: Hours, last: Instant) {
   proved require open.follows(supplier.calendar, last)
   proved require every truck in sent {
     truck.needed.size > 0
@@ -194,7 +195,7 @@ fn share_dock(edit sent: List<Truck>, supplier: Supplier, take open: Hours, last
       proof sooner_time_keeps_both_rules(alone, supplier, next.dispatch, dock_needed)
     }
 
-    sent[index].dispatch = last_mark(supplier, edit open, latest)
+    sent[index].dispatch = marks.round_down(supplier, edit open, latest)
     proof earlier_mark_keeps_the_rules(
       alone,
       sent[index],
@@ -202,45 +203,6 @@ fn share_dock(edit sent: List<Truck>, supplier: Supplier, take open: Hours, last
       sent.get(index + 1)?.dispatch,
       latest,
     )
-  }
-}
-
-// `mark` is the last of the supplier's marks, up to `latest`, that's in its hours.
-spec fn is_last_mark(supplier: Supplier, latest: Int, mark: Int) -> Bool {
-  supplier.is_mark(mark)
-    and hours.is_in_time(supplier.calendar, 0, latest, mark)
-    and has_no_mark_after(supplier, latest, mark)
-}
-
-spec fn has_no_mark_after(supplier: Supplier, latest: Int, at: Int) -> Bool {
-  every later: Int {
-    if supplier.is_mark(later) and hours.is_in_time(supplier.calendar, 0, latest, later) {
-      later <= at
-    }
-  }
-}
-
-// Rounds a time in the supplier's hours down to the last mark that's in them too.
-fn last_mark(supplier: Supplier, edit open: Hours, latest: Instant) -> Instant {
-  proved require open.follows(supplier.calendar, latest)
-  proved require hours.is_in_time(supplier.calendar, 0, latest, latest)
-  claim if succeeds { open.follows(supplier.calendar, result) }
-  claim if succeeds { is_last_mark(supplier, latest, result) }
-
-  minutes = supplier.slot_minutes else return latest
-  slot_ms = minutes * 60_000
-  var at = latest
-  loop {
-    invariant at <= latest and open.follows(supplier.calendar, at)
-    invariant has_no_mark_after(supplier, latest, at)
-
-    mark: Instant = at - at.floor_mod(slot_ms)
-    proof rounding_down_finds_last_mark(supplier, minutes, at, mark)
-    at = open.count_back(supplier.calendar, mark, 0)
-    if at == mark { return mark }
-
-    // Such hours would otherwise be searched for centuries.
-    if not supplier.calendar.usually_has_mark(slot_ms) { fail NoMark { supplier: supplier.name } }
   }
 }
 
@@ -253,6 +215,6 @@ pub spec fn is_delay_of(after: [Truck], before: [Truck]) -> Bool {
 spec fn Truck.is_delay_of(self, before: Truck) -> Bool {
   @load == before.load
     and @needed.size == before.needed.size
-    and (every slot, needed in @needed { needed >= before.needed[slot] })
+    and (every rack, needed in @needed { needed >= before.needed[rack] })
     and @dispatch >= before.dispatch
 }

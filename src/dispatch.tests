@@ -40,7 +40,7 @@ fn checked_trucks(plant: Plant, stoppages: [Period]) -> List<Truck>? {
     expect expected[index] == model.Truck {
       supplier: truck.load.supplier,
       number: truck.load.number,
-      racks: List.filled_by(truck.load.calls.size, slot => model_rack(truck, slot, saturday)),
+      racks: List.filled_by(truck.load.calls.size, rack => model_rack(truck, rack, saturday)),
       places: truck.load.places,
       dispatch: truck.dispatch - saturday,
     }
@@ -49,14 +49,14 @@ fn checked_trucks(plant: Plant, stoppages: [Period]) -> List<Truck>? {
   found
 }
 
-fn model_rack(truck: Truck, slot: Int, saturday: Int) -> model.Rack {
-  call = truck.load.calls[slot]
+fn model_rack(truck: Truck, rack: Int, saturday: Int) -> model.Rack {
+  call = truck.load.calls[rack]
   model.Rack {
     part: call.part,
     variant: Variant.from_name(call.rack.variant) else panic("the cars have no other variant"),
     number: call.rack.number,
     cars: call.rack.cars,
-    needed: truck.needed[slot] - saturday,
+    needed: truck.needed[rack] - saturday,
   }
 }
 
@@ -67,7 +67,7 @@ test "every time agrees with the model, and a stoppage makes none earlier" (draw
   expect after.size == before.size
   for index, truck in after {
     expect truck.load == before[index].load and truck.dispatch >= before[index].dispatch
-    for slot, needed in truck.needed { expect needed >= before[index].needed[slot] }
+    for rack, needed in truck.needed { expect needed >= before[index].needed[rack] }
   }
 }
 

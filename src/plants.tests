@@ -39,7 +39,7 @@ type SlotIndex = Int where 0 <= it < 12
 data DrawnPart {
   station: Int where 0 <= it < 3,
   supplier: Int where 0 <= it < 2,
-  more_slots: UpTo3,
+  more_cars: UpTo3,
   more_places: UpTo3,
   lists_variants: Bool,
   needs: [Variant?; car_count],
@@ -112,7 +112,7 @@ pub fn Drawn.plant_and_stoppages(self) -> (Plant, List<Period>) {
     parts: @parts.map(drawn => Part {
       station: drawn.station,
       supplier: drawn.supplier,
-      rack_size: drawn.more_slots + 1,
+      rack_size: drawn.more_cars + 1,
       rack_places: drawn.more_places + 1,
       lists_variants: drawn.lists_variants,
       needs: copy drawn.needs[..],

@@ -78,8 +78,8 @@ pub spec fn needing(variants: [Text?], variant: Text, count: Int) -> Int {
 spec fn Rack.ahead(self, size: RackSize) -> Int { (@number - 1) * size }
 
 spec fn takes_turns(rack: Rack, variants: [Text?], size: RackSize) -> Bool {
-  every slot, car in rack.cars {
-    needing(variants, rack.variant, car) == rack.ahead(size) + slot
+  every index, car in rack.cars {
+    needing(variants, rack.variant, car) == rack.ahead(size) + index
   }
 }
 
@@ -108,9 +108,9 @@ pub spec fn first_cars(variants: [Text?], size: RackSize, count: Int) -> [Int] {
 
 // The rack's cars are among the first `count`, are in build order, and all need its variant.
 pub spec fn holds_in_order(rack: Rack, variants: [Text?], count: Int) -> Bool {
-  every slot, car in rack.cars {
+  every index, car in rack.cars {
     0 <= car < min(count, variants.size)
       and variants[car] == rack.variant
-      and (every earlier in 0..slot { rack.cars[earlier] < car })
+      and (every earlier in 0..index { rack.cars[earlier] < car })
   }
 }

@@ -3,7 +3,7 @@ part of dispatch
 
 spec fn Truck.is_needed_by(self, plan: Plan, times: Timetable) -> Bool {
   @needed.size == @load.calls.size > 0
-    and every slot, call in @load.calls { times.completes(call.beats(plan), @needed[slot]) }
+    and every rack, call in @load.calls { times.completes(call.beats(plan), @needed[rack]) }
 }
 
 // The truck may leave at `at`, and at no later time, on a mark or not.
@@ -24,21 +24,6 @@ proof fn sooner_time_keeps_both_rules(
   claim alone.is_last_chance(supplier, next, min(alone.dispatch, dock_needed))
 }
 
-// A slot divides an hour, so counting slots from 1970 gives the same marks as counting from the
-// hour.
-proof fn rounding_down_finds_last_mark(
-  supplier: Supplier,
-  minutes: plan.SlotMinutes,
-  at: Int,
-  mark: Int,
-) {
-  require supplier.slot_minutes == minutes, mark == at - at.floor_mod(minutes * 60_000)
-  claim mark <= at and supplier.is_mark(mark) by { cases minutes }
-  claim every later: Int {
-    if later <= at and supplier.is_mark(later) { later <= mark }
-  }
-}
-
 // Any earlier time in the supplier's hours leaves at least as much lead time and loading time.
 proof fn earlier_mark_keeps_the_rules(
   alone: Truck,
@@ -48,7 +33,7 @@ proof fn earlier_mark_keeps_the_rules(
   latest: Int,
 ) {
   require alone.needed.size > 0, alone.is_last_chance(supplier, next, latest)
-  require truck.needed == alone.needed, is_last_mark(supplier, latest, truck.dispatch)
+  require truck.needed == alone.needed, marks.is_last_mark(supplier, latest, truck.dispatch)
   claim truck.leaves_last(supplier, next)
 }
 
@@ -115,11 +100,11 @@ proof fn schedule_is_in_time(
   claim every truck in sent { truck.has_no_late_rack(plan, stoppages) }
 
   prove every truck in sent {
-    every slot, call in truck.load.calls {
+    every rack, call in truck.load.calls {
       keeps_no_car_waiting(call, truck.dispatch, plan, stoppages)
     }
   } by {
-    first_car_is_enough(call, plan, order, supplier, stoppages, truck.needed[slot], truck.dispatch)
+    first_car_is_enough(call, plan, order, supplier, stoppages, truck.needed[rack], truck.dispatch)
   }
 }
 
@@ -169,24 +154,24 @@ proof fn truck_is_delayed(
   require next_after is not some(later) or (next_before is some(sooner) and sooner <= later)
   claim after.is_delay_of(before)
 
-  prove every slot, needed in after.needed { needed >= before.needed[slot] } by {
+  prove every rack, needed in after.needed { needed >= before.needed[rack] } by {
     timetable.stoppages_never_hasten(
       plan,
       fewer,
       more,
-      after.load.calls[slot].beats(plan),
-      before.needed[slot],
+      after.load.calls[rack].beats(plan),
+      before.needed[rack],
       needed,
     )
   }
 
-  prove every slot, needed in after.needed {
+  prove every rack, needed in after.needed {
     hours.is_in_time(supplier.calendar, supplier.lead_ms, needed, before.dispatch)
   } by {
     hours.later_need_is_met(
       supplier.calendar,
       supplier.lead_ms,
-      before.needed[slot],
+      before.needed[rack],
       needed,
       before.dispatch,
     )

@@ -13,7 +13,7 @@ proof fn first_racks_lead(loads: [Load], plan: Plan) {
   prove is_in_loading_order(ahead, plan)
   first_racks_lead(others, plan)
   prove every load in others { ahead.has(load.calls[0]) }
-  prove every slot, call in last.calls { calls_on(loads)[ahead.size + slot] == call }
+  prove every index, call in last.calls { calls_on(loads)[ahead.size + index] == call }
   prove every call in last.calls { last.calls[0].beats(plan) <= call.beats(plan) }
   prove every call in last.calls {
     every other in ahead { other.beats(plan) <= call.beats(plan) }

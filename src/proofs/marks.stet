@@ -1,0 +1,17 @@
+// Why rounding down finds the last mark.
+part of marks
+
+// A slot divides an hour, so counting slots from 1970 gives the same marks as counting from the
+// hour.
+proof fn rounding_down_finds_last_mark(
+  supplier: Supplier,
+  minutes: plan.SlotMinutes,
+  at: Int,
+  mark: Int,
+) {
+  require supplier.slot_minutes == minutes, mark == at - at.floor_mod(minutes * 60_000)
+  claim mark <= at and supplier.is_mark(mark) by { cases minutes }
+  claim every later: Int {
+    if later <= at and supplier.is_mark(later) { later <= mark }
+  }
+}
