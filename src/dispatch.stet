@@ -188,8 +188,7 @@ fn fit_dock_and_marks(edit sent: List<Truck>, supplier: Supplier, take open: Hou
     var latest = sent[index].dispatch
     if sent.get(index + 1) is some(next) {
       // A time that's too long to count is far more than 10,000 years.
-      loading_ms = (supplier.truck?.loading_minutes else 0).checked_mul(60_000)
-        else fail OutOfDates {}
+      loading_ms = Int.of(supplier.truck?.loading_ms else 0) else fail OutOfDates {}
       dock_needed = open.count_back(supplier.calendar, next.dispatch, loading_ms)
       latest = min(latest, dock_needed)
       proof sooner_time_keeps_both_rules(alone, supplier, next.dispatch, dock_needed)

@@ -29,15 +29,14 @@ pub fn round_down(supplier: Supplier, edit open: Hours, latest: Instant) -> Inst
   claim if succeeds { open.follows(supplier.calendar, result) }
   claim if succeeds { is_last_mark(supplier, latest, result) }
 
-  minutes = supplier.slot_minutes else return latest
-  slot_ms = minutes * 60_000
+  slot_ms = supplier.slot_ms else return latest
   var at = latest
   loop {
     invariant at <= latest and open.follows(supplier.calendar, at)
     invariant has_no_mark_after(supplier, latest, at)
 
     mark: Instant = at - at.floor_mod(slot_ms)
-    proof rounding_down_finds_last_mark(supplier, minutes, at, mark)
+    proof rounding_down_finds_last_mark(supplier, slot_ms, at, mark)
     at = open.count_back(supplier.calendar, mark, 0)
     if at == mark { return mark }
 

@@ -32,34 +32,32 @@ pub spec fn Plan.differs_only_in_slots(self, other: Plan) -> Bool {
   )
     and @suppliers.size == other.suppliers.size
     and every index, supplier in @suppliers {
-      identical(supplier, Supplier {
-        ..other.suppliers[index],
-        slot_minutes: supplier.slot_minutes,
-      })
+      identical(supplier, Supplier { ..other.suppliers[index], slot_ms: supplier.slot_ms })
     }
 }
 
 pub data Station { name: Name, position: Position }
 
-// `truck` is none if the supplier sends each rack alone, and `slot_minutes` is none if its times
-// aren't rounded.
+// `truck` is none if the supplier sends each rack alone, and `slot_ms` is none if its times aren't
+// rounded.
 pub data Supplier {
   name: Name,
   lead_ms: Int,
   calendar: Calendar,
   truck: TruckKind?,
-  slot_minutes: SlotMinutes?,
+  slot_ms: SlotMs?,
 }
 
-pub data TruckKind { places: Places, loading_minutes: LoadingMinutes = 0 }
+// The loading time may be too long for an Int, since any will do for a supplier's only truck.
+pub data TruckKind { places: Places, loading_ms: i128 }
 
 pub spec fn Supplier.loading_ms(self) -> Int {
-  if @truck is some(kind) { kind.loading_minutes * 60_000 } else { 0 }
+  if @truck is some(kind) { kind.loading_ms } else { 0 }
 }
 
 // Marks count from each full hour of UTC. Without slots, any time is one.
 pub spec fn Supplier.is_mark(self, at: Int) -> Bool {
-  @slot_minutes is not some(minutes) or at.floor_mod(1h.ms()) % (minutes * 1m.ms()) == 0
+  @slot_ms is not some(slot_ms) or at.floor_mod(1h.ms()) % slot_ms == 0
 }
 
 // `supplier` is an index into the plan's suppliers. `variants` is none if the part takes any.
@@ -76,9 +74,13 @@ pub spec fn Part.has_variant(self, variant: Text) -> Bool {
   @variants is not some(listed) or listed.has(variant)
 }
 
+const minute_ms = 60_000
+const hour_ms = 60 * minute_ms
+
 pub type Places = Int where it >= 1
+pub type SlotMs = Int where 1 <= it <= hour_ms and hour_ms % it == 0
 type LoadingMinutes = Int where it >= 0
-pub type SlotMinutes = Int where 1 <= it <= 60 and 60 % it == 0, "must be 1 or more, and divide 60"
+type SlotMinutes = Int where 1 <= it <= 60 and 60 % it == 0, "must be 1 or more, and divide 60"
 
 // These upper limits only rule out overflow. Anything larger takes more than 10,000 years.
 type Position = Int where 0 <= it <= 1_000_000_000_000_000_000
@@ -113,11 +115,13 @@ data SupplierEntry {
   lead_minutes: LeadMinutes,
   hours: List<Shift>,
   shutdowns: List<ShutdownEntry> = [],
-  truck: TruckKind?,
+  truck: TruckEntry?,
   slot_minutes: SlotMinutes?,
 }
 
 SupplierEntry is Json { null_is_none = false }
+
+data TruckEntry { places: Places, loading_minutes: LoadingMinutes = 0 }
 
 pub fn read(bytes: [u8]) -> Plan {
   text = text_file.decode(bytes)
@@ -171,15 +175,25 @@ fn read_calendar(place: Str, take shifts: List<Shift>, take shutdowns: List<Span
   }
 }
 
+// The file's minutes become milliseconds here, and nowhere else.
 fn read_supplier(entry: SupplierEntry) -> Supplier {
+  claim if succeeds {
+    result.lead_ms == entry.lead_minutes * 1m.ms()
+      and result.loading_ms() == (entry.truck?.loading_minutes else 0) * 1m.ms()
+      and (result.slot_ms else 0) == (entry.slot_minutes else 0) * 1m.ms()
+  }
+
   place = "supplier \"{entry.name}\""
   shutdowns = read_shutdowns("{place}: shutdowns", entry.shutdowns)
   Supplier {
     name: entry.name,
-    lead_ms: entry.lead_minutes * 60_000,
+    lead_ms: entry.lead_minutes * minute_ms,
     calendar: read_calendar("{place}: hours", entry.hours, shutdowns),
-    truck: entry.truck,
-    slot_minutes: entry.slot_minutes,
+    truck: entry.truck.map(truck => TruckKind {
+      places: truck.places,
+      loading_ms: i128(truck.loading_minutes) * minute_ms,
+    }),
+    slot_ms: entry.slot_minutes.map(minutes => SlotMs(minutes * minute_ms)),
   }
 }
 

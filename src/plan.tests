@@ -151,11 +151,11 @@ const example_truck = `{"places": 4, "loading_minutes": 45}`
 
 test "trucks and racks' places are read, or left out" {
   plan = read(trucks_plan)
-  expect plan.suppliers[0].truck == TruckKind { places: 4, loading_minutes: 45 }
+  expect plan.suppliers[0].truck == TruckKind { places: 4, loading_ms: 2_700_000 }
   expect plan.suppliers[1].truck is none
   expect plan.parts.map(part => part.rack_places) == [3, 1, 5]
   expect read(trucks_plan.replace(example_truck, `{"places": 4}`)).suppliers[0].truck
-    == TruckKind { places: 4, loading_minutes: 0 }
+    == TruckKind { places: 4, loading_ms: 0 }
 }
 
 test "places are whole numbers from 1, and loading minutes from 0" {
@@ -181,8 +181,8 @@ test "a rack may fill its supplier's truck, but can't be bigger" {
 
 test "slots are read with or without a truck, or left out" {
   plan = read(trucks_plan.replace(`"hours"`, `"slot_minutes": 15, "hours"`))
-  expect plan.suppliers.map(supplier => supplier.slot_minutes) == [15, 15]
-  expect read(trucks_plan).suppliers.all(supplier => supplier.slot_minutes is none)
+  expect plan.suppliers.map(supplier => supplier.slot_ms) == [900_000, 900_000]
+  expect read(trucks_plan).suppliers.all(supplier => supplier.slot_ms is none)
 }
 
 test "a slot's minutes have to divide an hour" {

@@ -5,12 +5,12 @@ part of marks
 // hour.
 proof fn rounding_down_finds_last_mark(
   supplier: Supplier,
-  minutes: plan.SlotMinutes,
+  slot_ms: plan.SlotMs,
   at: Int,
   mark: Int,
 ) {
-  require supplier.slot_minutes == minutes, mark == at - at.floor_mod(minutes * 60_000)
-  claim mark <= at and supplier.is_mark(mark) by { cases minutes }
+  require supplier.slot_ms == slot_ms, mark == at - at.floor_mod(slot_ms)
+  claim mark <= at and supplier.is_mark(mark)
   claim every later: Int {
     if later <= at and supplier.is_mark(later) { later <= mark }
   }

@@ -46,8 +46,8 @@ spec fn differ_by_slots(
 }
 
 spec fn is_moved_by_slots(at: Int, other_at: Int, supplier: Supplier, other: Supplier) -> Bool {
-  (other.slot_minutes is not none or at <= other_at)
-    and (other.slot_minutes != supplier.slot_minutes or at == other_at)
+  (other.slot_ms is not none or at <= other_at)
+    and (other.slot_ms != supplier.slot_ms or at == other_at)
 }
 
 proof fn schedules_differ_by_slots(
@@ -103,7 +103,7 @@ proof fn truck_is_moved_by_slots(
   next: Instant?,
   twins_next: Instant?,
 ) {
-  require identical(supplier, Supplier { ..other, slot_minutes: supplier.slot_minutes })
+  require identical(supplier, Supplier { ..other, slot_ms: supplier.slot_ms })
   require truck.needed == twin.needed
   require truck.leaves_last(supplier, next), twin.leaves_last(other, twins_next)
   require if next is some(at) and twins_next is some(other_at) {
@@ -116,7 +116,7 @@ proof fn truck_is_moved_by_slots(
 
   // Without slots the next truck leaves no sooner, so the twin could leave on this truck's mark
   // too.
-  if other.slot_minutes is none and next is some(at) and twins_next is some(later) {
+  if other.slot_ms is none and next is some(at) and twins_next is some(later) {
     hours.later_need_is_met(supplier.calendar, supplier.loading_ms(), at, later, truck.dispatch)
   }
 }
