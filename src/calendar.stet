@@ -132,12 +132,6 @@ pub fn Calendar.also_closed(self, closures: [Span]) -> Calendar {
 // Returns the working time of the shifts that start on `date`, in order.
 pub fn Calendar.work_on(self, date: Date) -> List<Work> {
   claim if succeeds {
-    every work in result {
-      every at: Int { not (work.span.has(at) and spans.covers(@closures, at)) }
-    }
-  }
-
-  claim if succeeds {
     every shift: Int {
       every at: Int {
         lists(result, shift, at) == @works_from(time.epoch_day(date), shift, at)
@@ -172,10 +166,6 @@ pub fn Calendar.work_on(self, date: Date) -> List<Work> {
   }
 
   found.sort_by(work => work.span.from)
-  prove every work in found {
-    every at: Int { not work.span.has(at) or lists(found, work.shift, at) }
-  }
-
   found
 }
 

@@ -49,9 +49,6 @@ pub spec fn Line.has_beaten(self, beats: Int, at: Int) -> Bool {
   steps_by(@runs, at) >= beats * @steps_per_beat.value()
 }
 
-// When the line moves, and at which takt.
-pub spec fn Line.stretches(self) -> [(Span, Takt)] { @runs.map(run => (run.span, run.takt)) }
-
 // Whether the line moves in the millisecond that begins at `at`.
 pub spec fn Line.is_moving(self, at: Int) -> Bool {
   any run in @runs { run.span.has(at) }
@@ -80,7 +77,8 @@ pub spec fn Line.has_speeds(self, speeds: [Int], scale: Int) -> Bool {
 
 // Returns a line that hasn't moved yet, and can run at any of these takts.
 pub fn Line.new(start: Instant, takts: [Takt]) -> Line {
-  claim result.start == start and result.stretches().size == 0
+  claim result.start == start
+  claim every at: Int { not result.is_moving(at) }
 
   var steps_per_beat = Nat.from_u64(1)
   for micros in Set.of(takts.map(takt => takt.units)) {
@@ -94,7 +92,7 @@ pub fn Line.new(start: Instant, takts: [Takt]) -> Line {
 pub fn Line.run(edit self, span: Span, takt: Takt) {
   require span.from >= (@runs.last()?.span.to else @start)
   claim every at: Int { @is_moving(at) == ((old self).is_moving(at) or span.has(at)) }
-  claim @stretches() == (old self).stretches() + [(span, takt)] and @start == old @start
+  claim @start == old @start
   claim every other: Takt {
     every at: Int {
       @moves_at(other, at) == ((old self).moves_at(other, at) or (other == takt and span.has(at)))

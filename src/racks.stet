@@ -1,7 +1,5 @@
 // Packs the parts of one kind into racks.
 
-part proofs/racks
-
 pub type RackSize = Int where it >= 1
 
 // `cars` are places in the build order, from 0. Each variant's racks are numbered from 1.

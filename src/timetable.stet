@@ -17,10 +17,7 @@ const midnight = time.TimeOfDay { hour: 0, minute: 0, second: 0, ms: 0 }
 
 pub type Timetable { line: Line }
 
-pub spec fn Timetable.arrives(self, car: Int, station: Station, at: Int) -> Bool {
-  @line.completes(car + station.position, at)
-}
-
+// Whether a car that has this many beats to go arrives at `at`.
 pub spec fn Timetable.completes(self, beats: Int, at: Int) -> Bool {
   opaque
   0 <= beats <= Int.max_value() and @line.completes(beats, at)
@@ -163,7 +160,7 @@ fn run_day(edit line: Line, week: Calendar, takts: [Takt], date: time.Date) {
 
 // `car` is a place in the build order, from 0.
 pub fn Timetable.arrival(self, car: Size, station: Station) -> Instant {
-  claim @arrives(car, station, result)
+  claim @completes(car + station.position, result)
 
   @line.time_after(beats_to_reach(car, station)) else panic("the line was run for every car")
 }
@@ -203,27 +200,9 @@ pub fn end_of_work(plan: Plan, car_count: Size, stoppages: [Span]) -> Instant {
 // The first car is at position 0 at the start, and each other car is one position behind the last.
 fn beats_to_reach(car: Size, station: Station) -> Int { car + station.position }
 
-// No car reaches a station before the cars ahead of it, or before it has reached those on the way.
+// No car reaches a station before the cars ahead of it, or before it has reached those on the way,
+// since either of those takes fewer beats.
 pub proof fn cars_keep_their_order(
-  timetable: Timetable,
-  ahead: Int,
-  behind: Int,
-  near: Station,
-  far: Station,
-  first: Int,
-  second: Int,
-) {
-  require 0 <= ahead <= behind, near.position <= far.position
-  claim if timetable.arrives(ahead, near, first) and timetable.arrives(behind, far, second) {
-    first <= second
-  }
-
-  (fewer, more) = (ahead + near.position, behind + far.position)
-  line.later_beats_are_never_earlier(timetable.line, fewer, more, first, second)
-}
-
-// The same goes for any two cars and stations, by the beats that each car has to go.
-pub proof fn fewer_beats_arrive_first(
   timetable: Timetable,
   fewer: Int,
   more: Int,
