@@ -1,6 +1,8 @@
 // A weekly pattern of shifts, less their breaks and any closures. The line has one, and so does
 // each supplier.
 
+part proofs/calendar
+
 import time { Date, TimeOfDay }
 import ./german_time { day_ms, has_reached }
 import ./refusal { OutOfDates }
@@ -96,14 +98,6 @@ pub spec fn Calendar.works(self, shift: Int, at: Int) -> Bool {
 // Whether any shift does.
 pub spec fn Calendar.is_working(self, at: Int) -> Bool {
   any shift in 0..@shifts.size { @works(shift, at) }
-}
-
-// Whether any shift that starts before `day` does.
-spec fn Calendar.works_before(self, day: Int, at: Int) -> Bool {
-  opaque
-  any earlier: Int {
-    earlier < day and any shift: Int { @works_from(earlier, shift, at) }
-  }
 }
 
 pub spec fn lists(found: [Work], shift: Int, at: Int) -> Bool {
@@ -306,60 +300,4 @@ fn ms_until_next(from: TimeOfDay, to: TimeOfDay) -> Int {
 
   difference = to.ms_since_midnight() - from.ms_since_midnight()
   if difference > 0 { difference } else { difference + day_ms }
-}
-
-// All of one day's work comes before all of a later day's. So a search that goes from day to day
-// has missed nothing between the work that it has found.
-pub proof fn later_days_work_later(
-  week: Calendar,
-  day: Int,
-  shift: Int,
-  at: Int,
-  later_day: Int,
-  later_shift: Int,
-  later: Int,
-) {
-  about week.works_from(day, shift, at), week.works_from(later_day, later_shift, later)
-  claim if day < later_day
-      and week.works_from(day, shift, at)
-      and week.works_from(later_day, later_shift, later) {
-    at < later
-  }
-}
-
-// Work begins on its shift's day, and is over by the end of the next.
-pub proof fn work_is_near_its_day(week: Calendar, day: Int, shift: Int, at: Int) {
-  about week.works_from(day, shift, at)
-  claim if week.works_from(day, shift, at) {
-    has_reached(day * day_ms, at) and not has_reached((day + 2) * day_ms, at)
-  }
-}
-
-proof fn one_more_day(week: Calendar, day: time.DayNumber, found: [Work]) {
-  require every shift: Int {
-    every at: Int { lists(found, shift, at) == week.works_from(day, shift, at) }
-  }
-
-  claim every at: Int {
-    week.works_before(day + 1, at)
-      == (week.works_before(day, at) or any work in found { work.span.has(at) })
-  }
-
-  prove every work in found {
-    every at: Int {
-      if work.span.has(at) {
-        lists(found, work.shift, at) and week.works_from(day, work.shift, at)
-      }
-    }
-  }
-
-  prove every other: Int {
-    every shift: Int {
-      every at: Int {
-        if other <= day and week.works_from(other, shift, at) {
-          week.works_before(day, at) or lists(found, shift, at)
-        }
-      }
-    }
-  }
 }

@@ -1,5 +1,7 @@
 // Converts between instants and what German clocks show.
 
+part proofs/german_time
+
 import time
 import tzdata
 import zone
@@ -31,13 +33,6 @@ spec fn reading_at(at: Instant) -> Int { at + 1000 * berlin.offset_at(Moment.fro
 pub spec fn has_reached(reading: Int, at: Int) -> Bool {
   opaque
   any then: Instant { then <= at and reading_at(then) >= reading }
-}
-
-pub proof fn clocks_stay_reached(reading: Int, at: Int, earlier_reading: Int, later: Int) {
-  about has_reached(reading, at), has_reached(earlier_reading, later)
-  claim if has_reached(reading, at) and earlier_reading <= reading and at <= later {
-    has_reached(earlier_reading, later)
-  }
 }
 
 fn to_instant(moment: Moment) -> Instant { moment.ms() }

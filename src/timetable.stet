@@ -220,3 +220,30 @@ pub proof fn cars_keep_their_order(
     line.later_beats_are_never_earlier(timetable.line, fewer, more, first, second)
   }
 }
+
+// A car that has to move only ever arrives at the end of a millisecond in which a shift works, and
+// so never from inside a break, a shutdown or a stoppage.
+pub proof fn no_arrival_in_a_pause(plan: Plan, stoppages: [Span], beats: Int, at: Int) {
+  require beats > 0, is_due(plan, stoppages, beats, at)
+  claim plan.start < at and plan.calendar.is_working(at - 1)
+  claim not spans.covers(stoppages, at - 1) and not spans.covers(plan.calendar.closures, at - 1)
+}
+
+// Adding stoppages never brings an arrival forward.
+pub proof fn stoppages_never_hasten(
+  plan: Plan,
+  fewer: [Span],
+  more: [Span],
+  beats: Int,
+  before: Int,
+  after: Int,
+) {
+  require every stoppage in fewer { more.has(stoppage) }
+  require is_due(plan, fewer, beats, before), is_due(plan, more, beats, after)
+  claim before <= after
+
+  if after < before {
+    prove every at in plan.start..after { speed_at(plan, more, at) <= speed_at(plan, fewer, at) }
+    prove progress(plan, more, after) <= progress(plan, fewer, after)
+  }
+}

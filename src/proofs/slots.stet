@@ -1,54 +1,5 @@
-// What slots may change, between two plans that are otherwise the same.
+// Why slots only ever make their own supplier's trucks leave sooner.
 part of dispatch
-
-// Slots change no truck's load, number or need. If the supplier has none in `other`, no truck
-// leaves later than it does there. If its own slots are the same in both, or it has none in either,
-// so are its times.
-pub proof fn slots_only_hasten(
-  plan: Plan,
-  other: Plan,
-  order: BuildOrder,
-  stoppages: [Span],
-  supplier: Size,
-) {
-  require plan.differs_only_in_slots(other),
-    order.keeps_to(plan.parts),
-    supplier < plan.suppliers.size
-  claim if trucks(plan, order, stoppages) returns sent
-      and trucks(other, order, stoppages) returns others {
-    differ_by_slots(
-      sent[supplier],
-      others[supplier],
-      plan.suppliers[supplier],
-      other.suppliers[supplier],
-    )
-  }
-
-  if trucks(plan, order, stoppages) returns sent
-      and trucks(other, order, stoppages) returns others {
-    // The two schedules are for the same loads.
-    loading.slots_change_no_load(plan, other, order, supplier)
-    schedules_differ_by_slots(plan, other, supplier, stoppages, sent[supplier], others[supplier])
-  }
-}
-
-spec fn differ_by_slots(
-  sent: [Truck],
-  others: [Truck],
-  supplier: Supplier,
-  other: Supplier,
-) -> Bool {
-  sent.size == others.size and every index, truck in sent {
-    truck.load == others[index].load
-      and truck.needed == others[index].needed
-      and is_moved_by_slots(truck.dispatch, others[index].dispatch, supplier, other)
-  }
-}
-
-spec fn is_moved_by_slots(at: Int, other_at: Int, supplier: Supplier, other: Supplier) -> Bool {
-  (other.slot_ms is not none or at <= other_at)
-    and (other.slot_ms != supplier.slot_ms or at == other_at)
-}
 
 proof fn schedules_differ_by_slots(
   plan: Plan,

@@ -152,25 +152,6 @@ proof fn due_by(plan: Plan, stoppages: [Span], beats: Int, at: Int, limit: Int) 
   claim (at <= limit) == (progress(plan, stoppages, limit) >= beats * whole_beat(plan.takts))
 }
 
-// Adding stoppages never brings an arrival forward.
-pub proof fn stoppages_never_hasten(
-  plan: Plan,
-  fewer: [Span],
-  more: [Span],
-  beats: Int,
-  before: Int,
-  after: Int,
-) {
-  require every stoppage in fewer { more.has(stoppage) }
-  require is_due(plan, fewer, beats, before), is_due(plan, more, beats, after)
-  claim before <= after
-
-  if after < before {
-    prove every at in plan.start..after { speed_at(plan, more, at) <= speed_at(plan, fewer, at) }
-    prove progress(plan, more, after) <= progress(plan, fewer, after)
-  }
-}
-
 // A car's arrival doesn't depend on any supplier's slots.
 pub proof fn slots_move_no_arrival(
   plan: Plan,
@@ -200,12 +181,4 @@ pub proof fn more_beats_are_due_later(
     is_due(plan, stoppages, fewer, first),
     is_due(plan, stoppages, more, second)
   claim first <= second
-}
-
-// A car that has to move only ever arrives at the end of a millisecond in which a shift works, and
-// so never from inside a break, a shutdown or a stoppage.
-pub proof fn no_arrival_in_a_pause(plan: Plan, stoppages: [Span], beats: Int, at: Int) {
-  require beats > 0, is_due(plan, stoppages, beats, at)
-  claim plan.start < at and plan.calendar.is_working(at - 1)
-  claim not spans.covers(stoppages, at - 1) and not spans.covers(plan.calendar.closures, at - 1)
 }
