@@ -18,6 +18,7 @@ pub spec fn BuildOrder.keeps_to(self, parts: [Part]) -> Bool {
 
 // The first column names the car. The others are `parts`, in any order.
 pub fn read(file: [u8], parts: [Part]) -> BuildOrder {
+  // Promise: no variant is accepted that its part's list leaves out.
   claim if succeeds { result.keeps_to(parts) }
 
   // This comes first, since a cut can cause almost any other mistake, even half a character.

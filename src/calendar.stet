@@ -39,6 +39,7 @@ pub table Problem | message: Str {
 pub data Work { span: Span, shift: Int }
 
 pub type Calendar { pub readonly shifts: List<Shift>, pub readonly closures: List<Span> }
+  // Promise: no shifts overlap.
   claim every later in 0..@shifts.size {
     every earlier in 0..later { @shifts[earlier].is_clear_of(@shifts[later]) }
   }
@@ -125,6 +126,7 @@ pub fn Calendar.also_closed(self, closures: [Span]) -> Calendar {
 
 // Returns the working time of the shifts that start on `date`, in order.
 pub fn Calendar.work_on(self, date: Date) -> List<Work> {
+  // Promise: working time is exactly the shifts on their days, less breaks and closures.
   claim if succeeds {
     every shift: Int {
       every at: Int {

@@ -14,6 +14,8 @@ pub data TruckChange { truck: Truck, old_dispatch: Instant }
 // Returns the trucks whose dispatch time the stoppages move, by supplier and then by number.
 pub fn by_truck(plan: Plan, order: BuildOrder, stoppages: [Span]) -> List<TruckChange> {
   proved require order.keeps_to(plan.parts)
+
+  // Promise: the stoppages only delay trucks, and the list has just those that they move.
   claim if succeeds {
     trucks(plan, order, []) returns before
       and trucks(plan, order, stoppages) returns after
@@ -21,7 +23,7 @@ pub fn by_truck(plan: Plan, order: BuildOrder, stoppages: [Span]) -> List<TruckC
       and result == all_differences(before, after, after.size)
   }
 
-  // No supplier is told to send a truck sooner.
+  // Promise: no supplier is told to send a truck sooner.
   claim if succeeds {
     every change in result { change.old_dispatch < change.truck.dispatch }
   }
@@ -93,6 +95,8 @@ pub data RackChange { call: Call, old_dispatch: Instant, new_dispatch: Instant }
 // Returns the racks whose dispatch time the stoppages move, by supplier and then in loading order.
 pub fn by_rack(plan: Plan, order: BuildOrder, stoppages: [Span]) -> List<RackChange> {
   proved require order.keeps_to(plan.parts)
+
+  // Promise: the list has just the racks that the stoppages move.
   claim if succeeds {
     trucks(plan, order, []) returns before
       and trucks(plan, order, stoppages) returns after
@@ -103,7 +107,7 @@ pub fn by_rack(plan: Plan, order: BuildOrder, stoppages: [Span]) -> List<RackCha
     }
   }
 
-  // No supplier is told to send a rack sooner.
+  // Promise: no supplier is told to send a rack sooner.
   claim if succeeds {
     every change in result { change.old_dispatch < change.new_dispatch }
   }

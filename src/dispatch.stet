@@ -67,6 +67,8 @@ spec fn Truck.has_no_late_rack(self, plan: Plan, stoppages: [Span]) -> Bool {
 // Returns a list for each supplier, with its trucks by number.
 pub fn trucks(plan: Plan, order: BuildOrder, stoppages: [Span]) -> List<List<Truck>> {
   proved require order.keeps_to(plan.parts)
+
+  // Promise: each supplier's trucks carry just its loads.
   claim if succeeds { result.size == plan.suppliers.size }
   claim if succeeds {
     every supplier, sent in result {
@@ -75,10 +77,12 @@ pub fn trucks(plan: Plan, order: BuildOrder, stoppages: [Span]) -> List<List<Tru
     }
   }
 
+  // Promise: a rack is needed when its first car arrives, and its truck leaves as late as it can.
   claim if succeeds {
     every supplier, sent in result { is_schedule(sent, plan, plan.suppliers[supplier], stoppages) }
   }
 
+  // Promise: no rack is late for any of its cars.
   claim if succeeds {
     every sent in result {
       every truck in sent { truck.has_no_late_rack(plan, stoppages) }
@@ -218,9 +222,9 @@ spec fn Truck.is_delay_of(self, before: Truck) -> Bool {
     and @dispatch >= before.dispatch
 }
 
-// Slots change no truck's load, number or need. If the supplier has none in `other`, no truck
-// leaves later than it does there. If its own slots are the same in both, or it has none in either,
-// so are its times.
+// Promise: slots change no truck's load, number or need. If the supplier has none in `other`, no
+// truck leaves later than it does there. If its own slots are the same in both, or it has none in
+// either, so are its times.
 pub proof fn slots_only_hasten(
   plan: Plan,
   other: Plan,

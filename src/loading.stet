@@ -70,11 +70,13 @@ spec fn calls_on(loads: [Load]) -> [Call] { loads.flat_map(load => load.calls) }
 pub fn loads(plan: Plan, order: BuildOrder, supplier: Int, truck: TruckKind?) -> List<Load> {
   proved require order.keeps_to(plan.parts), 0 <= supplier < plan.suppliers.size
   proved require truck == plan.suppliers[supplier].truck
+
+  // Promise: each rack comes from its own supplier, and is filled in build order with one variant.
   claim every load in result {
     every call in load.calls { call.is_right(plan, order, supplier) }
   }
 
-  // No car is left without a part that it needs, or is sent two.
+  // Promise: no car is left without a part that it needs, or is sent two.
   claim every part in 0..plan.parts.size {
     every car, variant in order.variants[part] {
       calls_on(result).count(call => call.part == part and call.rack.cars.has(car))
@@ -82,11 +84,13 @@ pub fn loads(plan: Plan, order: BuildOrder, supplier: Int, truck: TruckKind?) ->
     }
   }
 
-  // No supplier is asked for a variant that its part's list leaves out.
+  // Promise: no supplier is asked for a variant that its part's list leaves out.
   claim every load in result {
     every call in load.calls { plan.parts[call.part].has_variant(call.rack.variant) }
   }
 
+  // Promise: trucks are numbered from 1, are loaded in the order in which the line needs their
+  // racks, and take all that fit in that order but no more.
   claim every index, load in result { load.supplier == supplier and load.number == index + 1 }
   claim every load in result { load.fits(plan, plan.suppliers[supplier].truck) }
   claim wastes_no_truck(result, plan, plan.suppliers[supplier].truck)

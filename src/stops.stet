@@ -31,6 +31,7 @@ spec fn halts_work(stoppage: Span, plan: Plan, car_count: Int, stoppages: [Span]
 }
 
 pub fn judge(stops: [Stop], plan: Plan, car_count: Size) -> Verdict {
+  // Promise: the idle stops are just those that halt no work.
   claim if succeeds {
     result.idle == stops.filter(
       stop => not halts_work(stop.span, plan, car_count, stops.map(each => each.span))

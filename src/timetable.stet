@@ -81,7 +81,10 @@ spec fn ends_in_time(plan: Plan, car_count: Int, stoppages: [Span]) -> Bool {
 
 // Runs the line until the last of `car_count` cars has reached the last station, or is too late.
 pub fn Timetable.new(plan: Plan, car_count: Size, stoppages: [Span]) -> Timetable {
+  // Promise: a car arrives in the first millisecond by which the line has done its beats.
   claim if succeeds { result.follows(plan, stoppages) }
+
+  // Promise: the work ends within 3650 days, and is refused as too long only if it takes longer.
   claim if succeeds { ends_in_time(plan, car_count, stoppages) }
   claim if fails TooLong(_) { not ends_in_time(plan, car_count, stoppages) }
 
@@ -200,8 +203,8 @@ pub fn end_of_work(plan: Plan, car_count: Size, stoppages: [Span]) -> Instant {
 // The first car is at position 0 at the start, and each other car is one position behind the last.
 fn beats_to_reach(car: Size, station: Station) -> Int { car + station.position }
 
-// No car reaches a station before the cars ahead of it, or before it has reached those on the way,
-// since either of those takes fewer beats.
+// Promise: no car reaches a station before the cars ahead of it, or before it has reached those on
+// the way, since either of those takes fewer beats.
 pub proof fn cars_keep_their_order(
   timetable: Timetable,
   fewer: Int,
@@ -221,15 +224,15 @@ pub proof fn cars_keep_their_order(
   }
 }
 
-// A car that has to move only ever arrives at the end of a millisecond in which a shift works, and
-// so never from inside a break, a shutdown or a stoppage.
+// Promise: a car that has to move only ever arrives at the end of a millisecond in which a shift
+// works, and so never from inside a break, a shutdown or a stoppage.
 pub proof fn no_arrival_in_a_pause(plan: Plan, stoppages: [Span], beats: Int, at: Int) {
   require beats > 0, is_due(plan, stoppages, beats, at)
   claim plan.start < at and plan.calendar.is_working(at - 1)
   claim not spans.covers(stoppages, at - 1) and not spans.covers(plan.calendar.closures, at - 1)
 }
 
-// Adding stoppages never brings an arrival forward.
+// Promise: adding stoppages never brings an arrival forward.
 pub proof fn stoppages_never_hasten(
   plan: Plan,
   fewer: [Span],
