@@ -58,5 +58,8 @@ pub fn judge(stops: [Stop], plan: Plan, car_count: Size) -> Verdict {
 fn first_piece_in_work(stoppages: [Span], shutdowns: [Span], work: [Span]) -> Span? {
   // No other stoppage can have an earlier piece that does.
   first = try stoppages.min_by(stoppage => stoppage.from)
-  spans.without(first.from, first.to, shutdowns).first_where(piece => piece.meets(work))
+
+  // The work is in order, so there's no need to search all of it for each piece.
+  lost = try work.first_where(span => span.meets([first]))
+  spans.without(first.from, first.to, shutdowns).first_where(piece => piece.meets([lost]))
 }
