@@ -10,8 +10,9 @@ are fitted. Parts come in **racks**. A rack holds one variant of one part, such 
 several cars. It's needed when the first of those cars reaches the station, and it has to leave the
 supplier earlier than that by the **lead time**, which counts only the supplier's working hours.
 
-The calculation of the times, racks and trucks is proved. Reading the files and printing the lists are
-only tested. [What's proved, and what's tested](#whats-proved-and-whats-tested) has the details.
+Whenever the calculation gives an answer, its times, racks and trucks are proved to keep the rules
+below. Reading the files, and sorting and printing the lists with their notes, are only tested.
+[What's proved, and what's tested](#whats-proved-and-whats-tested) has the details.
 
 ## A first example
 Build the program in this folder:
