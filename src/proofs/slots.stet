@@ -34,14 +34,14 @@ proof fn slots_move_no_need(plan: Plan, other: Plan, stoppages: [Span], truck: T
   require truck.has_right_needs(plan, stoppages), twin.has_right_needs(other, stoppages)
   claim truck.needed == twin.needed
 
-  prove every slot, needed in truck.needed { needed == twin.needed[slot] } by {
+  prove every rack, needed in truck.needed { needed == twin.needed[rack] } by {
     timetable.slots_move_no_arrival(
       plan,
       other,
       stoppages,
-      truck.load.calls[slot].beats(plan),
+      truck.load.calls[rack].beats(plan),
       needed,
-      twin.needed[slot],
+      twin.needed[rack],
     )
   }
 }
